@@ -1,0 +1,40 @@
+// Parses a line into a command. README.md lists the commands.
+import ./orders { Quantity }
+import ./refusal { Refusal }
+import ./units { Dimensions, Length, Span }
+
+pub type Command =
+  | order(wanted: Quantity, size: Dimensions)
+  | cancel(id: Int)
+  | orders
+  | help
+  | quit
+
+pub table Verb | usage: Str {
+  order        | "ORDER count thickness width length"
+  cancel       | "CANCEL order"
+  orders       | "ORDERS"
+  help         | "HELP"
+  quit         | "QUIT"
+}
+
+pub fn parse(line: [u8]) -> Command {
+  text = (line.utf8() else fail Refusal.unknown).lower_ascii()
+  words = text.words().list()
+  verb = Verb.from_name(words.first() else "") else fail Refusal.unknown
+  match (verb, words[1..]) {
+    (:order, [count, thickness, width, length]) => :order(
+      Quantity.of(number(count)) else fail Refusal.number,
+      Dimensions { thickness: span(thickness), width: span(width), length: sections(length) },
+    )
+    (:cancel, [id]) => :cancel(number(id))
+    (:orders, []) => :orders
+    (:help, []) => :help
+    (:quit, []) => :quit
+    else => fail Refusal.arguments
+  }
+}
+
+fn number(word: Str) -> Int { word.to_int() else fail Refusal.number }
+fn span(word: Str) -> Span { Span.of(number(word)) else fail Refusal.number }
+fn sections(word: Str) -> Length { Length.of(number(word)) else fail Refusal.number }

@@ -1,0 +1,8 @@
+// Why a command was refused. The console gets "ERR", the case's name and its advice.
+pub table Refusal | advice: Str {
+  unknown         | "there is no such command"
+  arguments       | "the command has too few or too many words"
+  number          | "a number is malformed or out of range"
+  too_many_orders | "the order book is full, so CANCEL an order first"
+  no_such_order   | "no order has that number"
+}

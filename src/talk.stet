@@ -1,0 +1,46 @@
+// Handles one connection. Each has a mill of its own, so connections share nothing.
+import net
+import tasks
+import server/listener
+import ./console { refusal_line, Session }
+import ./protocol
+
+const max_line_size = 256
+
+pub const options: listener.Options = listener.Options {
+  idle_timeout: 2h,  // The mill goes with its connection, so leave time for a lunch break.
+  shutdown_timeout: 4s,
+  files_per_connection: 0,
+  limits: tasks.Limits { cpu: :per_slice(10s), memory: 1 << 20 },
+}
+
+pub fn handle_connection(edit connection: listener.Connection) {
+  var session = Session(), is_console = false
+  loop {
+    connection.mark_idle()  // A shutdown doesn't wait for a connection that is between requests.
+    line = connection.read_line(max_line_size)
+    if line.trim().is_empty() { continue }
+
+    command = protocol.parse(line) catch refusal {
+      connection.send(refusal_line(refusal))
+
+      // A caller that opens with something else may be speaking another protocol. After that, a
+      // slip of the fingers mustn't cost a sawyer the log.
+      if refusal is :unknown and not is_console { return }
+      is_console = true
+      continue
+    }
+
+    is_console = true
+    connection.send(session.run(command) catch refusal { refusal_line(refusal) })
+    if command is :quit { return }
+  }
+}
+
+pub fn send_goodbye(socket: net.Conn, reason: listener.EndReason) {
+  match reason {
+    :full => _ = Net.write(socket, "ERR busy too many consoles are connected\n")
+    :too_long => _ = Net.write(socket, "ERR too_long the line is too long\n")
+    :draining | :idle | :stopped(_) | :closed | :aborted => {}
+  }
+}

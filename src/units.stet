@@ -1,0 +1,14 @@
+// Everything is measured in cells. A cell is 5 mm wide, 5 mm high and one section long.
+
+pub const frame_size = 180   // The widest and highest log that the mill takes, which is 90 cm.
+pub const max_sections = 64  // The longest, which is 6.4 m.
+
+pub type Span = Int where 1 <= it <= frame_size
+pub type Length = Int where 1 <= it <= max_sections
+
+// The size of a board. Its length is in sections.
+pub data Dimensions { thickness: Span, width: Span, length: Length }
+
+pub Dimensions is Shown {
+  fn text(self) -> Text { "{@thickness}x{@width}x{@length}" }
+}
