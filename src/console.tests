@@ -41,3 +41,28 @@ test "HELP shows how to write each command" {
   verb = each(Verb.all)
   expect ask("help").contains("HELP {verb.name.upper_ascii()}")
 }
+
+test "the scanner counts the cells of each section" {
+  var session = Session()
+  expect session.ask("OVAL 4 4") == "OK sections=1 cells=12"
+  expect session.ask("DRAW .#./#.#/### 5 -7") == "OK sections=2 cells=18"
+  expect session.ask("TAPER 4 2 3") == "OK sections=5 cells=43"  // 12, 9 and 4 more
+  expect session.ask("RESCAN; OVAL 1 1") == "OK sections=1 cells=1"
+}
+
+test "a section has to fit in the frame" {
+  expect ask("OVAL 2 2 89 -89; OVAL 2 2 -89 89") == "OK sections=2 cells=8"
+  expect ask("OVAL 2 2 {each("90 0", "-90 0", "0 90", "0 -90")}") == "ERR outside"
+  expect ask("OVAL 2 2 1") == "ERR arguments"
+}
+
+test "a drawing has to be a rectangle with some wood in it" {
+  drawing = each("##/#", "##/", "/", "../..", "#x", "#é", "#".repeat(181), "#/".repeat(180) + "#")
+  expect ask("DRAW {drawing}") == "ERR drawing"
+}
+
+test "sections that would make the log too long are all left out" {
+  var session = Session()
+  expect session.ask("TAPER 1 1 62; TAPER 1 1 3") == "ERR too_many_sections"
+  expect session.ask("TAPER 1 1 2") == "OK sections=64 cells=64"
+}

@@ -1,12 +1,17 @@
 // Parses a line into a command. README.md lists the commands.
 import ./orders { Quantity }
 import ./refusal { Refusal }
+import ./section { Offset, Shift }
 import ./units { Dimensions, Length, Span }
 
 pub type Command =
   | order(wanted: Quantity, size: Dimensions)
   | cancel(id: Int)
   | orders
+  | oval(width: Span, height: Span, offset: Offset)
+  | draw(drawing: Text, offset: Offset)
+  | taper(first: Span, last: Span, count: Length)
+  | rescan
   | help
   | quit
 
@@ -14,6 +19,10 @@ pub table Verb | usage: Str {
   order        | "ORDER count thickness width length"
   cancel       | "CANCEL order"
   orders       | "ORDERS"
+  oval         | "OVAL width height [right up]"
+  draw         | "DRAW row/row/... [right up]"
+  taper        | "TAPER first-diameter last-diameter sections"
+  rescan       | "RESCAN"
   help         | "HELP"
   quit         | "QUIT"
 }
@@ -29,12 +38,25 @@ pub fn parse(line: [u8]) -> Command {
     )
     (:cancel, [id]) => :cancel(number(id))
     (:orders, []) => :orders
+    (:oval, [width, height, ..]) => :oval(span(width), span(height), offset(words[3..]))
+    (:draw, [drawing, ..]) => :draw(drawing, offset(words[2..]))
+    (:taper, [first, last, count]) => :taper(span(first), span(last), sections(count))
+    (:rescan, []) => :rescan
     (:help, []) => :help
     (:quit, []) => :quit
     else => fail Refusal.arguments
   }
 }
 
+fn offset(words: [Str]) -> Offset {
+  match words {
+    [] => Offset {}
+    [x, y] => Offset { x: shift(x), y: shift(y) }
+    else => fail Refusal.arguments
+  }
+}
+
+fn shift(word: Str) -> Shift { Shift.of(number(word)) else fail Refusal.number }
 fn number(word: Str) -> Int { word.to_int() else fail Refusal.number }
 fn span(word: Str) -> Span { Span.of(number(word)) else fail Refusal.number }
 fn sections(word: Str) -> Length { Length.of(number(word)) else fail Refusal.number }

@@ -1,8 +1,11 @@
 // Why a command was refused. The console gets "ERR", the case's name and its advice.
-pub table Refusal | advice: Str {
-  unknown         | "there is no such command"
-  arguments       | "the command has too few or too many words"
-  number          | "a number is malformed or out of range"
-  too_many_orders | "the order book is full, so CANCEL an order first"
-  no_such_order   | "no order has that number"
+pub table Refusal   | advice: Str {
+  unknown           | "there is no such command"
+  arguments         | "the command has too few or too many words"
+  number            | "a number is malformed or out of range"
+  too_many_orders   | "the order book is full, so CANCEL an order first"
+  no_such_order     | "no order has that number"
+  drawing           | "draw equal rows of '#' and '.', with '/' between them and some wood"
+  outside           | "the section doesn't fit in the scanner's frame"
+  too_many_sections | "the log would be longer than the carriage"
 }

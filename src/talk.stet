@@ -5,13 +5,14 @@ import server/listener
 import ./console { refusal_line, Session }
 import ./protocol
 
-const max_line_size = 256
+const max_line_size = 32 << 10  // This has room for a drawing of the whole frame.
 
 pub const options: listener.Options = listener.Options {
   idle_timeout: 2h,  // The mill goes with its connection, so leave time for a lunch break.
   shutdown_timeout: 4s,
   files_per_connection: 0,
-  limits: tasks.Limits { cpu: :per_slice(10s), memory: 1 << 20 },
+  memory_per_connection: 8 << 20,
+  limits: tasks.Limits { cpu: :per_slice(10s), memory: 64 << 20 },
 }
 
 pub fn handle_connection(edit connection: listener.Connection) {

@@ -1,0 +1,56 @@
+// One cross section of a log, and the ways that a console can describe it.
+import ./refusal { Refusal }
+import ./units { frame_size, Length, Span }
+
+// The rows run from the bottom up, and a cell is true where there's wood.
+pub data Section { rows: [[Bool; frame_size]; frame_size] }
+
+// How far a section's center is to the right of the frame's, and above it.
+pub data Offset { x: Shift = 0, y: Shift = 0 }
+pub type Shift = Int where -frame_size <= it <= frame_size
+
+pub fn Section.cells(self) -> Int { @rows.sum(row => row.count(is_wood => is_wood)) }
+
+// A cell is wood if its center is inside the ellipse.
+pub fn oval(width: Span, height: Span, offset: Offset = Offset {}) -> Section {
+  place(width, height, offset, (x, y) => {
+    across = (2 * x + 1 - width) * height
+    upward = (2 * y + 1 - height) * width
+    across * across + upward * upward <= (width * height).pow(2)
+  })
+}
+
+// Reads rows of '#' for wood and '.' for air, from the top down, with '/' between them.
+pub fn drawn(drawing: Str, offset: Offset = Offset {}) -> Section {
+  rows = drawing.split('/').list()
+  width = Span.of(rows[0].size) else fail Refusal.drawing
+  height = Span.of(rows.size) else fail Refusal.drawing
+  is_well_formed = rows.all(row => row.size == width and row.bytes.all(c => c is '#' | '.'))
+  if not is_well_formed or not drawing.has('#') { fail Refusal.drawing }
+
+  place(width, height, offset, (x, y) => rows[height - 1 - y][x] == '#')
+}
+
+// Sections of a round log, whose diameter changes evenly from one end to the other.
+pub fn taper(first: Span, last: Span, count: Length) -> List<Section> {
+  steps = max(count - 1, 1)
+  List.filled_by(count, i => {
+    diameter = (first * (steps - i) + last * i + steps / 2) / steps
+    oval(diameter, diameter)
+  })
+}
+
+fn place(width: Span, height: Span, offset: Offset, is_wood: fn(Int, Int) -> Bool) -> Section {
+  left = (frame_size - width) / 2 + offset.x
+  bottom = (frame_size - height) / 2 + offset.y
+  if not (0 <= left <= frame_size - width and 0 <= bottom <= frame_size - height) {
+    fail Refusal.outside
+  }
+
+  var rows = [[false; frame_size]; frame_size]
+  for y in 0..height {
+    for x in 0..width { rows[bottom + y][left + x] = is_wood(x, y) }
+  }
+
+  Section { rows }
+}

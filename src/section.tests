@@ -1,0 +1,18 @@
+import math { pi }
+
+test "a drawing is read from the top down" {
+  section = drawn("#./..")
+  expect section.cells() == 1 and section.rows[90][89]
+}
+
+test "an oval has wood, and about an ellipse's area" (width: Span, height: Span) {
+  cells = oval(width, height).cells()
+  expect cells > 0
+  expect (F64(cells) - pi * F64(width * height) / 4.0).abs() <= F64(width + height) / 2.0
+}
+
+test "a taper begins and ends at the diameters that were given" {
+  expect taper(40, 30, 3) == [oval(40, 40), oval(35, 35), oval(30, 30)]
+  expect taper(30, 40, 2) == [oval(30, 30), oval(40, 40)]
+  expect taper(40, 30, 1) == [oval(40, 40)]
+}
