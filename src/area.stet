@@ -9,3 +9,41 @@ pub data Area { left: Int, right: Int, bottom: Int, top: Int }
 pub const frame = Area { left: 0, right: frame_size, bottom: 0, top: frame_size }
 
 pub fn Area.has(self, x: Int, y: Int) -> Bool { @left <= x < @right and @bottom <= y < @top }
+
+pub fn Area.contains(self, other: Area) -> Bool {
+  @left <= other.left and other.right <= @right and @bottom <= other.bottom and other.top <= @top
+}
+
+// The frame's sides, in the order that they come up as the log is turned clockwise.
+pub type Side = top | left | bottom | right
+
+pub type Quarters = Int where 0 <= it <= 3
+
+// The side that's up after a clockwise turn, if this one was up before.
+pub fn Side.turned(self, quarters: Quarters) -> Side { Side.all[(Int(self) + quarters) % 4] }
+
+// The methods below measure an area as it lies on the bed, with the side `up` facing up.
+
+pub fn Area.height(self, up: Side) -> Int {
+  match up {
+    :top | :bottom => @top - @bottom
+    :left | :right => @right - @left
+  }
+}
+
+pub fn Area.width(self, up: Side) -> Int { @height(up.turned(3)) }
+
+// The part that's between two heights above the bed.
+pub fn Area.layers(self, up: Side, from: Int, to: Int) -> Area {
+  require 0 <= from <= to <= @height(up)
+
+  match up {
+    :top => Area { ..self, bottom: @bottom + from, top: @bottom + to }
+    :bottom => Area { ..self, bottom: @top - to, top: @top - from }
+    :right => Area { ..self, left: @left + from, right: @left + to }
+    :left => Area { ..self, left: @right - to, right: @right - from }
+  }
+}
+
+// The part that's between two distances from the edge that lies on the left.
+pub fn Area.columns(self, up: Side, from: Int, to: Int) -> Area { @layers(up.turned(3), from, to) }

@@ -1,5 +1,7 @@
 // Carries out one console's commands, and words the replies. A reply is any number of lines of
 // detail, and then one line that begins with OK or ERR.
+import ./carriage { Carriage }
+import ./mill { Mill }
 import ./orders { OrderBook }
 import ./protocol { Command, Verb }
 import ./refusal { Refusal }
@@ -7,7 +9,7 @@ import ./scan { Scan }
 import ./section { Section }
 
 pub type Session {
-  book: OrderBook = OrderBook(),
+  mill: Mill = Mill {},
   scanner: Scan = Scan(),  // The sections so far of the log that will be loaded next.
 }
 
@@ -17,12 +19,12 @@ pub fn Session.run(edit self, command: Command) -> Text {
   claim if fails { self == old self }
 
   match command {
-    :order(wanted, size) => "OK order={@book.add(wanted, size)}\n"
+    :order(wanted, size) => "OK order={@mill.book.add(wanted, size)}\n"
     :cancel(id) => {
-      @book.cancel(id)
+      @mill.book.cancel(id)
       "OK\n"
     }
-    :orders => order_lines(@book) + "OK\n"
+    :orders => order_lines(@mill.book) + "OK\n"
     :oval(width, height, offset) => @scan([section.oval(width, height, offset)])
     :draw(drawing, offset) => @scan([section.drawn(drawing, offset)])
     :taper(first, last, count) => @scan(section.taper(first, last, count))
@@ -30,6 +32,16 @@ pub fn Session.run(edit self, command: Command) -> Text {
       @scanner = Scan()
       "OK\n"
     }
+    :load => {
+      @mill.carriage.load(@scanner)
+      @scanner = Scan()
+      status_line(@mill.carriage)
+    }
+    :step(step) => {
+      @mill.obey(step)
+      status_line(@mill.carriage)
+    }
+    :status => status_line(@mill.carriage)
     :help => Verb.all.map(verb => "HELP {verb.usage}\n").join("") + "OK\n"
     :quit => "OK\n"
   }
@@ -41,6 +53,12 @@ fn Session.scan(edit self, sections: [Section]) -> Text {
 }
 
 pub fn refusal_line(refusal: Refusal) -> Text { "ERR {refusal.name} {refusal.advice}\n" }
+
+fn status_line(carriage: Carriage) -> Text {
+  clamp = if carriage.clamp is some(height) { "{height}" } else { "open" }
+  wood = "height={carriage.height()} width={carriage.width()} turned={90 * Int(carriage.up)}"
+  "OK {wood} clamp={clamp} blade={carriage.blade}\n"
+}
 
 fn order_lines(book: OrderBook) -> Text {
   book.orders

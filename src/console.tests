@@ -66,3 +66,30 @@ test "sections that would make the log too long are all left out" {
   expect session.ask("TAPER 1 1 62; TAPER 1 1 3") == "ERR too_many_sections"
   expect session.ask("TAPER 1 1 2") == "OK sections=64 cells=64"
 }
+
+test "a loaded log takes the room of all its sections, and empties the scanner" {
+  var session = Session()
+  expect session.ask("STATUS") == "OK height=0 width=0 turned=0 clamp=open blade=180"
+  expect session.ask("LOAD") == "ERR not_scanned"
+  expect session.ask("OVAL 10 6; OVAL 10 6 3 0; LOAD")
+    == "OK height=6 width=13 turned=0 clamp=open blade=180"
+  expect session.ask("OVAL 1 1") == "OK sections=1 cells=1"
+  expect session.ask("LOAD") == "ERR loaded"
+}
+
+test "a log turns only while the clamps are open" {
+  var session = Session()
+  expect session.ask("OVAL 10 6; LOAD; TURN 90; BLADE 7; CLAMP 3")
+    == "OK height=10 width=6 turned=90 clamp=3 blade=7"
+  expect session.ask("TURN 90") == "ERR clamped"
+  expect session.ask("UNCLAMP; TURN 270") == "OK height=6 width=10 turned=0 clamp=open blade=7"
+}
+
+test "an empty carriage has nothing to clamp or turn" {
+  expect ask(each("CLAMP 2", "TURN 90")) == "ERR empty"
+}
+
+test "heights and angles are checked" {
+  command = each("CLAMP 1", "CLAMP 181", "BLADE -1", "BLADE 181", "TURN 45", "TURN 360")
+  expect ask("OVAL 10 6; LOAD; {command}") == "ERR number"
+}

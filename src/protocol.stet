@@ -1,4 +1,7 @@
 // Parses a line into a command. README.md lists the commands.
+import ./area { Quarters }
+import ./carriage { BladeHeight, ClampHeight }
+import ./mill { Step }
 import ./orders { Quantity }
 import ./refusal { Refusal }
 import ./section { Offset, Shift }
@@ -12,6 +15,9 @@ pub type Command =
   | draw(drawing: Text, offset: Offset)
   | taper(first: Span, last: Span, count: Length)
   | rescan
+  | load
+  | step(Step)
+  | status
   | help
   | quit
 
@@ -23,6 +29,12 @@ pub table Verb | usage: Str {
   draw         | "DRAW row/row/... [right up]"
   taper        | "TAPER first-diameter last-diameter sections"
   rescan       | "RESCAN"
+  load         | "LOAD"
+  clamp        | "CLAMP height"
+  unclamp      | "UNCLAMP"
+  turn         | "TURN 90|180|270"
+  blade        | "BLADE height"
+  status       | "STATUS"
   help         | "HELP"
   quit         | "QUIT"
 }
@@ -42,6 +54,12 @@ pub fn parse(line: [u8]) -> Command {
     (:draw, [drawing, ..]) => :draw(drawing, offset(words[2..]))
     (:taper, [first, last, count]) => :taper(span(first), span(last), sections(count))
     (:rescan, []) => :rescan
+    (:load, []) => :load
+    (:clamp, [height]) => :step(:clamp(ClampHeight.of(number(height)) else fail Refusal.number))
+    (:unclamp, []) => :step(:unclamp)
+    (:turn, [degrees]) => :step(:turn(quarters(degrees)))
+    (:blade, [height]) => :step(:blade(BladeHeight.of(number(height)) else fail Refusal.number))
+    (:status, []) => :status
     (:help, []) => :help
     (:quit, []) => :quit
     else => fail Refusal.arguments
@@ -53,6 +71,15 @@ fn offset(words: [Str]) -> Offset {
     [] => Offset {}
     [x, y] => Offset { x: shift(x), y: shift(y) }
     else => fail Refusal.arguments
+  }
+}
+
+fn quarters(degrees: Str) -> Quarters {
+  match number(degrees) {
+    90 => 1
+    180 => 2
+    270 => 3
+    else => fail Refusal.number
   }
 }
 

@@ -8,4 +8,8 @@ pub table Refusal   | advice: Str {
   drawing           | "draw equal rows of '#' and '.', with '/' between them and some wood"
   outside           | "the section doesn't fit in the scanner's frame"
   too_many_sections | "the log would be longer than the carriage"
+  not_scanned       | "scan some sections first"
+  loaded            | "there is still wood on the carriage"
+  empty             | "there is no wood on the carriage"
+  clamped           | "UNCLAMP the log before moving it"
 }

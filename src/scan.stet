@@ -1,5 +1,5 @@
 // A scanned log. Every pass runs its whole length, so any piece of it is the wood in some Area.
-import ./area { Area, frame }
+import ./area { Area, frame, Side }
 import ./refusal { Refusal }
 import ./section { Section }
 import ./units { frame_size, max_sections }
@@ -69,4 +69,75 @@ pub fn Scan.cells(self) -> Int {
   claim result == @sections.sum(section => section.cells())
 
   @cells_in(frame)
+}
+
+// The smallest area that holds all of an area's wood.
+pub fn Scan.bounds(self, area: Area) -> Area {
+  claim @cells_in(result) == @cells_in(area) and area.contains(result)
+
+  var bounds = area
+  for side in Side.all {
+    invariant @cells_in(bounds) == @cells_in(area) and area.contains(bounds)
+
+    bounds = @without_air_above(bounds, side)
+  }
+
+  bounds
+}
+
+fn Scan.without_air_above(self, area: Area, up: Side) -> Area {
+  claim @cells_in(result) == @cells_in(area) and area.contains(result)
+
+  var height = area.height(up)
+  while height > 0 and @cells_in(area.layers(up, height - 1, height)) == 0 {
+    invariant 0 <= height <= area.height(up)
+    invariant @cells_in(area.layers(up, 0, height)) == @cells_in(area)
+
+    proof layers_add_up(self, area, up, 0, height - 1, height)
+    height -= 1
+  }
+
+  area.layers(up, 0, height)
+}
+
+// Dividing an area neither makes nor loses wood.
+pub proof fn layers_add_up(scan: Scan, area: Area, up: Side, low: Int, middle: Int, high: Int) {
+  require 0 <= low <= middle <= high <= area.height(up)
+  claim scan.cells_in(area.layers(up, low, high))
+    == scan.cells_in(area.layers(up, low, middle)) + scan.cells_in(area.layers(up, middle, high))
+
+  whole = area.layers(up, low, high)
+  lower = area.layers(up, low, middle)
+  match up {
+    :top => rows_add_up(scan, whole, lower.top)
+    :bottom => rows_add_up(scan, whole, lower.bottom)
+    :right => columns_add_up(scan, whole, lower.right)
+    :left => columns_add_up(scan, whole, lower.left)
+  }
+}
+
+proof fn rows_add_up(scan: Scan, area: Area, y: Int) {
+  require area.bottom <= y <= area.top
+  claim scan.cells_in(area)
+    == scan.cells_in(Area { ..area, top: y }) + scan.cells_in(Area { ..area, bottom: y })
+}
+
+proof fn columns_add_up(scan: Scan, area: Area, x: Int) {
+  require area.left <= x <= area.right
+  claim scan.cells_in(area)
+    == scan.cells_in(Area { ..area, right: x }) + scan.cells_in(Area { ..area, left: x })
+
+  split_rows(scan.depths[area.bottom..area.top], area.left, x, area.right)
+}
+
+proof fn split_rows(rows: [[u8; frame_size]], left: Int, x: Int, right: Int) {
+  require 0 <= left <= x <= right <= frame_size
+  claim rows.sum(row => row[left..right].sum(depth => Int(depth)))
+    == rows.sum(row => row[left..x].sum(depth => Int(depth)))
+      + rows.sum(row => row[x..right].sum(depth => Int(depth)))
+
+  if rows.last() is some(row) {
+    split_rows(rows[..rows.size - 1], left, x, right)
+    sum_join(row[left..x], row[x..right], depth => Int(depth))
+  }
 }
