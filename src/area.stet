@@ -7,6 +7,7 @@ pub data Area { left: Int, right: Int, bottom: Int, top: Int }
   where 0 <= left <= right <= frame_size and 0 <= bottom <= top <= frame_size
 
 pub const frame = Area { left: 0, right: frame_size, bottom: 0, top: frame_size }
+pub const nowhere = Area { left: 0, right: 0, bottom: 0, top: 0 }
 
 pub fn Area.has(self, x: Int, y: Int) -> Bool { @left <= x < @right and @bottom <= y < @top }
 
@@ -32,6 +33,16 @@ pub fn Area.height(self, up: Side) -> Int {
 }
 
 pub fn Area.width(self, up: Side) -> Int { @height(up.turned(3)) }
+
+// The number of layers that are under a cell.
+pub spec fn Area.level(self, up: Side, x: Int, y: Int) -> Int {
+  match up {
+    :top => y - @bottom
+    :bottom => @top - 1 - y
+    :right => x - @left
+    :left => @right - 1 - x
+  }
+}
 
 // The part that's between two heights above the bed.
 pub fn Area.layers(self, up: Side, from: Int, to: Int) -> Area {

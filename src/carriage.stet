@@ -1,5 +1,5 @@
 // The carriage, with its log, clamps and blade. Heights are in cells above the bed.
-import ./area { Area, frame, Quarters, Side }
+import ./area { Area, frame, nowhere, Quarters, Side }
 import ./refusal { Refusal }
 import ./scan { Scan }
 import ./units { frame_size }
@@ -18,7 +18,20 @@ pub type Carriage {
   pub readonly clamp: ClampHeight? = none,
   // The height of the blade's underside, which is the thickness that a pass leaves on the bed.
   pub readonly blade: BladeHeight = frame_size,
+  sawdust: Int = 0,
+  offcuts: Int = 0,
 }
+  // **No wood is made or lost.**
+  claim @sawdust + @offcuts + @log.cells_in(@wood) == @log.cells_in(frame)
+  claim @sawdust >= 0 and @offcuts >= 0
+
+// Where the cells of the last log that was loaded are now.
+pub data Tally { log: Int, sawdust: Int, offcuts: Int, remaining: Int }
+
+// The wood that came off the carriage in one go.
+pub data Piece { area: Area, offcuts: Int }
+
+pub data Pass { kerf: Area, sawdust: Int, piece: Piece }
 
 pub fn Carriage.new() -> Carriage { Carriage.holding(Scan()) }
 
@@ -30,6 +43,14 @@ fn Carriage.holding(take log: Scan) -> Carriage {
 pub fn Carriage.height(self) -> Int { @wood.height(@up) }
 pub fn Carriage.width(self) -> Int { @wood.width(@up) }
 pub fn Carriage.is_empty(self) -> Bool { @height() == 0 }
+
+pub fn Carriage.tally(self) -> Tally {
+  claim result.sawdust + result.offcuts + result.remaining == result.log
+  claim result.log == @log.sections.sum(section => section.cells())
+  claim result.sawdust >= 0 and result.offcuts >= 0 and result.remaining >= 0
+
+  Tally { log: @log.cells(), sawdust: @sawdust, offcuts: @offcuts, remaining: @log.cells_in(@wood) }
+}
 
 pub fn Carriage.load(edit self, log: Scan) {
   claim succeeds == (old @is_empty() and log.length() > 0)
@@ -58,6 +79,56 @@ pub fn Carriage.turn(edit self, quarters: Quarters) {
 }
 
 pub fn Carriage.set_blade(edit self, height: BladeHeight) { @blade = height }
+
+// Runs the blade along the log. It turns one layer into sawdust, and all that's above comes off.
+pub fn Carriage.saw(edit self) -> Pass {
+  // **The blade clears the clamps and the bed,** and no pass that would clear them is refused.
+  claim succeeds == (not old @is_empty() and old @clamp is some(tips) and old @blade > tips)
+  claim if fails { self == old self }
+
+  // Nothing is cut from the layer on the bed, or from the wood that the clamps are holding.
+  claim if succeeds {
+    every x: Int, y: Int {
+      if result.kerf.has(x, y) or result.piece.area.has(x, y) {
+        level = (old @wood).level(old @up, x, y)
+        level > 0 and old @clamp is some(tips) and level > tips
+      }
+    }
+  }
+
+  if @is_empty() { fail Refusal.empty }
+  tips = @clamp else fail Refusal.unclamped
+  if @blade == 0 { fail Refusal.hits_bed }
+  if @blade <= tips { fail Refusal.hits_clamp }
+
+  // A blade that's above the wood runs through the air.
+  height = @height()
+  kerf_bottom = min(@blade, height)
+  kerf_top = min(@blade + 1, height)
+  proof scan.layers_add_up(@log, @wood, @up, 0, kerf_bottom, height)
+  proof scan.layers_add_up(@log, @wood, @up, kerf_bottom, kerf_top, height)
+
+  kerf = @wood.layers(@up, kerf_bottom, kerf_top)
+  sawdust = @log.cells_in(kerf)
+  above = @log.bounds(@wood.layers(@up, kerf_top, height))
+  piece = Piece { area: above, offcuts: @log.cells_in(above) }
+  @wood = @log.bounds(@wood.layers(@up, 0, kerf_bottom))
+  @sawdust += sawdust
+  @offcuts += piece.offcuts
+  Pass { kerf, sawdust, piece }
+}
+
+// Lifts off all the wood that remains.
+pub fn Carriage.unload(edit self) -> Piece {
+  claim succeeds == (not old @is_empty() and old @clamp is none)
+  claim if succeeds { @is_empty() } else { self == old self }
+
+  @check_movable()
+  piece = Piece { area: @wood, offcuts: @log.cells_in(@wood) }
+  @wood = nowhere
+  @offcuts += piece.offcuts
+  piece
+}
 
 fn Carriage.check_movable(self) {
   if @is_empty() { fail Refusal.empty }

@@ -1,6 +1,6 @@
 // Carries out one console's commands, and words the replies. A reply is any number of lines of
 // detail, and then one line that begins with OK or ERR.
-import ./carriage { Carriage }
+import ./carriage { Carriage, Tally }
 import ./mill { Mill }
 import ./orders { OrderBook }
 import ./protocol { Command, Verb }
@@ -37,10 +37,12 @@ pub fn Session.run(edit self, command: Command) -> Text {
       @scanner = Scan()
       status_line(@mill.carriage)
     }
-    :step(step) => {
-      @mill.obey(step)
-      status_line(@mill.carriage)
+    :step(step) => match @mill.obey(step) {
+      :adjusted => status_line(@mill.carriage)
+      :sawn(pass) => "OK sawdust={pass.sawdust} offcuts={pass.piece.offcuts}\n"
+      :unloaded(piece) => "OK sawdust=0 offcuts={piece.offcuts}\n"
     }
+    :tally => tally_line(@mill.carriage.tally())
     :status => status_line(@mill.carriage)
     :help => Verb.all.map(verb => "HELP {verb.usage}\n").join("") + "OK\n"
     :quit => "OK\n"
@@ -58,6 +60,11 @@ fn status_line(carriage: Carriage) -> Text {
   clamp = if carriage.clamp is some(height) { "{height}" } else { "open" }
   wood = "height={carriage.height()} width={carriage.width()} turned={90 * Int(carriage.up)}"
   "OK {wood} clamp={clamp} blade={carriage.blade}\n"
+}
+
+fn tally_line(tally: Tally) -> Text {
+  gone = "sawdust={tally.sawdust} offcuts={tally.offcuts}"
+  "OK log={tally.log} {gone} remaining={tally.remaining}\n"
 }
 
 fn order_lines(book: OrderBook) -> Text {

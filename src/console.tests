@@ -93,3 +93,37 @@ test "heights and angles are checked" {
   command = each("CLAMP 1", "CLAMP 181", "BLADE -1", "BLADE 181", "TURN 45", "TURN 360")
   expect ask("OVAL 10 6; LOAD; {command}") == "ERR number"
 }
+
+// Its rows have 2, 4, 6, 6, 4 and 2 cells.
+const diamond = "DRAW ..##../.####./######/######/.####./..##.."
+
+test "a pass makes one layer of sawdust, and takes off what's above it" {
+  var session = Session()
+  expect session.ask("{diamond}; LOAD; CLAMP 2; BLADE 4; SAW") == "OK sawdust=4 offcuts=2"
+  expect session.ask("TALLY") == "OK log=24 sawdust=4 offcuts=2 remaining=18"
+  expect session.ask("UNLOAD") == "ERR clamped"
+  expect session.ask("UNCLAMP; UNLOAD; TALLY") == "OK log=24 sawdust=4 offcuts=20 remaining=0"
+  expect session.ask("OVAL 2 2; LOAD; TALLY") == "OK log=4 sawdust=0 offcuts=0 remaining=4"
+}
+
+test "a pass has to clear the bed and the clamps" {
+  var session = Session()
+  expect session.ask("SAW") == "ERR empty"
+  expect session.ask("{diamond}; LOAD; BLADE 4; SAW") == "ERR unclamped"
+  expect session.ask("CLAMP 3; BLADE 0; SAW") == "ERR hits_bed"
+  expect session.ask("BLADE {each(1..=3)}; SAW") == "ERR hits_clamp"
+  expect session.ask("TALLY") == "OK log=24 sawdust=0 offcuts=0 remaining=24"
+  expect session.ask("BLADE 4; SAW") == "OK sawdust=4 offcuts=2"
+}
+
+test "a pass above the wood cuts nothing, but can still hit a clamp" {
+  expect ask("{diamond}; LOAD; CLAMP 2; BLADE {each(6, 180)}; SAW") == "OK sawdust=0 offcuts=0"
+  expect ask("{diamond}; LOAD; CLAMP 9; BLADE 8; SAW") == "ERR hits_clamp"
+}
+
+test "a turn is clockwise, and the wood settles on the bed" {
+  var session = Session()
+  _ = session.ask("DRAW #..../#..../#..../#..../##### 40 -30; LOAD; TURN 90")
+  expect session.ask("CLAMP 2; BLADE 4; SAW") == "OK sawdust=5 offcuts=0"
+  expect session.ask("UNCLAMP; TURN 90") == "OK height=1 width=4 turned=180 clamp=open blade=4"
+}

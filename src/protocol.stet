@@ -18,6 +18,7 @@ pub type Command =
   | load
   | step(Step)
   | status
+  | tally
   | help
   | quit
 
@@ -35,6 +36,9 @@ pub table Verb | usage: Str {
   turn         | "TURN 90|180|270"
   blade        | "BLADE height"
   status       | "STATUS"
+  saw          | "SAW"
+  unload       | "UNLOAD"
+  tally        | "TALLY"
   help         | "HELP"
   quit         | "QUIT"
 }
@@ -60,6 +64,9 @@ pub fn parse(line: [u8]) -> Command {
     (:turn, [degrees]) => :step(:turn(quarters(degrees)))
     (:blade, [height]) => :step(:blade(BladeHeight.of(number(height)) else fail Refusal.number))
     (:status, []) => :status
+    (:saw, []) => :step(:saw)
+    (:unload, []) => :step(:unload)
+    (:tally, []) => :tally
     (:help, []) => :help
     (:quit, []) => :quit
     else => fail Refusal.arguments

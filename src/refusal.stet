@@ -12,4 +12,7 @@ pub table Refusal   | advice: Str {
   loaded            | "there is still wood on the carriage"
   empty             | "there is no wood on the carriage"
   clamped           | "UNCLAMP the log before moving it"
+  unclamped         | "CLAMP the log before sawing it"
+  hits_bed          | "the blade would hit the bed"
+  hits_clamp        | "the blade would hit a clamp"
 }

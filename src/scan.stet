@@ -62,6 +62,8 @@ spec fn total(depths: [[u8; frame_size]]) -> Int { depths.sum(row => row.sum(dep
 
 // The cells of wood in an area, over the log's whole length.
 pub fn Scan.cells_in(self, area: Area) -> Int {
+  claim result >= 0
+
   @depths[area.bottom..area.top].sum(row => row[area.left..area.right].sum(depth => Int(depth)))
 }
 
