@@ -1,6 +1,7 @@
 // Carries out one console's commands, and words the replies. A reply is any number of lines of
 // detail, and then one line that begins with OK or ERR.
-import ./carriage { Carriage, Tally }
+import ./carriage { Carriage, Pass, Tally }
+import ./feed
 import ./mill { Mill }
 import ./orders { OrderBook }
 import ./protocol { Command, Verb }
@@ -39,7 +40,7 @@ pub fn Session.run(edit self, command: Command) -> Text {
     }
     :step(step) => match @mill.obey(step) {
       :adjusted => status_line(@mill.carriage)
-      :sawn(pass) => "OK sawdust={pass.sawdust} offcuts={pass.piece.offcuts}\n"
+      :sawn(pass) => pass_lines(@mill.carriage.log, pass)
       :unloaded(piece) => "OK sawdust=0 offcuts={piece.offcuts}\n"
     }
     :tally => tally_line(@mill.carriage.tally())
@@ -60,6 +61,12 @@ fn status_line(carriage: Carriage) -> Text {
   clamp = if carriage.clamp is some(height) { "{height}" } else { "open" }
   wood = "height={carriage.height()} width={carriage.width()} turned={90 * Int(carriage.up)}"
   "OK {wood} clamp={clamp} blade={carriage.blade}\n"
+}
+
+fn pass_lines(log: Scan, pass: Pass) -> Text {
+  speeds = feed.speeds(log, pass.kerf)
+  waste = "sawdust={pass.sawdust} offcuts={pass.piece.offcuts}"
+  "FEED {speeds.map(speed => "{speed}").join(" ")}\nOK {waste} ms={feed.milliseconds(speeds)}\n"
 }
 
 fn tally_line(tally: Tally) -> Text {

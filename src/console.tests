@@ -99,7 +99,8 @@ const diamond = "DRAW ..##../.####./######/######/.####./..##.."
 
 test "a pass makes one layer of sawdust, and takes off what's above it" {
   var session = Session()
-  expect session.ask("{diamond}; LOAD; CLAMP 2; BLADE 4; SAW") == "OK sawdust=4 offcuts=2"
+  expect session.ask("{diamond}; LOAD; CLAMP 2; BLADE 4; SAW")
+    == "FEED 400\nOK sawdust=4 offcuts=2 ms=250"
   expect session.ask("TALLY") == "OK log=24 sawdust=4 offcuts=2 remaining=18"
   expect session.ask("UNLOAD") == "ERR clamped"
   expect session.ask("UNCLAMP; UNLOAD; TALLY") == "OK log=24 sawdust=4 offcuts=20 remaining=0"
@@ -113,17 +114,32 @@ test "a pass has to clear the bed and the clamps" {
   expect session.ask("CLAMP 3; BLADE 0; SAW") == "ERR hits_bed"
   expect session.ask("BLADE {each(1..=3)}; SAW") == "ERR hits_clamp"
   expect session.ask("TALLY") == "OK log=24 sawdust=0 offcuts=0 remaining=24"
-  expect session.ask("BLADE 4; SAW") == "OK sawdust=4 offcuts=2"
+  expect session.ask("BLADE 4; SAW") == "FEED 400\nOK sawdust=4 offcuts=2 ms=250"
 }
 
 test "a pass above the wood cuts nothing, but can still hit a clamp" {
-  expect ask("{diamond}; LOAD; CLAMP 2; BLADE {each(6, 180)}; SAW") == "OK sawdust=0 offcuts=0"
+  expect ask("{diamond}; LOAD; CLAMP 2; BLADE {each(6, 180)}; SAW")
+    == "FEED 400\nOK sawdust=0 offcuts=0 ms=250"
   expect ask("{diamond}; LOAD; CLAMP 9; BLADE 8; SAW") == "ERR hits_clamp"
 }
 
 test "a turn is clockwise, and the wood settles on the bed" {
   var session = Session()
   _ = session.ask("DRAW #..../#..../#..../#..../##### 40 -30; LOAD; TURN 90")
-  expect session.ask("CLAMP 2; BLADE 4; SAW") == "OK sawdust=5 offcuts=0"
+  expect session.ask("CLAMP 2; BLADE 4; SAW") == "FEED 400\nOK sawdust=5 offcuts=0 ms=250"
   expect session.ask("UNCLAMP; TURN 90") == "OK height=1 width=4 turned=180 clamp=open blade=4"
+}
+
+test "the feed slows where the cut is wider than 30 cells" {
+  expect ask(
+    "OVAL 180 7; OVAL 60 7; OVAL 31 7; OVAL 30 7; OVAL 9 1 0 3; LOAD; CLAMP 2; BLADE 3; SAW"
+  ).lines()[0] == "FEED 66 200 387 400 400"
+}
+
+test "a pass takes as long as its sections do, and a hollow doesn't slow it" {
+  solid = "#".repeat(60)
+  hollow = "#" + ".".repeat(58) + "#"
+  base = "{solid}/{solid}/{solid}"
+  expect ask("DRAW {solid}/{base}; DRAW {hollow}/{base}; LOAD; CLAMP 2; BLADE 3; SAW")
+    == "FEED 200 400\nOK sawdust=62 offcuts=0 ms=750"
 }

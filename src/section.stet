@@ -1,4 +1,5 @@
 // One cross section of a log, and the ways that a console can describe it.
+import ./area { Area }
 import ./refusal { Refusal }
 import ./units { frame_size, Length, Span }
 
@@ -10,6 +11,10 @@ pub data Offset { x: Shift = 0, y: Shift = 0 }
 pub type Shift = Int where -frame_size <= it <= frame_size
 
 pub fn Section.cells(self) -> Int { @rows.sum(row => row.count(is_wood => is_wood)) }
+
+pub fn Section.cells_in(self, area: Area) -> Int {
+  @rows[area.bottom..area.top].sum(row => row[area.left..area.right].count(is_wood => is_wood))
+}
 
 // A cell is wood if its center is inside the ellipse.
 pub fn oval(width: Span, height: Span, offset: Offset = Offset {}) -> Section {
