@@ -15,6 +15,14 @@ pub fn Area.contains(self, other: Area) -> Bool {
   @left <= other.left and other.right <= @right and @bottom <= other.bottom and other.top <= @top
 }
 
+pub fn Area.is_apart_from(self, other: Area) -> Bool {
+  claim if result {
+    every x: Int, y: Int { not (@has(x, y) and other.has(x, y)) }
+  }
+
+  @right <= other.left or other.right <= @left or @top <= other.bottom or other.top <= @bottom
+}
+
 // The frame's sides, in the order that they come up as the log is turned clockwise.
 pub type Side = top | left | bottom | right
 

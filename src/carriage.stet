@@ -1,5 +1,6 @@
 // The carriage, with its log, clamps and blade. Heights are in cells above the bed.
 import ./area { Area, frame, nowhere, Quarters, Side }
+import ./edger { Board, Piece }
 import ./refusal { Refusal }
 import ./scan { Scan }
 import ./units { frame_size }
@@ -18,18 +19,20 @@ pub type Carriage {
   pub readonly clamp: ClampHeight? = none,
   // The height of the blade's underside, which is the thickness that a pass leaves on the bed.
   pub readonly blade: BladeHeight = frame_size,
+  pub readonly boards: List<Board> = [],
   sawdust: Int = 0,
   offcuts: Int = 0,
 }
   // **No wood is made or lost.**
-  claim @sawdust + @offcuts + @log.cells_in(@wood) == @log.cells_in(frame)
+  claim @boards.sum(board => board.size.cells()) + @sawdust + @offcuts + @log.cells_in(@wood)
+    == @log.cells_in(frame)
   claim @sawdust >= 0 and @offcuts >= 0
+  // **Every board is really there, and no wood is handed out twice.**
+  claim every board in @boards { board.is_sound(@log) and board.area.is_apart_from(@wood) }
+  claim every i in 0..@boards.size, j in 0..i { @boards[i].area.is_apart_from(@boards[j].area) }
 
 // Where the cells of the last log that was loaded are now.
-pub data Tally { log: Int, sawdust: Int, offcuts: Int, remaining: Int }
-
-// The wood that came off the carriage in one go.
-pub data Piece { area: Area, offcuts: Int }
+pub data Tally { log: Int, boards: Int, sawdust: Int, offcuts: Int, remaining: Int }
 
 pub data Pass { kerf: Area, sawdust: Int, piece: Piece }
 
@@ -45,11 +48,17 @@ pub fn Carriage.width(self) -> Int { @wood.width(@up) }
 pub fn Carriage.is_empty(self) -> Bool { @height() == 0 }
 
 pub fn Carriage.tally(self) -> Tally {
-  claim result.sawdust + result.offcuts + result.remaining == result.log
+  claim result.boards + result.sawdust + result.offcuts + result.remaining == result.log
   claim result.log == @log.sections.sum(section => section.cells())
   claim result.sawdust >= 0 and result.offcuts >= 0 and result.remaining >= 0
 
-  Tally { log: @log.cells(), sawdust: @sawdust, offcuts: @offcuts, remaining: @log.cells_in(@wood) }
+  Tally {
+    log: @log.cells(),
+    boards: @boards.sum(board => board.size.cells()),
+    sawdust: @sawdust,
+    offcuts: @offcuts,
+    remaining: @log.cells_in(@wood),
+  }
 }
 
 pub fn Carriage.load(edit self, log: Scan) {
@@ -86,6 +95,8 @@ pub fn Carriage.saw(edit self) -> Pass {
   claim succeeds == (not old @is_empty() and old @clamp is some(tips) and old @blade > tips)
   claim if fails { self == old self }
 
+  claim if succeeds { @log == old @log and @gained(result.piece, old @boards) }
+
   // Nothing is cut from the layer on the bed, or from the wood that the clamps are holding.
   claim if succeeds {
     every x: Int, y: Int {
@@ -110,11 +121,11 @@ pub fn Carriage.saw(edit self) -> Pass {
 
   kerf = @wood.layers(@up, kerf_bottom, kerf_top)
   sawdust = @log.cells_in(kerf)
-  above = @log.bounds(@wood.layers(@up, kerf_top, height))
-  piece = Piece { area: above, offcuts: @log.cells_in(above) }
+  piece = edger.edge(@log, @log.bounds(@wood.layers(@up, kerf_top, height)), @up)
   @wood = @log.bounds(@wood.layers(@up, 0, kerf_bottom))
   @sawdust += sawdust
   @offcuts += piece.offcuts
+  if piece.board is some(board) { @boards.push(board) }
   Pass { kerf, sawdust, piece }
 }
 
@@ -122,12 +133,19 @@ pub fn Carriage.saw(edit self) -> Pass {
 pub fn Carriage.unload(edit self) -> Piece {
   claim succeeds == (not old @is_empty() and old @clamp is none)
   claim if succeeds { @is_empty() } else { self == old self }
+  claim if succeeds { @log == old @log and @gained(result, old @boards) }
 
   @check_movable()
-  piece = Piece { area: @wood, offcuts: @log.cells_in(@wood) }
+  piece = edger.edge(@log, @wood, @up)
   @wood = nowhere
   @offcuts += piece.offcuts
+  if piece.board is some(board) { @boards.push(board) }
   piece
+}
+
+// The board that was reported, if any, is the one that was added to the log's boards.
+pub spec fn Carriage.gained(self, piece: Piece, before: [Board]) -> Bool {
+  if piece.board is some(board) { @boards == before + [board] } else { @boards == before }
 }
 
 fn Carriage.check_movable(self) {

@@ -1,6 +1,7 @@
 // Carries out one console's commands, and words the replies. A reply is any number of lines of
 // detail, and then one line that begins with OK or ERR.
 import ./carriage { Carriage, Pass, Tally }
+import ./edger { Piece }
 import ./feed
 import ./mill { Mill }
 import ./orders { OrderBook }
@@ -41,7 +42,7 @@ pub fn Session.run(edit self, command: Command) -> Text {
     :step(step) => match @mill.obey(step) {
       :adjusted => status_line(@mill.carriage)
       :sawn(pass) => pass_lines(@mill.carriage.log, pass)
-      :unloaded(piece) => "OK sawdust=0 offcuts={piece.offcuts}\n"
+      :unloaded(piece) => "{board_line(piece)}OK sawdust=0 offcuts={piece.offcuts}\n"
     }
     :tally => tally_line(@mill.carriage.tally())
     :status => status_line(@mill.carriage)
@@ -66,11 +67,17 @@ fn status_line(carriage: Carriage) -> Text {
 fn pass_lines(log: Scan, pass: Pass) -> Text {
   speeds = feed.speeds(log, pass.kerf)
   waste = "sawdust={pass.sawdust} offcuts={pass.piece.offcuts}"
-  "FEED {speeds.map(speed => "{speed}").join(" ")}\nOK {waste} ms={feed.milliseconds(speeds)}\n"
+  feed_line = "FEED {speeds.map(speed => "{speed}").join(" ")}\n"
+  "{feed_line}{board_line(pass.piece)}OK {waste} ms={feed.milliseconds(speeds)}\n"
+}
+
+fn board_line(piece: Piece) -> Text {
+  board = piece.board else return ""
+  "BOARD size={board.size} cells={board.size.cells()}\n"
 }
 
 fn tally_line(tally: Tally) -> Text {
-  gone = "sawdust={tally.sawdust} offcuts={tally.offcuts}"
+  gone = "boards={tally.boards} sawdust={tally.sawdust} offcuts={tally.offcuts}"
   "OK log={tally.log} {gone} remaining={tally.remaining}\n"
 }
 

@@ -100,11 +100,12 @@ const diamond = "DRAW ..##../.####./######/######/.####./..##.."
 test "a pass makes one layer of sawdust, and takes off what's above it" {
   var session = Session()
   expect session.ask("{diamond}; LOAD; CLAMP 2; BLADE 4; SAW")
-    == "FEED 400\nOK sawdust=4 offcuts=2 ms=250"
-  expect session.ask("TALLY") == "OK log=24 sawdust=4 offcuts=2 remaining=18"
+    == "FEED 400\nBOARD size=1x2x1 cells=2\nOK sawdust=4 offcuts=0 ms=250"
+  expect session.ask("TALLY") == "OK log=24 boards=2 sawdust=4 offcuts=0 remaining=18"
   expect session.ask("UNLOAD") == "ERR clamped"
-  expect session.ask("UNCLAMP; UNLOAD; TALLY") == "OK log=24 sawdust=4 offcuts=20 remaining=0"
-  expect session.ask("OVAL 2 2; LOAD; TALLY") == "OK log=4 sawdust=0 offcuts=0 remaining=4"
+  expect session.ask("UNCLAMP; UNLOAD; TALLY")
+    == "OK log=24 boards=10 sawdust=4 offcuts=10 remaining=0"
+  expect session.ask("OVAL 2 2; LOAD; TALLY") == "OK log=4 boards=0 sawdust=0 offcuts=0 remaining=4"
 }
 
 test "a pass has to clear the bed and the clamps" {
@@ -113,8 +114,9 @@ test "a pass has to clear the bed and the clamps" {
   expect session.ask("{diamond}; LOAD; BLADE 4; SAW") == "ERR unclamped"
   expect session.ask("CLAMP 3; BLADE 0; SAW") == "ERR hits_bed"
   expect session.ask("BLADE {each(1..=3)}; SAW") == "ERR hits_clamp"
-  expect session.ask("TALLY") == "OK log=24 sawdust=0 offcuts=0 remaining=24"
-  expect session.ask("BLADE 4; SAW") == "FEED 400\nOK sawdust=4 offcuts=2 ms=250"
+  expect session.ask("TALLY") == "OK log=24 boards=0 sawdust=0 offcuts=0 remaining=24"
+  expect session.ask("BLADE 4; SAW")
+    == "FEED 400\nBOARD size=1x2x1 cells=2\nOK sawdust=4 offcuts=0 ms=250"
 }
 
 test "a pass above the wood cuts nothing, but can still hit a clamp" {
@@ -142,4 +144,23 @@ test "a pass takes as long as its sections do, and a hollow doesn't slow it" {
   base = "{solid}/{solid}/{solid}"
   expect ask("DRAW {solid}/{base}; DRAW {hollow}/{base}; LOAD; CLAMP 2; BLADE 3; SAW")
     == "FEED 200 400\nOK sawdust=62 offcuts=0 ms=750"
+}
+
+test "a board is as wide as the narrowest place along it" {
+  expect ask("DRAW ######/######; DRAW .#####/#####.; DRAW ######/######; LOAD; UNLOAD")
+    == "BOARD size=2x4x3 cells=24\nOK sawdust=0 offcuts=10"
+}
+
+test "a crooked piece is narrower than any of its sections" {
+  expect ask("DRAW ######; DRAW ###### 4 0; LOAD; UNLOAD")
+    == "BOARD size=1x2x2 cells=4\nOK sawdust=0 offcuts=8"
+}
+
+test "a board is taken from the wider side of a hole" {
+  expect ask("DRAW #######/#######/#######; DRAW #######/##.####/#######; LOAD; UNLOAD")
+    == "BOARD size=3x4x2 cells=24\nOK sawdust=0 offcuts=17"
+}
+
+test "a slab that tapers away is all offcuts" {
+  expect not ask("TAPER 20 16 5; LOAD; CLAMP 2; BLADE 15; SAW").contains("BOARD")
 }

@@ -1,6 +1,7 @@
 // The whole mill, and the steps that a sawyer can take with it.
 import ./area { Quarters }
-import ./carriage { BladeHeight, Carriage, ClampHeight, Pass, Piece }
+import ./carriage { BladeHeight, Carriage, ClampHeight, Pass }
+import ./edger { Piece }
 import ./orders { OrderBook }
 
 pub data Mill { carriage: Carriage = Carriage(), book: OrderBook = OrderBook() }

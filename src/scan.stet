@@ -73,6 +73,19 @@ pub fn Scan.cells(self) -> Int {
   @cells_in(frame)
 }
 
+pub spec fn Scan.is_all_wood(self, area: Area) -> Bool {
+  every section in @sections, y in area.bottom..area.top, x in area.left..area.right {
+    section.rows[y][x]
+  }
+}
+
+// Whether an area is all wood, from one end of the log to the other.
+pub fn Scan.is_solid(self, area: Area) -> Bool {
+  claim result == @is_all_wood(area)
+
+  every y in area.bottom..area.top, x in area.left..area.right { @depths[y][x] == @sections.size }
+}
+
 // The smallest area that holds all of an area's wood.
 pub fn Scan.bounds(self, area: Area) -> Area {
   claim @cells_in(result) == @cells_in(area) and area.contains(result)
@@ -116,6 +129,45 @@ pub proof fn layers_add_up(scan: Scan, area: Area, up: Side, low: Int, middle: I
     :right => columns_add_up(scan, whole, lower.right)
     :left => columns_add_up(scan, whole, lower.left)
   }
+}
+
+pub proof fn solid_layers_stack(scan: Scan, area: Area, up: Side, from: Int, to: Int) {
+  require 0 <= from <= to <= area.height(up)
+  require every at in from..to { scan.is_all_wood(area.layers(up, at, at + 1)) }
+  claim scan.is_all_wood(area.layers(up, from, to))
+
+  if from < to {
+    solid_layers_stack(scan, area, up, from, to - 1)
+    prove scan.is_all_wood(area.layers(up, to - 1, to))
+  }
+}
+
+pub proof fn solid_wood_fills_its_box(scan: Scan, area: Area) {
+  require scan.is_all_wood(area)
+  claim scan.cells_in(area) == (area.top - area.bottom) * (area.right - area.left) * scan.length()
+
+  row_cells = (area.right - area.left) * scan.length()
+  prove every y in area.bottom..area.top, x in area.left..area.right {
+    scan.depths[y][x] == scan.length()
+  }
+
+  prove every y in area.bottom..area.top {
+    scan.depths[y][area.left..area.right].sum(depth => Int(depth)) == row_cells
+  } by {
+    sum_bounds(
+      scan.depths[y][area.left..area.right],
+      depth => Int(depth),
+      scan.length(),
+      scan.length(),
+    )
+  }
+
+  sum_bounds(
+    scan.depths[area.bottom..area.top],
+    row => row[area.left..area.right].sum(depth => Int(depth)),
+    row_cells,
+    row_cells,
+  )
 }
 
 proof fn rows_add_up(scan: Scan, area: Area, y: Int) {

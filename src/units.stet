@@ -9,6 +9,8 @@ pub type Length = Int where 1 <= it <= max_sections
 // The size of a board. Its length is in sections.
 pub data Dimensions { thickness: Span, width: Span, length: Length }
 
+pub fn Dimensions.cells(self) -> Int { @thickness * @width * @length }
+
 pub Dimensions is Shown {
   fn text(self) -> Text { "{@thickness}x{@width}x{@length}" }
 }

@@ -1,0 +1,72 @@
+// Measures each piece that leaves the carriage, and trims its edges to leave a board.
+import ./area { Area, Side }
+import ./scan { Scan }
+import ./units { Dimensions }
+
+pub data Board { area: Area, size: Dimensions }
+
+// The wood that came off the carriage in one go.
+pub data Piece { area: Area, board: Board?, offcuts: Int }
+
+// The board is really there: its area has its size, and is all wood in every section of the log.
+pub spec fn Board.is_sound(self, log: Scan) -> Bool {
+  sides = (@area.top - @area.bottom, @area.right - @area.left)
+  (sides == (@size.thickness, @size.width) or sides == (@size.width, @size.thickness))
+    and @size.length == log.sections.size
+    and log.is_all_wood(@area)
+}
+
+// A board keeps its piece's whole thickness and length, since only the edges can be trimmed. So a
+// slab with a round back is all offcuts.
+pub fn edge(log: Scan, area: Area, up: Side) -> Piece {
+  claim result.area == area and result.offcuts >= 0
+  claim if result.board is some(board) {
+    board.is_sound(log)
+      and area.contains(board.area)
+      and board.size.cells() + result.offcuts == log.cells_in(area)
+  } else {
+    result.offcuts == log.cells_in(area)
+  }
+
+  thickness = area.height(up)
+  width = area.width(up)
+  run = longest_run(List.filled_by(width, at => log.is_solid(area.columns(up, at, at + 1))))
+  if thickness == 0 or log.length() == 0 or run.from == run.to {
+    return Piece { area, board: none, offcuts: log.cells_in(area) }
+  }
+
+  board = Board {
+    area: area.columns(up, run.from, run.to),
+    size: Dimensions { thickness, width: run.to - run.from, length: log.length() },
+  }
+
+  proof scan.layers_add_up(log, area, up.turned(3), 0, run.from, width)
+  proof scan.layers_add_up(log, area, up.turned(3), run.from, run.to, width)
+  proof scan.solid_layers_stack(log, area, up.turned(3), run.from, run.to)
+  proof scan.solid_wood_fills_its_box(log, board.area)
+  left_edge = area.columns(up, 0, run.from)
+  right_edge = area.columns(up, run.to, width)
+  Piece { area, board, offcuts: log.cells_in(left_edge) + log.cells_in(right_edge) }
+}
+
+data Run { from: Int, to: Int }
+
+// The longest stretch that's all true, or the first of them if there's a tie.
+fn longest_run(flags: [Bool]) -> Run {
+  claim 0 <= result.from <= result.to <= flags.size
+  claim every at in result.from..result.to { flags[at] }
+
+  var best = Run { from: 0, to: 0 }, from = 0
+  for at, flag in flags {
+    invariant 0 <= from <= at and every i in from..at { flags[i] }
+    invariant 0 <= best.from <= best.to <= at and every i in best.from..best.to { flags[i] }
+
+    if not flag {
+      from = at + 1
+    } else if at + 1 - from > best.to - best.from {
+      best = Run { from, to: at + 1 }
+    }
+  }
+
+  best
+}
