@@ -1,9 +1,8 @@
 // Carries out one console's commands, and words the replies. A reply is any number of lines of
 // detail, and then one line that begins with OK or ERR.
-import ./carriage { Carriage, Pass, Tally }
-import ./edger { Piece }
+import ./carriage { Carriage, Tally }
 import ./feed
-import ./mill { Mill }
+import ./mill { Mill, Outcome }
 import ./orders { OrderBook }
 import ./protocol { Command, Verb }
 import ./refusal { Refusal }
@@ -39,10 +38,9 @@ pub fn Session.run(edit self, command: Command) -> Text {
       @scanner = Scan()
       status_line(@mill.carriage)
     }
-    :step(step) => match @mill.obey(step) {
-      :adjusted => status_line(@mill.carriage)
-      :sawn(pass) => pass_lines(@mill.carriage.log, pass)
-      :unloaded(piece) => "{board_line(piece)}OK sawdust=0 offcuts={piece.offcuts}\n"
+    :step(step) => {
+      outcome = @mill.obey(step)
+      outcome_lines(@mill.carriage, outcome)
     }
     :tally => tally_line(@mill.carriage.tally())
     :status => status_line(@mill.carriage)
@@ -64,16 +62,23 @@ fn status_line(carriage: Carriage) -> Text {
   "OK {wood} clamp={clamp} blade={carriage.blade}\n"
 }
 
-fn pass_lines(log: Scan, pass: Pass) -> Text {
-  speeds = feed.speeds(log, pass.kerf)
-  waste = "sawdust={pass.sawdust} offcuts={pass.piece.offcuts}"
-  feed_line = "FEED {speeds.map(speed => "{speed}").join(" ")}\n"
-  "{feed_line}{board_line(pass.piece)}OK {waste} ms={feed.milliseconds(speeds)}\n"
+fn outcome_lines(carriage: Carriage, outcome: Outcome) -> Text {
+  match outcome {
+    :adjusted => status_line(carriage)
+    :sawn(pass, _) => {
+      speeds = feed.speeds(carriage.log, pass.kerf)
+      waste = "sawdust={pass.sawdust} offcuts={pass.piece.offcuts}"
+      feed_line = "FEED {speeds.map(speed => "{speed}").join(" ")}\n"
+      "{feed_line}{board_line(outcome)}OK {waste} ms={feed.milliseconds(speeds)}\n"
+    }
+    :unloaded(piece, _) => "{board_line(outcome)}OK sawdust=0 offcuts={piece.offcuts}\n"
+  }
 }
 
-fn board_line(piece: Piece) -> Text {
-  board = piece.board else return ""
-  "BOARD size={board.size} cells={board.size.cells()}\n"
+fn board_line(outcome: Outcome) -> Text {
+  board = outcome.board() else return ""
+  order = if outcome.filled() is some(filled) { "{filled.id}" } else { "none" }
+  "BOARD size={board.size} cells={board.size.cells()} order={order}\n"
 }
 
 fn tally_line(tally: Tally) -> Text {

@@ -100,7 +100,7 @@ const diamond = "DRAW ..##../.####./######/######/.####./..##.."
 test "a pass makes one layer of sawdust, and takes off what's above it" {
   var session = Session()
   expect session.ask("{diamond}; LOAD; CLAMP 2; BLADE 4; SAW")
-    == "FEED 400\nBOARD size=1x2x1 cells=2\nOK sawdust=4 offcuts=0 ms=250"
+    == "FEED 400\nBOARD size=1x2x1 cells=2 order=none\nOK sawdust=4 offcuts=0 ms=250"
   expect session.ask("TALLY") == "OK log=24 boards=2 sawdust=4 offcuts=0 remaining=18"
   expect session.ask("UNLOAD") == "ERR clamped"
   expect session.ask("UNCLAMP; UNLOAD; TALLY")
@@ -116,7 +116,7 @@ test "a pass has to clear the bed and the clamps" {
   expect session.ask("BLADE {each(1..=3)}; SAW") == "ERR hits_clamp"
   expect session.ask("TALLY") == "OK log=24 boards=0 sawdust=0 offcuts=0 remaining=24"
   expect session.ask("BLADE 4; SAW")
-    == "FEED 400\nBOARD size=1x2x1 cells=2\nOK sawdust=4 offcuts=0 ms=250"
+    == "FEED 400\nBOARD size=1x2x1 cells=2 order=none\nOK sawdust=4 offcuts=0 ms=250"
 }
 
 test "a pass above the wood cuts nothing, but can still hit a clamp" {
@@ -148,19 +148,53 @@ test "a pass takes as long as its sections do, and a hollow doesn't slow it" {
 
 test "a board is as wide as the narrowest place along it" {
   expect ask("DRAW ######/######; DRAW .#####/#####.; DRAW ######/######; LOAD; UNLOAD")
-    == "BOARD size=2x4x3 cells=24\nOK sawdust=0 offcuts=10"
+    == "BOARD size=2x4x3 cells=24 order=none\nOK sawdust=0 offcuts=10"
 }
 
 test "a crooked piece is narrower than any of its sections" {
   expect ask("DRAW ######; DRAW ###### 4 0; LOAD; UNLOAD")
-    == "BOARD size=1x2x2 cells=4\nOK sawdust=0 offcuts=8"
+    == "BOARD size=1x2x2 cells=4 order=none\nOK sawdust=0 offcuts=8"
 }
 
 test "a board is taken from the wider side of a hole" {
   expect ask("DRAW #######/#######/#######; DRAW #######/##.####/#######; LOAD; UNLOAD")
-    == "BOARD size=3x4x2 cells=24\nOK sawdust=0 offcuts=17"
+    == "BOARD size=3x4x2 cells=24 order=none\nOK sawdust=0 offcuts=17"
 }
 
 test "a slab that tapers away is all offcuts" {
   expect not ask("TAPER 20 16 5; LOAD; CLAMP 2; BLADE 15; SAW").contains("BOARD")
+}
+
+// Loads and unloads a plank that's 2 by 6 in each of 3 sections, and says which order it filled.
+fn Session.deliver_plank(edit self) -> Text {
+  plank = "DRAW ######/######"
+  @ask("{plank}; {plank}; {plank}; LOAD; UNLOAD").lines()[0].cut_text("order=").1 else ""
+}
+
+test "a board fills an order only if it's thick, wide and long enough" {
+  (size, order) = each(
+    ("2 6 3", "1"),
+    ("6 2 3", "1"),
+    ("1 1 1", "1"),
+    ("3 6 3", "none"),
+    ("2 7 3", "none"),
+    ("2 6 4", "none"),
+    ("3 3 3", "none"),
+  )
+  var session = Session()
+  _ = session.ask("ORDER 1 {size}")
+  expect session.deliver_plank() == order
+}
+
+test "one missing cell at either end or in the middle keeps a board from filling an order" {
+  var sections: List<Text> = List.filled(3, "DRAW ######/######")
+  sections[each(0..3)] = "DRAW ######/#####."
+  expect ask("ORDER 1 2 6 1; {sections.join("; ")}; LOAD; UNLOAD; ORDERS")
+    == "ORDER 1 size=2x6x1 filled=0/1\nOK"
+}
+
+test "boards go to the largest open order, then the oldest, and then are spare" {
+  var session = Session()
+  _ = session.ask("ORDER 1 1 4 3; ORDER 2 2 5 3; ORDER 1 5 2 3; ORDER 1 9 9 3")
+  for order in ["2", "2", "3", "1", "none"] { expect session.deliver_plank() == order }
 }

@@ -1,26 +1,62 @@
 // The whole mill, and the steps that a sawyer can take with it.
 import ./area { Quarters }
 import ./carriage { BladeHeight, Carriage, ClampHeight, Pass }
-import ./edger { Piece }
-import ./orders { OrderBook }
+import ./edger { Board, Piece }
+import ./orders { Order, OrderBook }
 
 pub data Mill { carriage: Carriage = Carriage(), book: OrderBook = OrderBook() }
 
 pub type Step = clamp(ClampHeight) | unclamp | turn(Quarters) | blade(BladeHeight) | saw | unload
 
-pub type Outcome = adjusted | sawn(Pass) | unloaded(Piece)
+pub type Outcome =
+  | adjusted
+  | sawn(pass: Pass, filled: Order?)
+  | unloaded(piece: Piece, filled: Order?)
+
+pub fn Outcome.board(self) -> Board? {
+  match self {
+    :adjusted => none
+    :sawn(pass, _) => pass.piece.board
+    :unloaded(piece, _) => piece.board
+  }
+}
+
+pub fn Outcome.filled(self) -> Order? {
+  match self {
+    :adjusted => none
+    :sawn(_, filled) | :unloaded(_, filled) => filled
+  }
+}
 
 pub fn Mill.obey(edit self, step: Step) -> Outcome {
   claim if fails { self == old self }
+
+  // **An order is filled only by a board that meets its size from end to end,** and by one that has
+  // just left the carriage.
+  claim if succeeds { @book.has_counted(result.filled(), old @book.orders) }
+  claim if succeeds and result.filled() is some(order) {
+    result.board() is some(board)
+      and board.size.meets(order.size)
+      and board.is_sound(@carriage.log)
+      and @carriage.boards == old @carriage.boards + [board]
+  }
 
   match step {
     :clamp(height) => @carriage.close_clamps(height)
     :unclamp => @carriage.open_clamps()
     :turn(quarters) => @carriage.turn(quarters)
     :blade(height) => @carriage.set_blade(height)
-    :saw => return :sawn(@carriage.saw())
-    :unload => return :unloaded(@carriage.unload())
+    :saw => {
+      pass = @carriage.saw()
+      return :sawn(pass, @deliver(pass.piece))
+    }
+    :unload => {
+      piece = @carriage.unload()
+      return :unloaded(piece, @deliver(piece))
+    }
   }
 
   :adjusted
 }
+
+fn Mill.deliver(edit self, piece: Piece) -> Order? { @book.fill((try piece.board).size) }

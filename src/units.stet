@@ -11,6 +11,18 @@ pub data Dimensions { thickness: Span, width: Span, length: Length }
 
 pub fn Dimensions.cells(self) -> Int { @thickness * @width * @length }
 
+// A board can be laid on its edge, so its thickness and width may be either way round.
+pub fn Dimensions.meets(self, wanted: Dimensions) -> Bool {
+  claim result
+    == (min(@thickness, @width) >= min(wanted.thickness, wanted.width)
+      and max(@thickness, @width) >= max(wanted.thickness, wanted.width)
+      and @length >= wanted.length)
+
+  fits_flat = @thickness >= wanted.thickness and @width >= wanted.width
+  fits_on_edge = @thickness >= wanted.width and @width >= wanted.thickness
+  (fits_flat or fits_on_edge) and @length >= wanted.length
+}
+
 pub Dimensions is Shown {
   fn text(self) -> Text { "{@thickness}x{@width}x{@length}" }
 }
