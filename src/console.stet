@@ -8,6 +8,7 @@ import ./protocol { Command, Verb }
 import ./refusal { Refusal }
 import ./scan { Scan }
 import ./section { Section }
+import ./view
 
 pub type Session {
   mill: Mill = Mill {},
@@ -44,6 +45,8 @@ pub fn Session.run(edit self, command: Command) -> Text {
     }
     :tally => tally_line(@mill.carriage.tally())
     :status => status_line(@mill.carriage)
+    :show(none) => view.whole_log(@mill.carriage) + status_line(@mill.carriage)
+    :show(some(number)) => view.one_section(@mill.carriage, number) + status_line(@mill.carriage)
     :help => Verb.all.map(verb => "HELP {verb.usage}\n").join("") + "OK\n"
     :quit => "OK\n"
   }

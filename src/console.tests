@@ -198,3 +198,23 @@ test "boards go to the largest open order, then the oldest, and then are spare" 
   _ = session.ask("ORDER 1 1 4 3; ORDER 2 2 5 3; ORDER 1 5 2 3; ORDER 1 9 9 3")
   for order in ["2", "2", "3", "1", "none"] { expect session.deliver_plank() == order }
 }
+
+test "SHOW draws the wood as it lies, with the clamps and the blade" {
+  var session = Session()
+  expect session.ask("SHOW") == "ERR empty"
+  _ = session.ask("DRAW #.../#.../####; DRAW #.../##../###.; LOAD; TURN 90; CLAMP 2; BLADE 3")
+  expect session.ask("SHOW") == """
+    ROW   3  ### <- blade
+    ROW   2  #+.
+    ROW   1 |#..|
+    ROW   0 |+..|
+    OK height=4 width=3 turned=90 clamp=2 blade=3
+    """
+  expect session.ask("SAW; UNCLAMP; SHOW 2") == """
+    ROW   2  ##
+    ROW   1  #.
+    ROW   0  ..
+    OK height=3 width=2 turned=90 clamp=open blade=3
+    """
+  expect session.ask("SHOW 3") == "ERR no_such_section"
+}

@@ -19,6 +19,7 @@ pub type Command =
   | step(Step)
   | status
   | tally
+  | show(section: Length?)
   | help
   | quit
 
@@ -39,6 +40,7 @@ pub table Verb | usage: Str {
   saw          | "SAW"
   unload       | "UNLOAD"
   tally        | "TALLY"
+  show         | "SHOW [section]"
   help         | "HELP"
   quit         | "QUIT"
 }
@@ -67,6 +69,8 @@ pub fn parse(line: [u8]) -> Command {
     (:saw, []) => :step(:saw)
     (:unload, []) => :step(:unload)
     (:tally, []) => :tally
+    (:show, []) => :show(none)
+    (:show, [section]) => :show(sections(section))
     (:help, []) => :help
     (:quit, []) => :quit
     else => fail Refusal.arguments

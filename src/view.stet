@@ -1,0 +1,45 @@
+// Draws the wood as it lies on the bed, seen from the end that was scanned first.
+import ./area { Area }
+import ./carriage { Carriage }
+import ./refusal { Refusal }
+
+// The whole log at once, where '#' is wood from end to end, and '+' is wood in only some sections.
+pub fn whole_log(carriage: Carriage) -> Text {
+  draw(carriage, cell => {
+    if carriage.log.is_solid(cell) {
+      '#'
+    } else if carriage.log.cells_in(cell) > 0 {
+      '+'
+    } else {
+      '.'
+    }
+  })
+}
+
+// Sections are numbered from 1.
+pub fn one_section(carriage: Carriage, number: Int) -> Text {
+  if carriage.is_empty() { fail Refusal.empty }
+  section = carriage.log.sections.get(number - 1) else fail Refusal.no_such_section
+  draw(carriage, cell => if section.cells_in(cell) > 0 { '#' } else { '.' })
+}
+
+// Each row is labeled with the blade height that would turn it into sawdust.
+fn draw(carriage: Carriage, symbol: fn(Area) -> Char) -> Text {
+  if carriage.is_empty() { fail Refusal.empty }
+
+  var lines = ""
+  for level in reverse 0..carriage.height() {
+    layer = carriage.wood.layers(carriage.up, level, level + 1)
+    jaw = if carriage.clamp is some(tips) and level < tips { "|" } else { " " }
+    lines.add("ROW {"{level}".pad_start(3)} {jaw}")
+    for at in 0..carriage.width() {
+      lines.push_char(symbol(layer.columns(carriage.up, at, at + 1)))
+    }
+
+    if jaw == "|" { lines.add(jaw) }
+    if level == carriage.blade { lines.add(" <- blade") }
+    lines.add("\n")
+  }
+
+  lines
+}
