@@ -1,0 +1,117 @@
+import ./scan { Scan }
+import ./section { Section }
+import ./units { Dimensions }
+
+// Each order is a count, a thickness and a width.
+fn mill_with(sections: [Section], wanted: [(Int, Int, Int)]) -> Mill {
+  var mill = Mill {}, log = Scan()
+  log.extend(sections)
+  mill.carriage.load(log)
+  for (count, thickness, width) in wanted {
+    _ = mill.book.add(count, Dimensions { thickness, width, length: 1 })
+  }
+
+  mill
+}
+
+// Fails if any step is refused.
+fn after_plan(take mill: Mill) -> Mill {
+  for step in plan(mill) { _ = mill.obey(step) }
+  mill
+}
+
+fn filled(mill: Mill) -> List<Int> { mill.book.orders.map(order => order.filled) }
+
+fn ordered_cells(mill: Mill) -> Int {
+  mill.book.orders.sum(order => order.filled * order.size.thickness * order.size.width)
+}
+
+// The most that any steps at all can fill.
+fn best_possible(mill: Mill, edit known: Map<(Area, List<Int>), Int>) -> Int {
+  key = (mill.carriage.wood, filled(mill))
+  if known.get(key) is some(cells) { return cells }
+
+  var best = ordered_cells(mill), turned = mill
+  for _ in Side.all {
+    for step in [Step.unclamp, :turn(1)] { _ = turned.obey(step) }
+    var lifted = copy turned
+    _ = lifted.obey(:unload)
+    best = max(best, ordered_cells(lifted))
+    for blade in 3..turned.carriage.height() {
+      var sawn = copy turned
+      for step in [Step.clamp(2), :blade(blade), :saw] { _ = sawn.obey(step) }
+      best = max(best, best_possible(sawn, edit known))
+    }
+  }
+
+  known[key] = best
+  best
+}
+
+fn best_for(mill: Mill) -> Int {
+  var known = Map<(Area, List<Int>), Int>()
+  best_possible(mill, edit known)
+}
+
+test "a square cant is sawn into as many boards as its kerfs leave room for" {
+  cant = section.drawn(List.filled(23, "#".repeat(20)).join("/"))
+  expect filled(after_plan(mill_with([cant], [(9, 5, 20)]))) == [4]
+}
+
+test "small boards don't spoil the only beam" {
+  expect filled(after_plan(mill_with(section.taper(34, 30, 3), [(4, 2, 8), (1, 20, 20)]))) == [4, 1]
+}
+
+test "a plan leaves the wood that isn't needed on the carriage" {
+  mill = after_plan(mill_with(section.taper(44, 40, 3), [(1, 5, 20)]))
+  expect filled(mill) == [1] and mill.carriage.height() > 30
+}
+
+test "nothing is sawn for orders that the log can't fill" {
+  var mill = mill_with(section.taper(40, 20, 3), [(1, 20, 20)])
+  _ = mill.book.add(1, Dimensions { thickness: 2, width: 2, length: 4 })
+  expect plan(mill).is_empty()
+}
+
+test "plans for these small logs are the best that there are" {
+  mill = each(
+    mill_with(section.taper(11, 10, 2), [(3, 2, 6)]),
+    mill_with(section.taper(10, 10, 1), [(1, 4, 4), (4, 1, 5)]),
+    mill_with([section.oval(12, 7), section.oval(11, 8)], [(2, 3, 4), (2, 1, 8)]),
+  )
+  expect ordered_cells(after_plan(mill)) == best_for(mill)
+}
+
+type Small = Int where 1 <= it <= 8
+type Few = Int where 1 <= it <= 3
+type Diameter = Int where 1 <= it <= 30
+
+test "a plan finds a board whenever any steps could" (log: (Small, Small), board: (Few, Small)) {
+  mill = mill_with([section.oval(log.0, log.1)], [(1, board.0, board.1)])
+  expect ordered_cells(after_plan(mill)) == best_for(mill)
+}
+
+type Earlier = turn(Few) | clamp(Small) | saw(Diameter)
+
+test "a plan can be followed from wherever the sawyer has got to" (
+  ends: [(Diameter, Diameter); 2],
+  wanted: [(Few, Small, Small); 2],
+  earlier: [Earlier],
+) {
+  var mill = mill_with(
+    ends.map(end => section.oval(end.0, end.1)),
+    wanted.map(it => (Int(it.0), Int(it.1), Int(it.2))),
+  )
+  for move in earlier {
+    steps: List<Step> = match move {
+      :turn(quarters) => [:unclamp, :turn(quarters)]
+      :clamp(height) => [:clamp(height + 1)]
+      :saw(height) => [:clamp(2), :blade(height + 2), :saw]
+    }
+
+    for step in steps { _ = mill.obey(step) }
+  }
+
+  // No plan uses up wood for nothing.
+  expect plan(mill).is_empty() or ordered_cells(after_plan(mill)) > ordered_cells(mill)
+}
