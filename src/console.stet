@@ -1,9 +1,12 @@
 // Carries out one console's commands, and words the replies. A reply is any number of lines of
 // detail, and then one line that begins with OK or ERR.
+import cores
+import ./area { Area }
 import ./carriage { Carriage, Tally }
 import ./feed
 import ./mill { Mill, Outcome }
 import ./orders { OrderBook }
+import ./planner
 import ./protocol { Command, Verb }
 import ./refusal { Refusal }
 import ./scan { Scan }
@@ -47,6 +50,8 @@ pub fn Session.run(edit self, command: Command) -> Text {
     :status => status_line(@mill.carriage)
     :show(none) => view.whole_log(@mill.carriage) + status_line(@mill.carriage)
     :show(some(number)) => view.one_section(@mill.carriage, number) + status_line(@mill.carriage)
+    // A plan can take a second or so, and other consoles mustn't have to wait for it.
+    :plan => cores.compute(() => plan_lines(@mill)) else fail Refusal.interrupted
     :help => Verb.all.map(verb => "HELP {verb.usage}\n").join("") + "OK\n"
     :quit => "OK\n"
   }
@@ -82,6 +87,26 @@ fn board_line(outcome: Outcome) -> Text {
   board = outcome.board() else return ""
   order = if outcome.filled() is some(filled) { "{filled.id}" } else { "none" }
   "BOARD size={board.size} cells={board.size.cells()} order={order}\n"
+}
+
+// The plan is rehearsed on a copy of the mill, so it promises just what the mill will do.
+fn plan_lines(mill: Mill) -> Text {
+  if mill.carriage.is_empty() { fail Refusal.empty }
+
+  var rehearsal = copy mill, steps = "", boards = List<(Area, Int)>()
+  for step in planner.plan(mill) {
+    outcome = rehearsal.obey(step) catch refusal {
+      panic("a planned step was refused: {refusal.name}")
+    }
+
+    steps.add("STEP {protocol.line_for(step)}\n{board_line(outcome)}")
+    if outcome.board() is some(board) and outcome.filled() is some(order) {
+      boards.push((board.area, order.id))
+    }
+  }
+
+  missing = rehearsal.book.orders.sum(order => order.missing())
+  "{view.pattern(mill.carriage, boards)}{steps}OK fills={boards.size} missing={missing}\n"
 }
 
 fn tally_line(tally: Tally) -> Text {

@@ -218,3 +218,58 @@ test "SHOW draws the wood as it lies, with the clamps and the blade" {
     """
   expect session.ask("SHOW 3") == "ERR no_such_section"
 }
+
+test "PLAN draws a pattern and lists its steps, and changes nothing" {
+  var session = Session()
+  expect session.ask("PLAN") == "ERR empty"
+  expect session.ask("{diamond}; LOAD; PLAN").ends_with("..##..\nOK fills=0 missing=0")
+  _ = session.ask("ORDER 2 4 4 1")
+  before = copy session
+  expect session.ask("PLAN") == """
+    ROW   5  ..##..
+    ROW   4  .1111.
+    ROW   3  #1111#
+    ROW   2  #1111#
+    ROW   1  .1111.
+    ROW   0  ..##..
+    STEP CLAMP 2
+    STEP BLADE 5
+    STEP SAW
+    STEP UNCLAMP
+    STEP TURN 180
+    STEP CLAMP 2
+    STEP BLADE 4
+    STEP SAW
+    STEP UNCLAMP
+    STEP UNLOAD
+    BOARD size=4x4x1 cells=16 order=1
+    OK fills=1 missing=1
+    """
+  expect session == before
+}
+
+type Diameter = Int where 8 <= it <= 30
+type Small = Int where 1 <= it <= 9
+
+test "following a plan gives the boards that it promised" (
+  butt: Diameter,
+  tip: Diameter,
+  wanted: [(Small, Small, Small); 2],
+) {
+  var session = Session()
+  for (count, thickness, width) in wanted { _ = session.ask("ORDER {count} {thickness} {width} 3") }
+  plan = session.ask("TAPER {butt} {tip} 3; LOAD; PLAN")
+
+  var replies = ""
+  for step in plan.lines().filter_map(line => line.strip_prefix("STEP ")) {
+    replies.add("{session.ask(step)}\n")
+  }
+
+  expect not replies.contains("ERR")
+  expect replies.lines().filter(line => line.starts_with("BOARD"))
+    == plan.lines().filter(line => line.starts_with("BOARD"))
+  orders = session.mill.book.orders
+  expect plan.ends_with(
+    "OK fills={orders.sum(order => order.filled)} missing={orders.sum(order => order.missing())}"
+  )
+}

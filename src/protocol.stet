@@ -20,6 +20,7 @@ pub type Command =
   | status
   | tally
   | show(section: Length?)
+  | plan
   | help
   | quit
 
@@ -41,6 +42,7 @@ pub table Verb | usage: Str {
   unload       | "UNLOAD"
   tally        | "TALLY"
   show         | "SHOW [section]"
+  plan         | "PLAN"
   help         | "HELP"
   quit         | "QUIT"
 }
@@ -71,9 +73,22 @@ pub fn parse(line: [u8]) -> Command {
     (:tally, []) => :tally
     (:show, []) => :show(none)
     (:show, [section]) => :show(sections(section))
+    (:plan, []) => :plan
     (:help, []) => :help
     (:quit, []) => :quit
     else => fail Refusal.arguments
+  }
+}
+
+// The line that would be parsed as this step.
+pub fn line_for(step: Step) -> Text {
+  match step {
+    :clamp(height) => "CLAMP {height}"
+    :unclamp => "UNCLAMP"
+    :turn(quarters) => "TURN {90 * quarters}"
+    :blade(height) => "BLADE {height}"
+    :saw => "SAW"
+    :unload => "UNLOAD"
   }
 }
 

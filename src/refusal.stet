@@ -16,4 +16,5 @@ pub table Refusal   | advice: Str {
   hits_bed          | "the blade would hit the bed"
   hits_clamp        | "the blade would hit a clamp"
   no_such_section   | "the log has no section with that number"
+  interrupted       | "the planner was stopped"
 }

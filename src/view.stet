@@ -2,18 +2,11 @@
 import ./area { Area }
 import ./carriage { Carriage }
 import ./refusal { Refusal }
+import ./scan { Scan }
 
 // The whole log at once, where '#' is wood from end to end, and '+' is wood in only some sections.
 pub fn whole_log(carriage: Carriage) -> Text {
-  draw(carriage, cell => {
-    if carriage.log.is_solid(cell) {
-      '#'
-    } else if carriage.log.cells_in(cell) > 0 {
-      '+'
-    } else {
-      '.'
-    }
-  })
+  draw(carriage, cell => wood_symbol(carriage.log, cell))
 }
 
 // Sections are numbered from 1.
@@ -21,6 +14,19 @@ pub fn one_section(carriage: Carriage, number: Int) -> Text {
   if carriage.is_empty() { fail Refusal.empty }
   section = carriage.log.sections.get(number - 1) else fail Refusal.no_such_section
   draw(carriage, cell => if section.cells_in(cell) > 0 { '#' } else { '.' })
+}
+
+// The whole log, with each board that's planned for an order drawn in that order's last digit.
+pub fn pattern(carriage: Carriage, boards: [(Area, Int)]) -> Text {
+  draw(carriage, cell => {
+    (_, order) = boards.first_where(((area, _)) => area.contains(cell))
+      else return wood_symbol(carriage.log, cell)
+    Char(u8(Int('0') + order % 10))
+  })
+}
+
+fn wood_symbol(log: Scan, cell: Area) -> Char {
+  if log.is_solid(cell) { '#' } else if log.cells_in(cell) > 0 { '+' } else { '.' }
 }
 
 // Each row is labeled with the blade height that would turn it into sawdust.
