@@ -50,7 +50,7 @@ pub fn Session.run(edit self, command: Command) -> Text {
     :status => status_line(@mill.carriage)
     :show(none) => view.whole_log(@mill.carriage) + status_line(@mill.carriage)
     :show(some(number)) => view.one_section(@mill.carriage, number) + status_line(@mill.carriage)
-    // A plan can take a second or so, and other consoles mustn't have to wait for it.
+    // A plan can take a few seconds, and other consoles mustn't have to wait for it.
     :plan => cores.compute(() => plan_lines(@mill)) else fail Refusal.interrupted
     :help => Verb.all.map(verb => "HELP {verb.usage}\n").join("") + "OK\n"
     :quit => "OK\n"

@@ -7,16 +7,12 @@ import ./carriage { lowest_clamp }
 import ./mill { Mill, Step }
 import ./survey { Places, Room }
 
-const beam_width = 32
 const lowest_blade = lowest_clamp + 1
-
-// Guesses at how much of the solid wood that's left will go into orders. That depends a lot on the
-// sizes, so the search is run with each.
-const yield_percents = [30, 60, 90]
 
 // An open order, with the room for its board when it's flat and when it's on edge.
 data Demand { order: Int, rooms: List<Room> }
 
+// The demands are sorted with the widest board first.
 type Search { solid: Places, demands: List<Demand> }
 
 // Some steps, and the mill as they leave it.
@@ -30,14 +26,11 @@ data Candidate { draft: Int, cut: Cut, rest: Area, filled: Int, rank: (Int, Int,
 
 pub fn plan(mill: Mill) -> List<Step> {
   search = Search(mill)
-  var best = Draft { mill }
-  for percent in yield_percents {
-    var beam: List<Draft> = [Draft { mill }]
-    while not beam.is_empty() {
-      beam = search.advance(beam, percent)
-      for draft in beam {
-        if search.merit(draft) > search.merit(best) { best = draft }
-      }
+  var best = Draft { mill }, beam: List<Draft> = [Draft { mill }]
+  while not beam.is_empty() {
+    beam = search.advance(beam)
+    for draft in beam {
+      if search.merit(draft) > search.merit(best) { best = draft }
     }
   }
 
@@ -55,7 +48,13 @@ fn Search.new(mill: Mill) -> Search {
     demands.push(Demand { order: index, rooms })
   }
 
+  demands.sort_by(demand => -max(demand.rooms[0].across, demand.rooms[0].upward))
   Search { solid, demands }
+}
+
+// The work for each draft grows with the square of the orders, so a long list gets a narrower beam.
+fn Search.beam_width(self) -> Int {
+  if @demands.size <= 10 { 64 } else { 640 / @demands.size }
 }
 
 fn Search.merit(self, draft: Draft) -> (Int, Int, Int) {
@@ -63,15 +62,15 @@ fn Search.merit(self, draft: Draft) -> (Int, Int, Int) {
 }
 
 // The most promising drafts that fill more than one of these does.
-fn Search.advance(self, beam: [Draft], yield_percent: Int) -> List<Draft> {
+fn Search.advance(self, beam: [Draft]) -> List<Draft> {
   var candidates = List<Candidate>()
-  for index, draft in beam { candidates.append(@candidates(index, draft, yield_percent)) }
+  for index, draft in beam { candidates.append(@candidates(index, draft)) }
   candidates.sort_by(candidate => candidate.rank)
 
   // The same boards can be taken in many orders, which would otherwise crowd out everything else.
   var next = List<Draft>(), seen = Set<(Area, Int)>()
   for candidate in candidates {
-    if next.size == beam_width { break }
+    if next.size == @beam_width() { break }
     if seen.has((candidate.rest, candidate.filled)) { continue }
     var draft = beam[candidate.draft]
     draft.cut_out(candidate.cut)
@@ -85,7 +84,7 @@ fn Search.advance(self, beam: [Draft], yield_percent: Int) -> List<Draft> {
 }
 
 // Each wanted board, from as near to each side as it fits.
-fn Search.candidates(self, index: Int, draft: Draft, yield_percent: Int) -> List<Candidate> {
+fn Search.candidates(self, index: Int, draft: Draft) -> List<Candidate> {
   wood = draft.mill.carriage.wood
   filled_before = draft.filled()
   var candidates = List<Candidate>()
@@ -98,8 +97,8 @@ fn Search.candidates(self, index: Int, draft: Draft, yield_percent: Int) -> List
         rest = if level > lowest_blade { wood.layers(up, 0, level - 1) } else { area.nowhere }
         filled = filled_before + order.size.cells()
         solid = @solid.count_in(rest)
-        supply = solid * draft.mill.carriage.log.length() * yield_percent / 100
-        promise = filled + min(@still_wanted(draft, rest, demand.order), supply)
+        promise = filled
+          + max(@stack(draft, demand.order, rest, :top), @stack(draft, demand.order, rest, :left))
         effort = draft.steps.size + if up == draft.mill.carriage.up { 0 } else { 3 }
         cut = Cut { up, level, thickness: room.thickness(up) }
         candidates.push(Candidate {
@@ -116,18 +115,26 @@ fn Search.candidates(self, index: Int, draft: Draft, yield_percent: Int) -> List
   candidates
 }
 
-// The cells of the boards that would still be wanted after one more for an order, leaving out the
-// sizes that no longer fit.
-fn Search.still_wanted(self, draft: Draft, rest: Area, served_order: Int) -> Int {
-  @demands.sum(demand => {
+// Estimates the ordered cells that `rest` would give if it were sawn straight through, once
+// `served_order` has had one more board. The widest boards go in the middle of the stack. A slice
+// gives one board however wide it is, so this sees that side boards cost the stack nothing.
+fn Search.stack(self, draft: Draft, served_order: Int, rest: Area, up: Side) -> Int {
+  var stacked = 0, cells = 0
+  for demand in @demands {
     order = draft.mill.book.orders[demand.order]
     missing = order.missing() - Int(demand.order == served_order)
-    if missing > 0 and demand.rooms.any(room => room.is_in(rest)) {
-      missing * order.size.cells()
-    } else {
-      0
-    }
-  })
+    room = demand.rooms.min_by(room => room.thickness(up)) else panic("a demand has a room")
+    thickness = room.thickness(up)
+    if missing == 0 or stacked + thickness > rest.height(up) { continue }
+
+    // There's a kerf after every board but the last.
+    free = max(room.reach(rest, up) + 1 - stacked, 0)
+    boards = min(missing, free / (thickness + 1))
+    stacked += boards * (thickness + 1)
+    cells += boards * order.size.cells()
+  }
+
+  cells
 }
 
 // ## Turning a cut into steps

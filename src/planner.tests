@@ -62,6 +62,12 @@ test "small boards don't spoil the only beam" {
   expect filled(after_plan(mill_with(section.taper(34, 30, 3), [(4, 2, 8), (1, 20, 20)]))) == [4, 1]
 }
 
+test "a mixed order gets at least the usual pattern of a cant with side boards" {
+  // That's four planks from a cant 30 wide, and three boards from around it.
+  mill = mill_with(section.taper(64, 56, 2), [(6, 10, 30), (8, 5, 20), (1, 20, 20)])
+  expect ordered_cells(after_plan(mill)) >= 4 * 10 * 30 + 3 * 5 * 20
+}
+
 test "a plan leaves the wood that isn't needed on the carriage" {
   mill = after_plan(mill_with(section.taper(44, 40, 3), [(1, 5, 20)]))
   expect filled(mill) == [1] and mill.carriage.height() > 30

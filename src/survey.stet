@@ -36,7 +36,7 @@ pub fn solid_places(log: Scan) -> Places {
 }
 
 // Where a rectangle of one size is all solid wood, by its bottom left corner.
-pub type Room { across: Span, upward: Span, corners: Places }
+pub type Room { pub readonly across: Span, pub readonly upward: Span, corners: Places }
 
 pub fn Room.new(solid: Places, across: Span, upward: Span) -> Room {
   corners = Places.of((x, y) => {
@@ -53,7 +53,7 @@ pub fn Room.thickness(self, up: Side) -> Int {
   Area { left: 0, right: @across, bottom: 0, top: @upward }.height(up)
 }
 
-pub fn Room.is_in(self, area: Area) -> Bool {
+fn Room.is_in(self, area: Area) -> Bool {
   right = area.right - @across + 1
   top = area.top - @upward + 1
   area.left < right and area.bottom < top and @corners.count_in(Area { ..area, right, top }) > 0
@@ -71,4 +71,13 @@ pub fn Room.highest_level(self, wood: Area, up: Side) -> Int? {
   }
 
   fits
+}
+
+// The height from the lowest layer that the rectangle can cover to the highest, or 0 if it can't
+// fit.
+pub fn Room.reach(self, wood: Area, up: Side) -> Int {
+  highest = @highest_level(wood, up) else return 0
+  from_below = @highest_level(wood, up.turned(2)) else panic("it fits whichever side is up")
+  lowest = wood.height(up) - from_below - @thickness(up)
+  highest + @thickness(up) - lowest
 }

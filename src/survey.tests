@@ -15,16 +15,18 @@ test "the highest level matches trying every place" (
   room = Room(solid_places(log), across, upward)
   (thickness, width) = if up is :top | :bottom { (upward, across) } else { (across, upward) }
 
-  var highest: Int? = none
+  var levels = List<Int>()
   for level in 0..=wood.height(up) - thickness {
     for left in 0..=wood.width(up) - width {
       board = wood.layers(up, level, level + thickness).columns(up, left, left + width)
-      if log.is_solid(board) { highest = level }
+      if log.is_solid(board) { levels.push(level) }
     }
   }
 
   expect room.thickness(up) == thickness
-  expect room.highest_level(wood, up) == highest
+  expect room.highest_level(wood, up) == levels.last()
+  expect room.reach(wood, up)
+    == if levels.is_empty() { 0 } else { levels[levels.size - 1] + thickness - levels[0] }
 }
 
 test "a board can fill the whole frame" {
