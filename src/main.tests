@@ -33,6 +33,17 @@ test "a stranger is shut out, but a typing mistake or a break loses nothing" wit
   })
 }
 
+test "a line that's too long ends only a connection that begins with it" with scenarios {
+  with_server(() => {
+    line = "DRAW {"#".repeat(40_000)}\n"
+    expect send("a", "ORDER 1 5 20 3\n{line}CANCEL 1\n")
+      == "OK order=1\nERR too_long the line is too long\nOK\n"
+
+    reply = write_bytes("stranger", line, 1s)
+    expect reply.bytes() == "ERR too_long the line is too long\n" and reply.is_closed()
+  })
+}
+
 test "consoles that work at once each have their own mill" with scenarios {
   with_server(() => {
     replies = simulate(only: [], () => tasks.map_index(3, i => {

@@ -17,4 +17,5 @@ pub table Refusal   | advice: Str {
   hits_clamp        | "the blade would hit a clamp"
   no_such_section   | "the log has no section with that number"
   interrupted       | "the planner was stopped"
+  too_long          | "the line is too long"
 }

@@ -4,6 +4,7 @@ import tasks
 import server/listener
 import ./console { refusal_line, Session }
 import ./protocol
+import ./refusal { Refusal }
 
 const max_line_size = 32 << 10  // This has room for a drawing of the whole frame.
 
@@ -18,16 +19,13 @@ pub const options: listener.Options = listener.Options {
 pub fn handle_connection(edit connection: listener.Connection) {
   var session = Session(), is_console = false
   loop {
-    connection.mark_idle()  // A shutdown doesn't wait for a connection that is between requests.
-    line = connection.read_line(max_line_size)
-    if line.trim().is_empty() { continue }
-
-    command = protocol.parse(line) catch refusal {
+    command = read_command(edit connection) catch Refusal(refusal) {
       connection.send(refusal_line(refusal))
 
       // A caller that opens with something else may be speaking another protocol. After that, a
       // slip of the fingers mustn't cost a sawyer the log.
-      if refusal is :unknown and not is_console { return }
+      if refusal is :unknown | :too_long and not is_console { return }
+      if refusal is :too_long { connection.skip_line() }
       is_console = true
       continue
     }
@@ -38,10 +36,17 @@ pub fn handle_connection(edit connection: listener.Connection) {
   }
 }
 
+fn read_command(edit connection: listener.Connection) -> protocol.Command {
+  loop {
+    connection.mark_idle()  // A shutdown doesn't wait for a connection that is between requests.
+    line = connection.read_line(max_line_size) catch :too_long { fail Refusal.too_long }
+    if not line.trim().is_empty() { return protocol.parse(line) }
+  }
+}
+
 pub fn send_goodbye(socket: net.Conn, reason: listener.EndReason) {
   match reason {
     :full => _ = Net.write(socket, "ERR busy too many consoles are connected\n")
-    :too_long => _ = Net.write(socket, "ERR too_long the line is too long\n")
-    :draining | :idle | :stopped(_) | :closed | :aborted => {}
+    :too_long | :draining | :idle | :stopped(_) | :closed | :aborted => {}
   }
 }
