@@ -12,8 +12,8 @@ pub const options: listener.Options = listener.Options {
   idle_timeout: 2h,  // The mill goes with its connection, so leave time for a lunch break.
   shutdown_timeout: 4s,
   files_per_connection: 0,
-  memory_per_connection: 8 << 20,
-  limits: tasks.Limits { cpu: :per_slice(10s), memory: 64 << 20 },
+  memory_per_connection: 16 << 20,  // Two of the largest logs, and the planner's tables.
+  limits: tasks.Limits { cpu: :per_slice(30s), memory: 64 << 20 },
 }
 
 pub fn handle_connection(edit connection: listener.Connection) {

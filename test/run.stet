@@ -2,6 +2,7 @@
 import exec
 import net
 import settings
+import tasks
 import server/listener
 
 // Sends one command, and returns its reply's lines. The mill has to accept it.
@@ -22,6 +23,57 @@ fn with_console(port: net.Port, work: fn(edit listener.Connection) fails listene
   work(edit console)
 }
 
+// Reads a number such as `sawdust=12` from a line.
+fn field(line: Str, name: Str) -> Int {
+  word =
+    line.words().first_where(word => word.starts_with("{name}=")) else panic("no {name} in {line}")
+  word.trim_prefix("{name}=").to_int() else panic("{word} isn't a number")
+}
+
+// Follows a plan for the loaded log, and checks that what the console was told adds up.
+fn follow_plan(edit console: listener.Connection) {
+  plan = ask(edit console, "PLAN")
+  var replies = List<Text>()
+  for step in plan.filter_map(line => line.strip_prefix("STEP ")) {
+    replies.append(ask(edit console, step))
+  }
+
+  boards = replies.filter(line => line.starts_with("BOARD"))
+  if boards.is_empty() or boards != plan.filter(line => line.starts_with("BOARD")) {
+    panic("the plan's boards weren't sawn")
+  }
+
+  passes = replies.filter(line => line.starts_with("OK sawdust="))
+  gone = boards.sum(line => field(line, "cells"))
+    + passes.sum(line => field(line, "sawdust") + field(line, "offcuts"))
+  tally = ask(edit console, "TALLY")[0]
+  if gone + field(tally, "remaining") != field(tally, "log") {
+    panic("{gone} cells are gone: {tally}")
+  }
+}
+
+fn saw_everyday_log(edit console: listener.Connection, tip: Int) {
+  for command in ["ORDER 6 10 30 30", "ORDER 8 5 20 30", "TAPER {tip + 8} {tip} 30", "LOAD"] {
+    _ = ask(edit console, command)
+  }
+
+  follow_plan(edit console)
+}
+
+// A full frame and a full order book, with the thinnest boards, make the most work for the planner.
+fn saw_largest_log(edit console: listener.Connection) {
+  drawing = "DRAW {List.filled(180, "#".repeat(180)).join("/")} 0 0"
+  for _ in 0..64 { _ = ask(edit console, drawing) }
+  _ = ask(edit console, "LOAD")
+  for _ in 0..64 { _ = ask(edit console, drawing) }
+  for width in 2..52 { _ = ask(edit console, "ORDER 4 1 {width} 64") }
+  for command in ["SHOW", "SHOW 64"] {
+    if ask(edit console, command).size != 181 { panic("{command} didn't draw every row") }
+  }
+
+  follow_plan(edit console)
+}
+
 fn main() {
   program = Env.get("PROGRAM") else panic("PROGRAM isn't set")
   port = settings.port("PORT") else panic("PORT isn't set")
@@ -30,9 +82,9 @@ fn main() {
     else panic("the server didn't start")
   if Exec.stream(server, :output)?.next() is none { panic("the server didn't start") }
 
-  with_console(port, console => {
-    if ask(edit console, "ORDER 1 5 20 3") != ["OK order=1"] { panic("the order wasn't taken") }
-  })
+  _ = tasks.map_index(21, i => with_console(port, console => {
+    if i == 0 { saw_largest_log(edit console) } else { saw_everyday_log(edit console, 40 + i) }
+  }))
 
   if exec.stop(server, :term, 10s) is not :exited(0) { panic("the server didn't stop cleanly") }
 }
