@@ -63,7 +63,11 @@ pub fn Carriage.tally(self) -> Tally {
 
 pub fn Carriage.load(edit self, log: Scan) {
   claim succeeds == (old @is_empty() and log.length() > 0)
-  claim if succeeds { @log.sections == log.sections } else { self == old self }
+  claim if succeeds {
+    @log.sections == log.sections and @log.cells_in(@wood) == @log.cells_in(frame)
+  } else {
+    self == old self
+  }
 
   if not @is_empty() { fail Refusal.loaded }
   if log.length() == 0 { fail Refusal.not_scanned }
@@ -95,7 +99,12 @@ pub fn Carriage.saw(edit self) -> Pass {
   claim succeeds == (not old @is_empty() and old @clamp is some(tips) and old @blade > tips)
   claim if fails { self == old self }
 
-  claim if succeeds { @log == old @log and @gained(result.piece, old @boards) }
+  // What's reported is what the tally gains, and all the wood under the blade stays.
+  claim if succeeds { @gained(old self, result.piece, result.sawdust) }
+  claim if succeeds {
+    under = (old @wood).layers(old @up, 0, min(old @blade, old @height()))
+    result.sawdust == @log.cells_in(result.kerf) and @log.cells_in(@wood) == @log.cells_in(under)
+  }
 
   // Nothing is cut from the layer on the bed, or from the wood that the clamps are holding.
   claim if succeeds {
@@ -133,7 +142,7 @@ pub fn Carriage.saw(edit self) -> Pass {
 pub fn Carriage.unload(edit self) -> Piece {
   claim succeeds == (not old @is_empty() and old @clamp is none)
   claim if succeeds { @is_empty() } else { self == old self }
-  claim if succeeds { @log == old @log and @gained(result, old @boards) }
+  claim if succeeds { @gained(old self, result, 0) }
 
   @check_movable()
   piece = edger.edge(@log, @wood, @up)
@@ -143,9 +152,13 @@ pub fn Carriage.unload(edit self) -> Piece {
   piece
 }
 
-// The board that was reported, if any, is the one that was added to the log's boards.
-pub spec fn Carriage.gained(self, piece: Piece, before: [Board]) -> Bool {
-  if piece.board is some(board) { @boards == before + [board] } else { @boards == before }
+// The log's tally has grown by just this piece and this much sawdust.
+pub spec fn Carriage.gained(self, before: Carriage, piece: Piece, sawdust: Int) -> Bool {
+  boards = if piece.board is some(board) { before.boards + [board] } else { before.boards }
+  @log == before.log
+    and @boards == boards
+    and @sawdust == before.sawdust + sawdust
+    and @offcuts == before.offcuts + piece.offcuts
 }
 
 fn Carriage.check_movable(self) {
