@@ -273,3 +273,28 @@ test "following a plan gives the boards that it promised" (
     "OK fills={orders.sum(order => order.filled)} missing={orders.sum(order => order.missing())}"
   )
 }
+
+type Word = number(Int) | small(Small) | other(Text)
+
+test "any words get one reply, or a refusal that changes nothing" (lines: [(Verb, List<Word>); 6]) {
+  var session = Session()
+  _ = session.ask("ORDER 2 2 3 1; {diamond}; LOAD; CLAMP 2; BLADE 4")
+  for (verb, words) in lines {
+    line = verb.name
+      + words
+        .map(word => match word {
+          :number(number) => " {number}"
+          :small(number) => " {number}"
+          :other(text) => " {text}"
+        })
+        .join("")
+    before = copy session
+    reply = session.run(protocol.parse(line)) catch _ {
+      expect session == before
+      continue
+    }
+
+    expect reply.ends_with("\n")
+    expect reply.lines().find_where(it => it.starts_with("OK")) == reply.lines().size - 1
+  }
+}
