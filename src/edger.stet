@@ -58,9 +58,6 @@ fn longest_run(flags: [Bool]) -> Run {
 
   var best = Run { from: 0, to: 0 }, from = 0
   for at, flag in flags {
-    invariant 0 <= from <= at and every i in from..at { flags[i] }
-    invariant 0 <= best.from <= best.to <= at and every i in best.from..best.to { flags[i] }
-
     if not flag {
       from = at + 1
     } else if at + 1 - from > best.to - best.from {

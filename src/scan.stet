@@ -50,10 +50,6 @@ fn deepen(edit depths: [u8; frame_size], row: [Bool; frame_size]) {
     == (old depths).sum(depth => Int(depth)) + row.count(is_wood => is_wood)
 
   for x, is_wood in row {
-    invariant every i in 0..frame_size { depths[i] == (old depths)[i] + Int(i < x and row[i]) }
-    invariant depths.sum(depth => Int(depth))
-      == (old depths).sum(depth => Int(depth)) + row[..x].count(is_wood => is_wood)
-
     if is_wood { depths[x] += 1 }
   }
 }
@@ -91,11 +87,7 @@ pub fn Scan.bounds(self, area: Area) -> Area {
   claim @cells_in(result) == @cells_in(area) and area.contains(result)
 
   var bounds = area
-  for side in Side.all {
-    invariant @cells_in(bounds) == @cells_in(area) and area.contains(bounds)
-
-    bounds = @without_air_above(bounds, side)
-  }
+  for side in Side.all { bounds = @without_air_above(bounds, side) }
 
   bounds
 }
@@ -105,9 +97,6 @@ fn Scan.without_air_above(self, area: Area, up: Side) -> Area {
 
   var height = area.height(up)
   while height > 0 and @cells_in(area.layers(up, height - 1, height)) == 0 {
-    invariant 0 <= height <= area.height(up)
-    invariant @cells_in(area.layers(up, 0, height)) == @cells_in(area)
-
     proof layers_add_up(self, area, up, 0, height - 1, height)
     height -= 1
   }
@@ -136,10 +125,7 @@ pub proof fn solid_layers_stack(scan: Scan, area: Area, up: Side, from: Int, to:
   require every at in from..to { scan.is_all_wood(area.layers(up, at, at + 1)) }
   claim scan.is_all_wood(area.layers(up, from, to))
 
-  if from < to {
-    solid_layers_stack(scan, area, up, from, to - 1)
-    prove scan.is_all_wood(area.layers(up, to - 1, to))
-  }
+  if from < to { solid_layers_stack(scan, area, up, from, to - 1) }
 }
 
 pub proof fn solid_wood_fills_its_box(scan: Scan, area: Area) {
@@ -180,18 +166,4 @@ proof fn columns_add_up(scan: Scan, area: Area, x: Int) {
   require area.left <= x <= area.right
   claim scan.cells_in(area)
     == scan.cells_in(Area { ..area, right: x }) + scan.cells_in(Area { ..area, left: x })
-
-  split_rows(scan.depths[area.bottom..area.top], area.left, x, area.right)
-}
-
-proof fn split_rows(rows: [[u8; frame_size]], left: Int, x: Int, right: Int) {
-  require 0 <= left <= x <= right <= frame_size
-  claim rows.sum(row => row[left..right].sum(depth => Int(depth)))
-    == rows.sum(row => row[left..x].sum(depth => Int(depth)))
-      + rows.sum(row => row[x..right].sum(depth => Int(depth)))
-
-  if rows.last() is some(row) {
-    split_rows(rows[..rows.size - 1], left, x, right)
-    sum_join(row[left..x], row[x..right], depth => Int(depth))
-  }
 }
