@@ -13,3 +13,16 @@
 5. No wood is handed out twice.
 6. Wider wood is never fed faster than narrower wood, and the feed never stops.
 7. If I follow a plan, none of its steps is refused, and I get the boards that it promised.
+
+## Other rules
+- A blade that's level with the clamps' tips hits them, even if it's above the wood. At height 0 it hits the bed, and that's the reason given.
+- A pass that's above both the wood and the clamps is made, and cuts nothing.
+- The clamps hold at any height from 2 up, so the least that a pass can leave on the bed is 3 cells.
+- The log lies level, with its lowest cell on the bed, and wood that's drawn in separate parts moves as one.
+- The feed is 400 mm/s through up to 30 cells of wood, and otherwise 12,000 divided by the cells, rounded down. A hollow doesn't count. Replies don't wait for the simulated time.
+- A board may meet an order flat or on edge, and may be larger or longer than the order asks. It isn't cut down to size.
+- A board goes to the open order with the most cells per board that it meets, and then to the oldest. A board that meets none is spare, and isn't counted toward later orders.
+- Orders carry over from log to log, and filled ones stay in the book until they're canceled. An order's number isn't used again.
+- The tally is for the last log that was loaded. Loading opens the clamps and raises the blade to 180.
+- A plan aims to fill the most ordered cells, then to leave the most solid wood on the carriage, and then to take the fewest steps.
+- A connection is closed if its first line isn't a command or is over 32 KiB, or after two hours of silence. Later mistakes only get an `ERR`, and blank lines get no reply.

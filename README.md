@@ -1,6 +1,107 @@
 # Village Sawmill Carriage
 
-A simulated band sawmill for training sawyers. A console connects over TCP, and gets a mill of its own.
+A simulated band sawmill for training sawyers. A console connects over TCP and gets a mill of its own. It scans a log, lists the boards it needs, asks for a cutting pattern, and then clamps, turns and saws, following the pattern or not.
 
     stet build
     tmp/main --listen 127.0.0.1:9000
+
+Any line-based client will do, such as `nc 127.0.0.1 9000`. There's no sign-in, and nothing is saved.
+
+## A first log
+Everything is measured in cells, which are 5 mm wide, 5 mm high and one 10 cm section long. What you type is shown after `>`.
+
+    > TAPER 12 10 4
+    OK sections=4 cells=386
+    > LOAD
+    OK height=12 width=12 turned=0 clamp=open blade=180
+    > ORDER 2 2 6 4
+    OK order=1
+    > PLAN
+    ROW  11  ....++++....
+    ROW  10  ..++####++..
+    ROW   9  .+1111111++.
+    ROW   8  .+1111111#+.
+    ROW   7  +##########+
+    ROW   6  +1111111111+
+    ROW   5  +1111111111+
+    ROW   4  +##########+
+    ROW   3  ++########+.
+    ROW   2  .+########+.
+    ROW   1  ..++####++..
+    ROW   0  ...+++++....
+    STEP CLAMP 2
+    STEP BLADE 10
+    STEP SAW
+    STEP BLADE 7
+    STEP SAW
+    BOARD size=2x7x4 cells=56 order=1
+    STEP BLADE 4
+    STEP SAW
+    BOARD size=2x10x4 cells=80 order=1
+    OK fills=2 missing=0
+    > CLAMP 4
+    OK height=12 width=12 turned=0 clamp=4 blade=180
+    > BLADE 3
+    OK height=12 width=12 turned=0 clamp=4 blade=3
+    > SAW
+    ERR hits_clamp the blade would hit a clamp
+    > CLAMP 2
+    OK height=12 width=12 turned=0 clamp=2 blade=3
+    > BLADE 10
+    OK height=12 width=12 turned=0 clamp=2 blade=10
+    > SAW
+    FEED 400 400 400 400
+    OK sawdust=22 offcuts=4 ms=1000
+    > BLADE 7
+    OK height=10 width=12 turned=0 clamp=2 blade=7
+    > SAW
+    FEED 400 400 400 400
+    BOARD size=2x7x4 cells=56 order=1
+    OK sawdust=44 offcuts=12 ms=1000
+    > TALLY
+    OK log=386 boards=56 sawdust=66 offcuts=16 remaining=248
+
+## Commands
+A command is one line, in upper or lower case. Its reply is any lines of detail, and then one line that begins with `OK`, or with `ERR`, a reason and some advice. src/refusal.stet lists the reasons.
+
+| Command | What it does |
+|-|-|
+| `OVAL width height [right up]` | Scans one section, with its center that far from the frame's. The frame is 180 cells square. |
+| `DRAW .##./####/.##. [right up]` | Scans one section of any shape, with its rows from the top down. |
+| `TAPER first last sections` | Scans round sections, going from one diameter to the other. A log has up to 64 sections. |
+| `RESCAN` | Empties the scanner. |
+| `LOAD` | Moves the scanned log to the carriage, which has to be empty. |
+| `ORDER count thickness width length` | Asks for up to 10,000 boards of a size. The book holds 50 orders. |
+| `ORDERS`, `CANCEL order` | Lists the orders, or removes one. |
+| `PLAN` | Proposes a pattern for the wood that remains, and changes nothing. Each `STEP` is a command to send, and each `BOARD` is what the step before it will give. |
+| `CLAMP height`, `UNCLAMP` | Closes the clamps with their tips 2 or more cells above the bed, or opens them. |
+| `TURN 90`, `180` or `270` | Turns the unclamped wood clockwise. |
+| `BLADE height` | Sets the thickness that a pass will leave on the bed. |
+| `SAW` | Makes a pass, if the wood is clamped and the blade is above the tips. One layer becomes sawdust, and what's above it comes off. `FEED` is the speed in each section, in mm/s, and `ms` is the simulated time. |
+| `UNLOAD` | Lifts off the unclamped wood, which is measured like any other piece. |
+| `STATUS`, `TALLY` | Says how the wood lies, or where the log's cells have gone. |
+| `SHOW [section]` | Draws the wood from its first end: `#` is wood throughout, `+` is wood in some sections, and `\|` is a clamp. In a plan, a board is drawn in the last digit of its order's number. |
+| `HELP`, `QUIT` | Lists the commands, or closes the connection. |
+
+A piece's board keeps the piece's whole thickness and length, and is as wide as its widest strip that's wood throughout. The rest of the piece is offcuts. Sizes are written as thickness, width and length, as in `5x20x30`.
+
+## What's proved
+These are about the mill itself, for every log and every series of commands.
+- A pass is made exactly when there's clamped wood and the blade is above the clamps' tips. It takes nothing from the bottom layer, or from the layers that the clamps hold.
+- A command that the mill refuses changes nothing.
+- Boards, sawdust, offcuts and remaining wood always add up to the cells of the sections that were loaded. What a pass or an unloading reports is what the tally gains.
+- All of a board's size is wood in every section of the log, and no two boards from a log share a cell.
+- A step fills at most one order, and only with the board that it has just given, which meets the order's size. No order gets more boards than it asked for.
+- In a pass, a section with more wood in the cut is never fed faster than one with less, and no speed is zero.
+
+## What's only tested
+- That the wood settles on the bed, that turns go clockwise, and that a board is the widest in its piece. The carriage is compared with a model that moves every cell.
+- Which order gets a board that meets several.
+- The planner. Each plan is rehearsed on a copy of the mill before it's sent, so its steps and boards are checked on every call. It's a search, and may miss the best pattern. It takes a few milliseconds for an everyday log, and a few seconds for the largest log with a full order book.
+- Reading commands, turning shapes into cells, wording replies and handling connections. test/run.stet runs the largest log through the built server, beside twenty other consoles.
+
+## The code
+- **talk**, **protocol**, **console** and **view** read commands and word the replies.
+- **section** and **scan** hold the log, which never changes. The wood that remains is an **area** of it.
+- **carriage**, **edger**, **feed** and **orders** have the rules, and **mill** joins the carriage to the orders.
+- **planner** searches for a pattern, using the tables in **survey**.
