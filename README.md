@@ -92,7 +92,7 @@ These are about the mill itself, for every log and every series of commands.
 - Boards, sawdust, offcuts and remaining wood always add up to the cells of the sections that were loaded. What a pass or an unloading reports is what the tally gains.
 - All of a board's size is wood in every section of the log, and no two boards from a log share a cell.
 - A step fills at most one order, and only with the board that it has just given, which meets the order's size. No order gets more boards than it asked for.
-- In a pass, a section with more wood in the cut is never fed faster than one with less, and no speed is zero.
+- In a pass, a section with more wood in the cut is never fed faster than one with less, and no speed is zero. Counting the wood in each section's cut is only tested.
 
 ## What's only tested
 - That the wood settles on the bed, that turns go clockwise, and that a board is the widest in its piece. The carriage is compared with a model that moves every cell.
