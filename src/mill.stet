@@ -41,6 +41,14 @@ pub fn Mill.obey(edit self, step: Step) -> Outcome {
       and @carriage.boards == old @carriage.boards + [board]
   }
 
+  // A board that an open order could use is never spare, and goes to the largest and then the
+  // oldest.
+  claim if succeeds and result.board() is some(board) {
+    (old @book).passes_over_none(board.size, result.filled())
+  }
+
+  claim @book.last_id == old @book.last_id
+
   match step {
     :clamp(height) => @carriage.close_clamps(height)
     :unclamp => @carriage.open_clamps()

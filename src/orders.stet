@@ -12,15 +12,23 @@ pub fn Order.missing(self) -> Int { @wanted - @filled }
 
 fn Order.accepts(self, board: Dimensions) -> Bool { @missing() > 0 and board.meets(@size) }
 
-pub type OrderBook { pub readonly orders: List<Order> = [], last_id: Int = 0 }
+pub type OrderBook { pub readonly orders: List<Order> = [], pub readonly last_id: Int = 0 }
   // No order gets more boards than it asked for.
   claim every order in @orders { order.filled <= order.wanted }
+  // No two orders share a number, and the oldest is first.
+  claim every i in 0..@orders.size, j in 0..i { @orders[j].id < @orders[i].id }
+  claim every order in @orders { order.id <= @last_id }
 
 pub fn OrderBook.new() -> OrderBook { OrderBook {} }
 
 // Returns the new order's number. Numbers aren't used again after a cancellation.
 pub fn OrderBook.add(edit self, wanted: Quantity, size: Dimensions) -> Int {
-  claim if fails { self == old self }
+  claim succeeds == (old @orders.size < max_orders)
+  claim if succeeds {
+    @has_added(wanted, size, old self) and result == @last_id
+  } else {
+    self == old self
+  }
 
   if @orders.size >= max_orders { fail Refusal.too_many_orders }
   @last_id += 1
@@ -29,7 +37,8 @@ pub fn OrderBook.add(edit self, wanted: Quantity, size: Dimensions) -> Int {
 }
 
 pub fn OrderBook.cancel(edit self, id: Int) {
-  claim if fails { self == old self }
+  claim succeeds == any order in old @orders { order.id == id }
+  claim if succeeds { @has_canceled(id, old self) } else { self == old self }
 
   index = @orders.find_where(order => order.id == id) else fail Refusal.no_such_order
   _ = @orders.remove(index)
@@ -43,6 +52,8 @@ pub fn OrderBook.fill(edit self, board: Dimensions) -> Order? {
     == every order in old @orders { order.filled == order.wanted or not board.meets(order.size) }
   claim @has_counted(result, old @orders)
   claim if result is some(order) { board.meets(order.size) }
+  claim (old self).passes_over_none(board, result)
+  claim @last_id == old @last_id
 
   index =
     try @orders.find_max_by(order => if order.accepts(board) { order.size.cells() } else { 0 })
@@ -59,4 +70,33 @@ pub spec fn OrderBook.has_counted(self, counted: Order?, before: [Order]) -> Boo
       and order.filled == before[i].filled + 1
       and (order.id, order.size, order.wanted) == (before[i].id, before[i].size, before[i].wanted)
   }
+}
+
+// Each open order that the board meets is the chosen one, or is smaller, or is as large and newer.
+pub spec fn OrderBook.passes_over_none(self, board: Dimensions, chosen: Order?) -> Bool {
+  every other in @orders {
+    if other.filled < other.wanted and board.meets(other.size) {
+      chosen is some(order)
+        and (other.size.cells() < order.size.cells()
+          or (other.size.cells() == order.size.cells() and other.id >= order.id))
+    }
+  }
+}
+
+// The only change is a new order at the end, with no boards yet and a number that's never been
+// used.
+pub spec fn OrderBook.has_added(
+  self,
+  wanted: Quantity,
+  size: Dimensions,
+  before: OrderBook,
+) -> Bool {
+  @last_id == before.last_id + 1
+    and @orders == before.orders + [Order { id: @last_id, size, wanted, filled: 0 }]
+}
+
+// The only change is that the order with this number has gone.
+pub spec fn OrderBook.has_canceled(self, id: Int, before: OrderBook) -> Bool {
+  @last_id == before.last_id
+    and any i, order in before.orders { order.id == id and @orders == before.orders.without(i) }
 }
