@@ -75,7 +75,8 @@ pub fn Carriage.load(edit self, log: Scan) {
 }
 
 pub fn Carriage.close_clamps(edit self, height: ClampHeight) {
-  claim if fails { self == old self }
+  claim succeeds == not old @is_empty()
+  claim if succeeds { @clamp == height } else { self == old self }
 
   if @is_empty() { fail Refusal.empty }
   @clamp = height
@@ -150,6 +151,15 @@ pub fn Carriage.unload(edit self) -> Piece {
   @offcuts += piece.offcuts
   if piece.board is some(board) { @boards.push(board) }
   piece
+}
+
+// No wood has been cut or taken away.
+pub spec fn Carriage.has_same_wood(self, before: Carriage) -> Bool {
+  @log == before.log
+    and @wood == before.wood
+    and @boards == before.boards
+    and @sawdust == before.sawdust
+    and @offcuts == before.offcuts
 }
 
 // The log's tally has grown by just this piece and this much sawdust.

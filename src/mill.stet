@@ -28,8 +28,40 @@ pub fn Outcome.filled(self) -> Order? {
   }
 }
 
+pub spec fn Step.is_safe_on(self, carriage: Carriage) -> Bool {
+  match self {
+    :unclamp | :blade(_) => true
+    :clamp(_) => not carriage.is_empty()
+    :turn(_) | :unload => not carriage.is_empty() and carriage.clamp is none
+    :saw => not carriage.is_empty() and carriage.clamp is some(tips) and carriage.blade > tips
+  }
+}
+
+// The step did what it says and nothing else, and its outcome tells of all the wood that left.
+pub spec fn Step.is_done(self, before: Carriage, after: Carriage, outcome: Outcome) -> Bool {
+  clamp: ClampHeight? = match self {
+    :clamp(height) => height
+    :unclamp => none
+    else => before.clamp
+  }
+
+  up = if self is :turn(quarters) { before.up.turned(quarters) } else { before.up }
+  blade = if self is :blade(height) { height } else { before.blade }
+  if after.clamp != clamp or after.up != up or after.blade != blade { return false }
+
+  match self {
+    :saw => outcome is :sawn(pass, _) and after.gained(before, pass.piece, pass.sawdust)
+    :unload =>
+      outcome is :unloaded(piece, _) and after.gained(before, piece, 0) and after.is_empty()
+    :clamp(_) | :unclamp | :turn(_) | :blade(_) =>
+      outcome is :adjusted and after.has_same_wood(before)
+  }
+}
+
 pub fn Mill.obey(edit self, step: Step) -> Outcome {
-  claim if fails { self == old self }
+  // **Every safe step is obeyed, and no other.**
+  claim succeeds == step.is_safe_on(old @carriage)
+  claim if succeeds { step.is_done(old @carriage, @carriage, result) } else { self == old self }
 
   // **An order is filled only by a board that meets its size from end to end,** and by one that has
   // just left the carriage.
