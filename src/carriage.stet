@@ -100,11 +100,9 @@ pub fn Carriage.saw(edit self) -> Pass {
   claim succeeds == (not old @is_empty() and old @clamp is some(tips) and old @blade > tips)
   claim if fails { self == old self }
 
-  // What's reported is what the tally gains, and all the wood under the blade stays.
-  claim if succeeds { @gained(old self, result.piece, result.sawdust) }
+  // What's reported is what the blade did, and is what the tally gains.
   claim if succeeds {
-    under = (old @wood).layers(old @up, 0, min(old @blade, old @height()))
-    result.sawdust == @log.cells_in(result.kerf) and @log.cells_in(@wood) == @log.cells_in(under)
+    @has_sawn(old self, result) and @gained(old self, result.piece, result.sawdust)
   }
 
   // Nothing is cut from the layer on the bed, or from the wood that the clamps are holding.
@@ -131,6 +129,7 @@ pub fn Carriage.saw(edit self) -> Pass {
 
   kerf = @wood.layers(@up, kerf_bottom, kerf_top)
   sawdust = @log.cells_in(kerf)
+  proof scan.sections_add_up(@log, kerf)
   piece = edger.edge(@log, @log.bounds(@wood.layers(@up, kerf_top, height)), @up)
   @wood = @log.bounds(@wood.layers(@up, 0, kerf_bottom))
   @sawdust += sawdust
@@ -151,6 +150,24 @@ pub fn Carriage.unload(edit self) -> Piece {
   @offcuts += piece.offcuts
   if piece.board is some(board) { @boards.push(board) }
   piece
+}
+
+// The kerf is the layer that was level with the blade, and its wood in each section is the sawdust.
+// Just the wood that was under it stays, and just the wood that was above it comes off.
+pub spec fn Carriage.has_sawn(self, before: Carriage, pass: Pass) -> Bool {
+  height = before.height()
+  under = before.wood.layers(before.up, 0, min(before.blade, height))
+  above = before.wood.layers(before.up, min(before.blade + 1, height), height)
+  is_at_blade = every x: Int, y: Int {
+    pass.kerf.has(x, y)
+      == (before.wood.has(x, y) and before.wood.level(before.up, x, y) == before.blade)
+  }
+
+  is_at_blade
+    and pass.sawdust == @log.cells_in(pass.kerf)
+    and pass.sawdust == @log.sections.sum(section => section.cells_in(pass.kerf))
+    and @log.has_all_wood_in(under, @wood)
+    and @log.has_all_wood_in(above, pass.piece.area)
 }
 
 // No wood has been cut or taken away.

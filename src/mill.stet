@@ -50,7 +50,9 @@ pub spec fn Step.is_done(self, before: Carriage, after: Carriage, outcome: Outco
   if after.clamp != clamp or after.up != up or after.blade != blade { return false }
 
   match self {
-    :saw => outcome is :sawn(pass, _) and after.gained(before, pass.piece, pass.sawdust)
+    :saw => outcome is :sawn(pass, _)
+      and after.has_sawn(before, pass)
+      and after.gained(before, pass.piece, pass.sawdust)
     :unload =>
       outcome is :unloaded(piece, _) and after.gained(before, piece, 0) and after.is_empty()
     :clamp(_) | :unclamp | :turn(_) | :blade(_) =>

@@ -82,9 +82,14 @@ pub fn Scan.is_solid(self, area: Area) -> Bool {
   every y in area.bottom..area.top, x in area.left..area.right { @depths[y][x] == @sections.size }
 }
 
+// The part is the whole with nothing but air left out.
+pub spec fn Scan.has_all_wood_in(self, whole: Area, part: Area) -> Bool {
+  whole.contains(part) and @cells_in(part) == @cells_in(whole)
+}
+
 // The smallest area that holds all of an area's wood.
 pub fn Scan.bounds(self, area: Area) -> Area {
-  claim @cells_in(result) == @cells_in(area) and area.contains(result)
+  claim @has_all_wood_in(area, result)
 
   var bounds = area
   for side in Side.all { bounds = @without_air_above(bounds, side) }
@@ -93,7 +98,7 @@ pub fn Scan.bounds(self, area: Area) -> Area {
 }
 
 fn Scan.without_air_above(self, area: Area, up: Side) -> Area {
-  claim @cells_in(result) == @cells_in(area) and area.contains(result)
+  claim @has_all_wood_in(area, result)
 
   var height = area.height(up)
   while height > 0 and @cells_in(area.layers(up, height - 1, height)) == 0 {
@@ -118,6 +123,31 @@ pub proof fn layers_add_up(scan: Scan, area: Area, up: Side, low: Int, middle: I
     :right => columns_add_up(scan, whole, lower.right)
     :left => columns_add_up(scan, whole, lower.left)
   }
+}
+
+// Counting an area place by place gives the same as counting it section by section.
+pub proof fn sections_add_up(scan: Scan, area: Area) {
+  claim scan.cells_in(area) == scan.sections.sum(section => section.cells_in(area))
+  decreases area.top
+
+  if area.bottom < area.top {
+    y = area.top - 1
+    sections_add_up(scan, Area { ..area, top: y })
+    row_adds_up(scan, y, area.left, area.right)
+    prove every section in scan.sections {
+      section.cells_in(area)
+        == section.cells_in(Area { ..area, top: y })
+          + section.rows[y][area.left..area.right].count(is_wood => is_wood)
+    }
+  }
+}
+
+proof fn row_adds_up(scan: Scan, y: Int, left: Int, right: Int) {
+  require 0 <= y < frame_size and 0 <= left <= right <= frame_size
+  claim scan.depths[y][left..right].sum(depth => Int(depth))
+    == scan.sections.sum(section => section.rows[y][left..right].count(is_wood => is_wood))
+
+  if left < right { row_adds_up(scan, y, left, right - 1) }
 }
 
 pub proof fn solid_layers_stack(scan: Scan, area: Area, up: Side, from: Int, to: Int) {
