@@ -23,6 +23,16 @@ pub fn Session.new() -> Session { Session {} }
 pub fn Session.run(edit self, command: Command) -> Text {
   claim if fails { self == old self }
 
+  // A step goes through the mill, and the reply tells of that step's outcome.
+  claim if command is :step(step) { succeeds == step.is_safe_on(old @mill.carriage) }
+  claim if succeeds and command is :step(step) {
+    any outcome: Outcome {
+      step.is_done(old @mill.carriage, @mill.carriage, outcome)
+        and @mill.book.has_counted(outcome.filled(), old @mill.book.orders)
+        and result == outcome_lines(@mill.carriage, outcome)
+    }
+  }
+
   match command {
     :order(wanted, size) => "OK order={@mill.book.add(wanted, size)}\n"
     :cancel(id) => {
@@ -71,17 +81,23 @@ fn status_line(carriage: Carriage) -> Text {
 }
 
 fn outcome_lines(carriage: Carriage, outcome: Outcome) -> Text {
+  // The feed that a console is told is the one for this pass's kerf.
+  claim if outcome is :sawn(pass, _) {
+    result.starts_with(feed_line(feed.speeds(carriage.log, pass.kerf)))
+  }
+
   match outcome {
     :adjusted => status_line(carriage)
     :sawn(pass, _) => {
       speeds = feed.speeds(carriage.log, pass.kerf)
       waste = "sawdust={pass.sawdust} offcuts={pass.piece.offcuts}"
-      feed_line = "FEED {speeds.map(speed => "{speed}").join(" ")}\n"
-      "{feed_line}{board_line(outcome)}OK {waste} ms={feed.milliseconds(speeds)}\n"
+      "{feed_line(speeds)}{board_line(outcome)}OK {waste} ms={feed.milliseconds(speeds)}\n"
     }
     :unloaded(piece, _) => "{board_line(outcome)}OK sawdust=0 offcuts={piece.offcuts}\n"
   }
 }
+
+fn feed_line(speeds: [Int]) -> Text { "FEED {speeds.map(speed => "{speed}").join(" ")}\n" }
 
 fn board_line(outcome: Outcome) -> Text {
   board = outcome.board() else return ""

@@ -13,6 +13,12 @@ pub fn speeds(log: Scan, kerf: Area) -> List<Int> {
   claim result.size == log.sections.size
   claim every speed in result { speed > 0 }
 
+  // The figures are written out, so that a slip in a constant above would be caught.
+  claim every i, section in log.sections {
+    cells = section.cells_in(kerf)
+    result[i] == if cells <= 30 { 400 } else { 12_000 / cells }
+  }
+
   // **Wider wood is never fed faster.**
   claim every i, one in log.sections, j, other in log.sections {
     if one.cells_in(kerf) > other.cells_in(kerf) { result[i] <= result[j] }
