@@ -63,11 +63,7 @@ pub fn Carriage.tally(self) -> Tally {
 
 pub fn Carriage.load(edit self, log: Scan) {
   claim succeeds == (old @is_empty() and log.length() > 0)
-  claim if succeeds {
-    @log.sections == log.sections and @log.cells_in(@wood) == @log.cells_in(frame)
-  } else {
-    self == old self
-  }
+  claim if succeeds { @has_loaded(log, old self) } else { self == old self }
 
   if not @is_empty() { fail Refusal.loaded }
   if log.length() == 0 { fail Refusal.not_scanned }
@@ -150,6 +146,11 @@ pub fn Carriage.unload(edit self) -> Piece {
   @offcuts += piece.offcuts
   if piece.board is some(board) { @boards.push(board) }
   piece
+}
+
+// The whole log is on a carriage that was empty.
+pub spec fn Carriage.has_loaded(self, log: Scan, before: Carriage) -> Bool {
+  before.is_empty() and @log.sections == log.sections and @log.has_all_wood_in(frame, @wood)
 }
 
 // The kerf is the layer that was level with the blade, and its wood in each section is the sawdust.

@@ -33,6 +33,9 @@ pub fn Session.run(edit self, command: Command) -> Text {
     }
   }
 
+  // No other command fills an order or cuts wood, and each changes only what it's about.
+  claim if succeeds { @has_changed_for(command, old self) }
+
   match command {
     :order(wanted, size) => "OK order={@mill.book.add(wanted, size)}\n"
     :cancel(id) => {
@@ -64,6 +67,24 @@ pub fn Session.run(edit self, command: Command) -> Text {
     :plan => cores.compute(() => plan_lines(@mill)) else fail Refusal.interrupted
     :help => Verb.all.map(verb => "HELP {verb.usage}\n").join("") + "OK\n"
     :quit => "OK\n"
+  }
+}
+
+spec fn Session.has_changed_for(self, command: Command, before: Session) -> Bool {
+  has_same_book = @mill.book == before.mill.book
+  has_same_carriage = @mill.carriage == before.mill.carriage
+  has_same_scan = @scanner == before.scanner
+  match command {
+    :order(wanted, size) =>
+      @mill.book.has_added(wanted, size, before.mill.book) and has_same_carriage and has_same_scan
+    :cancel(id) =>
+      @mill.book.has_canceled(id, before.mill.book) and has_same_carriage and has_same_scan
+    :oval(_, _, _) | :draw(_, _) | :taper(_, _, _) | :rescan => has_same_book and has_same_carriage
+    :load => @mill.carriage.has_loaded(before.scanner, before.mill.carriage)
+      and has_same_book
+      and @scanner.sections.is_empty()
+    :step(_) => @mill.book.last_id == before.mill.book.last_id and has_same_scan
+    :orders | :tally | :status | :show(_) | :plan | :help | :quit => self == before
   }
 }
 
