@@ -27,6 +27,9 @@ pub type Carriage {
   claim @boards.sum(board => board.size.cells()) + @sawdust + @offcuts + @log.cells_in(@wood)
     == @log.cells_in(frame)
   claim @sawdust >= 0 and @offcuts >= 0
+  // However it's turned, the wood lies on the bed, so heights in the wood are heights above the
+  // bed.
+  claim every up: Side { @log.rests_on_bed(@wood, up) }
   // **Every board is really there, and no wood is handed out twice.**
   claim every board in @boards { board.is_sound(@log) and board.area.is_apart_from(@wood) }
   claim every i in 0..@boards.size, j in 0..i { @boards[i].area.is_apart_from(@boards[j].area) }
@@ -51,7 +54,9 @@ pub fn Carriage.tally(self) -> Tally {
   claim result.boards + result.sawdust + result.offcuts + result.remaining == result.log
   claim result.log == @log.sections.sum(section => section.cells())
   claim result.sawdust >= 0 and result.offcuts >= 0 and result.remaining >= 0
+  claim (result.remaining == 0) == @is_empty()
 
+  proof scan.only_air_counts_zero(@log, @wood)
   Tally {
     log: @log.cells(),
     boards: @boards.sum(board => board.size.cells()),
@@ -99,6 +104,12 @@ pub fn Carriage.saw(edit self) -> Pass {
   // What's reported is what the blade did, and is what the tally gains.
   claim if succeeds {
     @has_sawn(old self, result) and @gained(old self, result.piece, result.sawdust)
+  }
+
+  // The wood that's in the clamps doesn't shift.
+  claim if succeeds {
+    not @is_empty()
+      and every x: Int, y: Int { @wood.level(@up, x, y) == (old @wood).level(@up, x, y) }
   }
 
   // Nothing is cut from the layer on the bed, or from the wood that the clamps are holding.

@@ -87,26 +87,75 @@ pub spec fn Scan.has_all_wood_in(self, whole: Area, part: Area) -> Bool {
   whole.contains(part) and @cells_in(part) == @cells_in(whole)
 }
 
+// Some section has wood at this place in the area.
+pub spec fn Scan.has_wood_at(self, area: Area, x: Int, y: Int) -> Bool {
+  area.has(x, y) and @depths[y][x] > 0
+}
+
+// With this side up, the area has wood in its lowest layer, unless it has no layers.
+pub spec fn Scan.rests_on_bed(self, area: Area, up: Side) -> Bool {
+  area.height(up) == 0
+    or any x: Int, y: Int { @has_wood_at(area, x, y) and area.level(up, x, y) == 0 }
+}
+
 // The smallest area that holds all of an area's wood.
 pub fn Scan.bounds(self, area: Area) -> Area {
   claim @has_all_wood_in(area, result)
+  claim every x: Int, y: Int {
+    if @has_wood_at(area, x, y) { result.has(x, y) }
+  }
+
+  claim every up: Side { @rests_on_bed(result, up) }
 
   var bounds = area
-  for side in Side.all { bounds = @without_air_above(bounds, side) }
+  for at, side in Side.all {
+    invariant @has_all_wood_in(area, bounds)
+    invariant every x: Int, y: Int {
+      if @has_wood_at(area, x, y) { bounds.has(x, y) }
+    }
+
+    invariant every done: Side {
+      if Int(done) < at { @rests_on_bed(bounds, done.turned(2)) }
+    }
+
+    bounds = @without_air_above(bounds, side)
+  }
 
   bounds
 }
 
 fn Scan.without_air_above(self, area: Area, up: Side) -> Area {
-  claim @has_all_wood_in(area, result)
+  claim @has_all_wood_in(area, result) and @rests_on_bed(result, up.turned(2))
+  claim every x: Int, y: Int {
+    if @has_wood_at(area, x, y) { result.has(x, y) }
+  }
 
   var height = area.height(up)
   while height > 0 and @cells_in(area.layers(up, height - 1, height)) == 0 {
+    invariant every x: Int, y: Int {
+      if @has_wood_at(area, x, y) { area.level(up, x, y) < height }
+    }
+
     proof layers_add_up(self, area, up, 0, height - 1, height)
+    proof only_air_counts_zero(self, area.layers(up, height - 1, height))
     height -= 1
   }
 
+  proof only_air_counts_zero(self, area.layers(up, max(height - 1, 0), height))
   area.layers(up, 0, height)
+}
+
+pub proof fn only_air_counts_zero(scan: Scan, area: Area) {
+  claim (scan.cells_in(area) == 0) == every x: Int, y: Int { not scan.has_wood_at(area, x, y) }
+
+  prove (scan.cells_in(area) == 0) == every y in area.bottom..area.top {
+    scan.depths[y][area.left..area.right].sum(depth => Int(depth)) == 0
+  }
+
+  prove every y in area.bottom..area.top {
+    (scan.depths[y][area.left..area.right].sum(depth => Int(depth)) == 0)
+      == every x in area.left..area.right { not scan.has_wood_at(area, x, y) }
+  }
 }
 
 // Dividing an area neither makes nor loses wood.
