@@ -148,7 +148,7 @@ pub fn Carriage.saw(edit self) -> Pass {
 // Lifts off all the wood that remains.
 pub fn Carriage.unload(edit self) -> Piece {
   claim succeeds == (not old @is_empty() and old @clamp is none)
-  claim if succeeds { @is_empty() } else { self == old self }
+  claim if succeeds { @has_unloaded(old self, result) } else { self == old self }
   claim if succeeds { @gained(old self, result, 0) }
 
   @check_movable()
@@ -180,6 +180,12 @@ pub spec fn Carriage.has_sawn(self, before: Carriage, pass: Pass) -> Bool {
     and pass.sawdust == @log.sections.sum(section => section.cells_in(pass.kerf))
     and @log.has_all_wood_in(under, @wood)
     and @log.has_all_wood_in(above, pass.piece.area)
+    and pass.piece.has_widest_board(@log, before.up)
+}
+
+// All the wood came off as this piece.
+pub spec fn Carriage.has_unloaded(self, before: Carriage, piece: Piece) -> Bool {
+  @is_empty() and piece.area == before.wood and piece.has_widest_board(@log, before.up)
 }
 
 // No wood has been cut or taken away.

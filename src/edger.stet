@@ -16,10 +16,24 @@ pub spec fn Board.is_sound(self, log: Scan) -> Bool {
     and log.is_all_wood(@area)
 }
 
+// Every strip of the piece that's wood throughout is matched by a board that's as thick, and as
+// wide or wider.
+pub spec fn Piece.has_widest_board(self, log: Scan, up: Side) -> Bool {
+  if @area.height(up) == 0 or log.sections.is_empty() { return true }
+  every to in 0..=@area.width(up), from in 0..to {
+    if log.is_all_wood(@area.columns(up, from, to)) {
+      @board is some(board)
+        and board.size.thickness == @area.height(up)
+        and board.size.width >= to - from
+    }
+  }
+}
+
 // A board keeps its piece's whole thickness and length, since only the edges can be trimmed. So a
 // slab with a round back is all offcuts.
 pub fn edge(log: Scan, area: Area, up: Side) -> Piece {
   claim result.area == area and result.offcuts >= 0
+  claim result.has_widest_board(log, up)
   claim if result.board is some(board) {
     board.is_sound(log)
       and area.contains(board.area)
@@ -30,7 +44,14 @@ pub fn edge(log: Scan, area: Area, up: Side) -> Piece {
 
   thickness = area.height(up)
   width = area.width(up)
-  run = longest_run(List.filled_by(width, at => log.is_solid(area.columns(up, at, at + 1))))
+  solid = List.filled_by(width, at => log.is_solid(area.columns(up, at, at + 1)))
+  run = longest_run(solid)
+  prove every to in 0..=width, from in 0..to {
+    if log.is_all_wood(area.columns(up, from, to)) {
+      every at in from..to { solid[at] }
+    }
+  }
+
   if thickness == 0 or log.length() == 0 or run.from == run.to {
     return Piece { area, board: none, offcuts: log.cells_in(area) }
   }
@@ -55,9 +76,13 @@ data Run { from: Int, to: Int }
 fn longest_run(flags: [Bool]) -> Run {
   claim 0 <= result.from <= result.to <= flags.size
   claim every at in result.from..result.to { flags[at] }
+  claim is_longest(result, flags, flags.size)
 
   var best = Run { from: 0, to: 0 }, from = 0
   for at, flag in flags {
+    invariant 0 <= from <= at and (from == 0 or not flags[from - 1])
+    invariant is_longest(best, flags, at)
+
     if not flag {
       from = at + 1
     } else if at + 1 - from > best.to - best.from {
@@ -66,4 +91,11 @@ fn longest_run(flags: [Bool]) -> Run {
   }
 
   best
+}
+
+// Any longer stretch of the first `count` flags has a false one.
+spec fn is_longest(run: Run, flags: [Bool], count: Int) -> Bool {
+  every to in 0..=min(count, flags.size), from in 0..to {
+    to - from <= run.to - run.from or any at in from..to { not flags[at] }
+  }
 }

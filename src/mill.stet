@@ -53,8 +53,9 @@ pub spec fn Step.is_done(self, before: Carriage, after: Carriage, outcome: Outco
     :saw => outcome is :sawn(pass, _)
       and after.has_sawn(before, pass)
       and after.gained(before, pass.piece, pass.sawdust)
-    :unload =>
-      outcome is :unloaded(piece, _) and after.gained(before, piece, 0) and after.is_empty()
+    :unload => outcome is :unloaded(piece, _)
+      and after.gained(before, piece, 0)
+      and after.has_unloaded(before, piece)
     :clamp(_) | :unclamp | :turn(_) | :blade(_) =>
       outcome is :adjusted and after.has_same_wood(before)
   }
