@@ -1,12 +1,14 @@
 // The whole mill, and the steps that a sawyer can take with it.
-import ./area { Quarters }
 import ./carriage { BladeHeight, Carriage, ClampHeight, Pass }
 import ./edger { Board, Piece }
 import ./orders { Order, OrderBook }
 
 pub data Mill { carriage: Carriage = Carriage(), book: OrderBook = OrderBook() }
 
-pub type Step = clamp(ClampHeight) | unclamp | turn(Quarters) | blade(BladeHeight) | saw | unload
+// Quarters, clockwise. There's no TURN 0, so a plan that had one couldn't be followed.
+pub type Turn = Int where 1 <= it <= 3
+
+pub type Step = clamp(ClampHeight) | unclamp | turn(Turn) | blade(BladeHeight) | saw | unload
 
 pub type Outcome =
   | adjusted

@@ -1,7 +1,6 @@
 // Parses a line into a command. README.md lists the commands.
-import ./area { Quarters }
 import ./carriage { BladeHeight, ClampHeight }
-import ./mill { Step }
+import ./mill { Step, Turn }
 import ./orders { Quantity }
 import ./refusal { Refusal }
 import ./section { Offset, Shift }
@@ -100,7 +99,7 @@ fn offset(words: [Str]) -> Offset {
   }
 }
 
-fn quarters(degrees: Str) -> Quarters {
+fn quarters(degrees: Str) -> Turn {
   match number(degrees) {
     90 => 1
     180 => 2
