@@ -1,60 +1,6 @@
 // Compares the carriage with a plain model, which keeps every cell of wood and really moves it.
+import ./model { Cell, Model, Yield }
 import ./section
-import ./units { Dimensions }
-
-data Cell { along: Int, x: Int, y: Int }
-
-type Model { cells: List<Cell>, length: Int, clamp: Int? = none }
-
-// What a step gave, or none if it was refused.
-data Yield { sawdust: Int = 0, board: Dimensions? = none, offcuts: Int = 0 }
-
-fn Model.settle(edit self) {
-  lowest = @cells.map(cell => cell.y).min() else return
-  leftmost = @cells.map(cell => cell.x).min() else return
-  @cells = @cells.map(cell => Cell { ..cell, x: cell.x - leftmost, y: cell.y - lowest })
-}
-
-fn Model.turn(edit self, quarters: Int) -> Yield? {
-  if @cells.is_empty() or @clamp is not none { return none }
-  for _ in 0..quarters {
-    @cells = @cells.map(cell => Cell { ..cell, x: cell.y, y: -cell.x })
-  }
-
-  @settle()
-  Yield {}
-}
-
-fn Model.saw(edit self, blade: Int) -> Yield? {
-  if blade <= try @clamp { return none }
-  sawdust = @cells.count(cell => cell.y == blade)
-  piece = @measure(@cells.filter(cell => cell.y > blade))
-  @cells.retain(cell => cell.y < blade)
-  @settle()
-  Yield { ..piece, sawdust }
-}
-
-fn Model.unload(edit self) -> Yield? {
-  if @cells.is_empty() or @clamp is not none { return none }
-  @measure(replace(edit @cells, []))
-}
-
-// Tries every board, widest first.
-fn Model.measure(self, piece: [Cell]) -> Yield {
-  heights = piece.map(cell => cell.y)
-  thickness = (heights.max() else return Yield {}) - (heights.min() else return Yield {}) + 1
-  for width in reverse 1..=side {
-    for left in 0..side {
-      size = Dimensions { thickness, width, length: @length }
-      inside = piece.count(cell => left <= cell.x < left + width)
-      if inside == thickness * width * @length {
-        return Yield { board: size, offcuts: piece.size - inside }
-      }
-    }
-  }
-
-  Yield { offcuts: piece.size }
-}
 
 const side = 12
 
@@ -78,7 +24,7 @@ type Move =
   | saw(Place)
   | unload
 
-fn yield_of(piece: Piece, sawdust: Int = 0) -> Yield {
+fn yield_of(piece: Piece, sawdust: [Int] = []) -> Yield {
   Yield { sawdust, board: piece.board?.size, offcuts: piece.offcuts }
 }
 
@@ -108,7 +54,9 @@ fn check_move(edit carriage: Carriage, edit model: Model, move: Move) {
       carriage.set_blade(blade)
       if model.saw(blade) is some(expected) {
         pass = carriage.saw()
-        expect yield_of(pass.piece, pass.sawdust) == expected
+        in_kerf = carriage.log.sections.map(section => section.cells_in(pass.kerf))
+        expect yield_of(pass.piece, in_kerf) == expected
+        expect pass.sawdust == expected.sawdust.sum()
       } else {
         expect carriage.saw() fails _
       }
@@ -147,7 +95,7 @@ test "the carriage matches a model that moves every cell" (
   for move in moves + [Move.unclamp, :unload] {
     check_move(edit carriage, edit model, move)
     expect carriage.tally().remaining == model.cells.size
-    expect carriage.height() == (model.cells.map(cell => cell.y + 1).max() else 0)
-    expect carriage.width() == (model.cells.map(cell => cell.x + 1).max() else 0)
+    expect carriage.height() == model.height()
+    expect carriage.width() == model.width()
   }
 }
