@@ -1,0 +1,103 @@
+// A console's own books, which it keeps from just the lines that it sends and is sent.
+
+pub type Ledger {
+  scanned: Int = 0,
+  log: Int = 0,
+  boards: Int = 0,
+  sawdust: Int = 0,
+  offcuts: Int = 0,
+  orders: List<Entry> = [],
+  pub readonly last_id: Int = 0,
+}
+
+data Entry { id: Int, size: List<Int>, wanted: Int, filled: Int = 0 }
+
+pub fn Ledger.new() -> Ledger { Ledger {} }
+
+pub fn number(word: Str) -> Int { word.to_int() else panic("{word} isn't a number") }
+
+// Reads a value such as the 12 in `sawdust=12`.
+pub fn field(line: Str, name: Str) -> Str {
+  for word in line.words() {
+    if word.strip_prefix("{name}=") is some(value) { return value }
+  }
+
+  panic("no {name} in {line}")
+}
+
+pub fn Ledger.has_order(self, id: Int) -> Bool { @orders.any(order => order.id == id) }
+
+// Enters a command that was accepted.
+pub fn Ledger.enter(edit self, command: Str, reply: Str) {
+  match command.words().list() {
+    ["ORDER", count, thickness, width, length] => {
+      @last_id += 1
+      expect reply == "OK order={@last_id}"
+      size = [number(thickness), number(width), number(length)]
+      @orders.push(Entry { id: @last_id, size, wanted: number(count) })
+    }
+    ["CANCEL", id] => @orders.retain(order => order.id != number(id))
+    ["DRAW", drawing, ..] => @scanned += drawing.count("#")
+    ["LOAD"] => {
+      expect @remaining() == 0
+      self = Ledger { log: @scanned, orders: @orders, last_id: @last_id }
+    }
+    ["SAW" | "UNLOAD"] => {
+      for line in reply.lines() {
+        if line.starts_with("BOARD") { @enter_board(line) }
+      }
+
+      @sawdust += number(field(reply, "sawdust"))
+      @offcuts += number(field(reply, "offcuts"))
+      if command == "UNLOAD" { expect @remaining() == 0 }
+    }
+    else => {}
+  }
+}
+
+fn Ledger.enter_board(edit self, line: Str) {
+  size = field(line, "size").split('x').map(number)
+  expect number(field(line, "cells")) == volume(size)
+  @boards += volume(size)
+
+  // The orders are oldest first, so only a larger one takes a board from an earlier one.
+  var chosen: Int? = none, largest = 0
+  for index, order in @orders {
+    if order.filled < order.wanted and covers(size, order.size) and volume(order.size) > largest {
+      chosen = index
+      largest = volume(order.size)
+    }
+  }
+
+  if chosen is some(index) {
+    expect field(line, "order") == "{@orders[index].id}"
+    @orders[index].filled += 1
+  } else {
+    expect field(line, "order") == "none"
+  }
+}
+
+fn volume(size: [Int]) -> Int { size[0] * size[1] * size[2] }
+
+fn covers(board: [Int], wanted: [Int]) -> Bool {
+  has = board[..2].sorted()
+  needs = wanted[..2].sorted()
+  has[0] >= needs[0] and has[1] >= needs[1] and board[2] >= wanted[2]
+}
+
+pub fn Ledger.remaining(self) -> Int { @log - @boards - @sawdust - @offcuts }
+
+// What TALLY should say.
+pub fn Ledger.tally(self) -> Text {
+  "OK log={@log} boards={@boards} sawdust={@sawdust} offcuts={@offcuts} remaining={@remaining()}"
+}
+
+// What ORDERS should say.
+pub fn Ledger.order_list(self) -> Text {
+  lines = @orders.map(order => {
+    size = order.size.map(side => "{side}").join("x")
+    "ORDER {order.id} size={size} filled={order.filled}/{order.wanted}\n"
+  })
+
+  lines.join("") + "OK"
+}
