@@ -138,6 +138,17 @@ test "the feed slows where the cut is wider than 30 cells" {
   ).lines()[0] == "FEED 66 200 387 400 400"
 }
 
+test "the feed follows the wood as it lies now, after turns and earlier passes" {
+  var session = Session()
+  _ = session.ask("OVAL 7 100; OVAL 7 50 0 25; LOAD; TURN 90; CLAMP 2; BLADE 6")
+  expect session.ask("SAW").lines()[0] == "FEED 230 400"  // The edges have 52 and 26 cells.
+
+  // This takes 15 cells from the end where both sections have wood.
+  _ = session.ask("UNCLAMP; TURN 270; CLAMP 2; BLADE 85; SAW; UNCLAMP; TURN 90; CLAMP 2; BLADE 3")
+  expect session.ask("SAW").lines()[0] == "FEED 141 342"  // There are 85 and 35 left in the middle.
+  expect session.ask("SAW").lines()[0] == "FEED 400 400"
+}
+
 test "a pass takes as long as its sections do, and a hollow doesn't slow it" {
   solid = "#".repeat(60)
   hollow = "#" + ".".repeat(58) + "#"

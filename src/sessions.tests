@@ -1,9 +1,15 @@
 // Draws whole sessions, with several logs, and checks every reply from the console's side.
 import ./console { Session }
-import ./ledger { field, Ledger, number }
+import ./ledger { Ledger, number }
+import ./model { Cell, Model, Yield }
 import ./protocol
 
-type Sawyer { session: Session = Session(), ledger: Ledger = Ledger() }
+type Sawyer {
+  session: Session = Session(),
+  ledger: Ledger = Ledger(),
+  model: Model = Model { cells: [], length: 0 },
+  blade: Int = 180,
+}
 
 // A refusal is shortened to its name.
 fn Sawyer.ask(edit self, command: Str) -> Text {
@@ -18,6 +24,52 @@ fn Sawyer.send(edit self, command: Str) -> Text {
   expect @ask("TALLY") == @ledger.tally()
   expect @ask("ORDERS") == @ledger.order_list()
   reply
+}
+
+// Takes a step on both the mill and the model, and compares what they give.
+fn Sawyer.step(edit self, command: Str) -> Text {
+  reply = @send(command)
+  expected = @step_model(command)
+  expect reply.starts_with("ERR") == (expected is none)
+  if expected is some(given) and command is "SAW" | "UNLOAD" {
+    expect reply.lines().map(line => copy line.cut_text(" order=").0) == lines_for(given)
+  }
+
+  expect @ledger.remaining() == @model.cells.size
+  expect @ask("STATUS").starts_with("OK height={@model.height()} width={@model.width()} ")
+  reply
+}
+
+fn Sawyer.step_model(edit self, command: Str) -> Yield? {
+  match command.words().list() {
+    ["CLAMP", _] if @model.cells.is_empty() => return none
+    ["CLAMP", height] => @model.clamp = number(height)
+    ["UNCLAMP"] => @model.clamp = none
+    ["BLADE", height] => @blade = number(height)
+    ["TURN", degrees] => return @model.turn(number(degrees) / 90)
+    ["SAW"] => return @model.saw(@blade)
+    ["UNLOAD"] => return @model.unload()
+    else => panic("{command} isn't a step")
+  }
+
+  Yield {}
+}
+
+// The reply to a pass or an unloading, without the board's order, which the ledger checks.
+fn lines_for(given: Yield) -> List<Text> {
+  var lines = List<Text>(), last = "OK sawdust={given.sawdust.sum()} offcuts={given.offcuts}"
+  if not given.sawdust.is_empty() {
+    speeds = given.sawdust.map(cells => min(400, 12_000 / max(cells, 1)))
+    lines.push("FEED {speeds.map(speed => "{speed}").join(" ")}")
+    last.add(" ms={speeds.sum(speed => (100_000 + speed - 1) / speed)}")
+  }
+
+  if given.board is some(size) {
+    cells = size.thickness * size.width * size.length
+    lines.push("BOARD size={size.thickness}x{size.width}x{size.length} cells={cells}")
+  }
+
+  lines + [last]
 }
 
 type Few = Int where 1 <= it <= 3
@@ -49,17 +101,26 @@ fn Log.has_wood(self, along: Int, x: Int, y: Int) -> Bool {
 }
 
 fn Sawyer.load(edit self, log: Log) {
+  @model = Model { cells: [], length: log.length }
   for along in 0..log.length {
-    rows = List.filled_by(log.height.cells, y => {
-      List
-        .filled_by(log.width.cells, x => Text(if log.has_wood(along, x, y) { "#" } else { "." }))
-        .join("")
-    })
+    var rows = List<Text>()
+    for y in reverse 0..log.height.cells {
+      var row = ""
+      for x in 0..log.width.cells {
+        if log.has_wood(along, x, y) { @model.cells.push(Cell { along, x, y }) }
+        row.push(if log.has_wood(along, x, y) { '#' } else { '.' })
+      }
 
-    _ = @send("DRAW {rows.reversed().join("/")} {log.offset.0} {-log.offset.1}")
+      rows.push(row)
+    }
+
+    _ = @send("DRAW {rows.join("/")} {log.offset.0} {-log.offset.1}")
   }
 
-  expect @send("LOAD").starts_with("OK")
+  @model.settle()
+  @blade = 180
+  expect @send("LOAD")
+    == "OK height={@model.height()} width={@model.width()} turned=0 clamp=open blade=180"
 }
 
 // A slice is the usual round of steps, with the blade some way under the top of the wood. The
@@ -76,10 +137,10 @@ type Action =
 fn Sawyer.act(edit self, action: Action) {
   match action {
     :slice(quarters, depth) => {
-      _ = @send("UNCLAMP")
-      if quarters > 0 { _ = @send("TURN {90 * quarters}") }
-      blade = max(number(field(@ask("STATUS"), "height")) - 1 - depth, 0)
-      for command in ["CLAMP 2", "BLADE {blade}", "SAW"] { _ = @send(command) }
+      _ = @step("UNCLAMP")
+      if quarters > 0 { _ = @step("TURN {90 * quarters}") }
+      blade = max(@model.height() - 1 - depth, 0)
+      for command in ["CLAMP 2", "BLADE {blade}", "SAW"] { _ = @step(command) }
     }
     :order(count, thickness, width, length) => {
       expect @send("ORDER {count} {thickness} {width} {length}").starts_with("OK")
@@ -89,16 +150,16 @@ fn Sawyer.act(edit self, action: Action) {
       expected = if @ledger.has_order(id) { "OK" } else { "ERR no_such_order" }
       expect @send("CANCEL {id}") == expected
     }
-    :clamp(height) => _ = @send("CLAMP {height + 1}")
-    :turn(quarters) => _ = @send("TURN {90 * quarters}")
+    :clamp(height) => _ = @step("CLAMP {height + 1}")
+    :turn(quarters) => _ = @step("TURN {90 * quarters}")
     :saw(tens, ones) => for command in ["BLADE {10 * tens + ones - 1}", "SAW"] {
-      _ = @send(command)
+      _ = @step(command)
     }
-    :unload => _ = @send("UNLOAD")
+    :unload => _ = @step("UNLOAD")
   }
 }
 
-test "what a console is told adds up to TALLY and ORDERS, from log to log" (
+test "what a console is told matches the model, and adds up to TALLY and ORDERS from log to log" (
   wanted: [(Few, Few, Small, Few); 3],
   jobs: [(Log, [Action; 8]); 3],
 ) {
@@ -110,7 +171,7 @@ test "what a console is told adds up to TALLY and ORDERS, from log to log" (
   for (log, actions) in jobs {
     sawyer.load(log)
     for action in actions { sawyer.act(action) }
-    for command in ["UNCLAMP", "UNLOAD"] { _ = sawyer.send(command) }
+    for command in ["UNCLAMP", "UNLOAD"] { _ = sawyer.step(command) }
     expect sawyer.ledger.remaining() == 0
   }
 }
