@@ -87,6 +87,9 @@ fn covers(board: [Int], wanted: [Int]) -> Bool {
 
 pub fn Ledger.remaining(self) -> Int { @log - @boards - @sawdust - @offcuts }
 
+// The boards that are still wanted.
+pub fn Ledger.missing(self) -> Int { @orders.sum(order => order.wanted - order.filled) }
+
 // What TALLY should say.
 pub fn Ledger.tally(self) -> Text {
   "OK log={@log} boards={@boards} sawdust={@sawdust} offcuts={@offcuts} remaining={@remaining()}"

@@ -1,6 +1,6 @@
 // Draws whole sessions, with several logs, and checks every reply from the console's side.
 import ./console { Session }
-import ./ledger { Ledger, number }
+import ./ledger { field, Ledger, number }
 import ./model { Cell, Model, Yield }
 import ./protocol
 
@@ -72,6 +72,56 @@ fn lines_for(given: Yield) -> List<Text> {
   lines + [last]
 }
 
+// Follows a plan, and checks each of its promises, and its picture, against what really happens.
+fn Sawyer.follow_plan(edit self) {
+  plan = @send("PLAN")
+  if @model.cells.is_empty() {
+    expect plan == "ERR empty"
+    return
+  }
+
+  @model.mark()
+  (start, blade) = (copy @model, @blade)
+  var lines = List<Text>(), digits = Map<(Int, Int), Char>(), fills = 0
+  for command in plan.lines().filter_map(line => line.strip_prefix("STEP ")) {
+    reply = @step(command)
+    expect not reply.starts_with("ERR")
+    lines.push("STEP {command}")
+    board = reply.lines().first_where(line => line.starts_with("BOARD")) else continue
+    lines.push(board)
+    order = field(board, "order")
+    if order == "none" { continue }
+    fills += 1
+    for cell in @model.last_board {
+      digits[cell.mark else panic("every cell was marked")] = Char(order[order.size - 1])
+    }
+  }
+
+  lines.push("OK fills={fills} missing={@ledger.missing()}")
+  expect plan == (picture(start, blade, digits) + lines).join("\n")
+}
+
+// The model as it's seen from its first end, with a digit at some places.
+fn picture(model: Model, blade: Int, digits: Map<(Int, Int), Char>) -> List<Text> {
+  var depths = Map<(Int, Int), Int>(), rows = List<Text>()
+  for cell in model.cells { depths.increment((cell.x, cell.y)) }
+
+  width = model.width()
+  for y in reverse 0..model.height() {
+    var wood = ""
+    for x in 0..width {
+      depth = depths.get((x, y)) else 0
+      symbol: Char = if depth == 0 { '.' } else if depth < model.length { '+' } else { '#' }
+      wood.push_char(digits.get((x, y)) else symbol)
+    }
+
+    row = if y < (model.clamp else 0) { "|{wood}|" } else { " {wood}" }
+    rows.push("ROW {"{y}".pad_start(3)} {row}{if y == blade { " <- blade" } else { "" }}")
+  }
+
+  rows
+}
+
 type Few = Int where 1 <= it <= 3
 type Small = Int where 1 <= it <= 6
 type Inset = Int where 0 <= it <= 2
@@ -127,6 +177,7 @@ fn Sawyer.load(edit self, log: Log) {
 // single steps after it are often refused.
 type Action =
   | slice(Quarters, Small)
+  | follow_plan
   | order(Few, Few, Small, Few)
   | cancel(Small)
   | clamp(Small)
@@ -142,6 +193,7 @@ fn Sawyer.act(edit self, action: Action) {
       blade = max(@model.height() - 1 - depth, 0)
       for command in ["CLAMP 2", "BLADE {blade}", "SAW"] { _ = @step(command) }
     }
+    :follow_plan => @follow_plan()
     :order(count, thickness, width, length) => {
       expect @send("ORDER {count} {thickness} {width} {length}").starts_with("OK")
     }
@@ -174,4 +226,25 @@ test "what a console is told matches the model, and adds up to TALLY and ORDERS 
     for command in ["UNCLAMP", "UNLOAD"] { _ = sawyer.step(command) }
     expect sawyer.ledger.remaining() == 0
   }
+}
+
+test "a plan's boards and picture come true, wherever the sawyer has got to" (
+  log: Log,
+  wanted: [(Few, Few, Small); 3],
+  slices: [(Quarters, Small); 2],
+  last: Action,
+) {
+  // The orders that count are numbered from 9 to 11, and a picture has just their last digits.
+  var sawyer = Sawyer {}
+  for _ in 1..=8 {
+    for action in [Action.order(1, 1, 1, 1), :cancel(1)] { sawyer.act(action) }
+  }
+
+  for (count, thickness, width) in wanted { sawyer.act(:order(count, thickness, width, 1)) }
+
+  sawyer.load(log)
+  for (quarters, depth) in slices { sawyer.act(:slice(quarters, depth)) }
+
+  sawyer.act(last)
+  sawyer.follow_plan()
 }
