@@ -230,6 +230,20 @@ test "SHOW draws the wood as it lies, with the clamps and the blade" {
   expect session.ask("SHOW 3") == "ERR no_such_section"
 }
 
+test "sections keep their order, and an offset goes right and up" {
+  var session = Session()
+  expect session.ask("DRAW #; {each("DRAW #", "OVAL 1 1")} 2 1; LOAD; SHOW 1")
+    .starts_with("ROW   1  ...\nROW   0  #..\n")
+  expect session.ask("SHOW 2").starts_with("ROW   1  ..#\nROW   0  ...\n")
+  expect ask("TAPER 3 1 2; LOAD; SHOW 2").starts_with("ROW   2  ...\nROW   1  .#.\nROW   0  ...\n")
+}
+
+test "turns add up" {
+  (first, second) = (each(90, 180, 270), each(90, 180, 270))
+  expect ask("OVAL 2 2; LOAD; TURN {first}; TURN {second}")
+    .contains(" turned={(first + second) % 360} ")
+}
+
 test "PLAN draws a pattern and lists its steps, and changes nothing" {
   var session = Session()
   expect session.ask("PLAN") == "ERR empty"

@@ -73,6 +73,11 @@ test "a plan leaves the wood that isn't needed on the carriage" {
   expect filled(mill) == [1] and mill.carriage.height() > 30
 }
 
+test "a plan doesn't turn the log if that gains nothing" {
+  cant = section.drawn(List.filled(10, "#".repeat(10)).join("/"))
+  expect plan(mill_with([cant], [(1, 3, 10)])) == [Step.clamp(2), :blade(6), :saw]
+}
+
 test "nothing is sawn for orders that the log can't fill" {
   var mill = mill_with(section.taper(40, 20, 3), [(1, 20, 20)])
   _ = mill.book.add(1, Dimensions { thickness: 2, width: 2, length: 4 })

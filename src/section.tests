@@ -11,6 +11,22 @@ test "an oval has wood, and about an ellipse's area" (width: Span, height: Span)
   expect (F64(cells) - pi * F64(width * height) / 4.0).abs() <= F64(width + height) / 2.0
 }
 
+test "a cell of an oval is wood just if its center is inside" (width: Span, height: Span) {
+  section = oval(width, height)
+  for y in 0..height {
+    for x in 0..width {
+      across = (F64(x) + 0.5) / F64(width) * 2.0 - 1.0
+      upward = (F64(y) + 0.5) / F64(height) * 2.0 - 1.0
+      expect section.rows[(180 - height) / 2 + y][(180 - width) / 2 + x]
+        == (across * across + upward * upward <= 1.0)
+    }
+  }
+}
+
+test "a taper's diameters are rounded to the nearest cell" {
+  expect taper(10, 13, 5) == [10, 11, 12, 12, 13].map(diameter => oval(diameter, diameter))
+}
+
 test "a taper begins and ends at the diameters that were given" {
   expect taper(40, 30, 3) == [oval(40, 40), oval(35, 35), oval(30, 30)]
   expect taper(30, 40, 2) == [oval(30, 30), oval(40, 40)]
