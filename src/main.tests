@@ -44,6 +44,45 @@ test "a line that's too long ends only a connection that begins with it" with sc
   })
 }
 
+test "a line may be 32 KiB and no more" with scenarios {
+  with_server(() => {
+    line = "ORDERS".pad_end(32 * 1024)
+    expect send("a", "{line}\n{line} \n") == "OK\nERR too_long the line is too long\n"
+  })
+}
+
+test "a command with the wrong words is enough to show that it's a console" with scenarios {
+  with_server(() => {
+    expect send("a", "ORDER 1\nODRER\nORDERS\n").ends_with("no such command\nOK\n")
+  })
+}
+
+test "a refusal or a mistake leaves the log and the orders as they were" with scenarios {
+  with_server(() => {
+    _ = send(
+      "a",
+      "ORDER 2 2 6 4\nTAPER 12 10 4\nLOAD\nCLAMP 2\nBLADE 10\nSAW\nBLADE 7\nSAW\nBLADE 2\n",
+    )
+    before = send("a", "SHOW\nTALLY\nORDERS\n")
+    expect before.contains("boards=56") and before.contains("filled=1/2")
+
+    for line in ["SAW", "UNLOAD", "LOAD", "CANCEL 2", "BLADE x", "SAWW", "#".repeat(40_000)] {
+      expect send("a", "{line}\n").starts_with("ERR")
+      expect send("a", "SHOW\nTALLY\nORDERS\n") == before
+    }
+  })
+}
+
+test "a connection is closed after two hours of silence" with scenarios {
+  with_server(() => {
+    expect send("a", "ORDER 1 5 20 3\n") == "OK order=1\n"
+    wait(119m)
+    expect send("a", "CANCEL 1\n") == "OK\n"
+    wait(121m)
+    expect write_bytes("a", "", 1s).is_closed()
+  })
+}
+
 test "consoles that work at once each have their own mill" with scenarios {
   with_server(() => {
     replies = simulate(only: [], () => tasks.map_index(3, i => {
@@ -53,6 +92,22 @@ test "consoles that work at once each have their own mill" with scenarios {
     for i, reply in replies {
       expect reply == "OK order=1\nORDER 1 size=5x20x3 filled=0/{i + 1}\nOK\n"
     }
+  })
+}
+
+// Sends a line at a time, so that other consoles' commands come in between.
+fn saw_a_log(connection: Str, diameter: Int) -> List<Text> {
+  commands =
+    "ORDER 2 2 6 2; TAPER {diameter} 10 2; LOAD; CLAMP 2; BLADE 9; SAW; BLADE 6; SAW; TALLY; ORDERS"
+  commands.split_text("; ").map(command => send(connection, "{command}\n"))
+}
+
+test "consoles that saw at once are told what they would be alone" with scenarios {
+  with_server(() => {
+    alone = List.filled_by(3, i => saw_a_log("alone-{i}", 10 + i))
+    expect alone.all(replies => replies[9].contains("filled=1/2"))
+    expect simulate(only: [], () => tasks.map_index(3, i => saw_a_log("console-{i}", 10 + i)))
+      == alone
   })
 }
 
