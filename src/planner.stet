@@ -64,7 +64,12 @@ fn Search.merit(self, draft: Draft) -> (Int, Int, Int) {
 // The most promising drafts that fill more than one of these does.
 fn Search.advance(self, beam: [Draft]) -> List<Draft> {
   var candidates = List<Candidate>()
-  for index, draft in beam { candidates.append(@candidates(index, draft)) }
+  for index, draft in beam {
+    invariant every candidate in candidates { candidate.has_wood_in(beam) }
+
+    candidates.append(@candidates(index, draft))
+  }
+
   candidates.sort_by(candidate => candidate.rank)
 
   // The same boards can be taken in many orders, which would otherwise crowd out everything else.
@@ -83,8 +88,16 @@ fn Search.advance(self, beam: [Draft]) -> List<Draft> {
   next
 }
 
+spec fn Candidate.has_wood_in(self, beam: [Draft]) -> Bool {
+  0 <= @draft < beam.size and not beam[@draft].mill.carriage.is_empty()
+}
+
 // Each wanted board, from as near to each side as it fits.
 fn Search.candidates(self, index: Int, draft: Draft) -> List<Candidate> {
+  claim every candidate in result {
+    candidate.draft == index and not draft.mill.carriage.is_empty()
+  }
+
   wood = draft.mill.carriage.wood
   filled_before = draft.filled()
   var candidates = List<Candidate>()
@@ -144,6 +157,8 @@ fn Draft.filled(self) -> Int {
 }
 
 fn Draft.cut_out(edit self, cut: Cut) {
+  proved require not @mill.carriage.is_empty()
+
   @turn_up(cut.up)
   @saw_down_to(cut.level + cut.thickness)
   if cut.level > lowest_blade { return @saw_down_to(cut.level - 1) }
@@ -159,6 +174,9 @@ fn Draft.cut_out(edit self, cut: Cut) {
 }
 
 fn Draft.turn_up(edit self, side: Side) {
+  proved require not @mill.carriage.is_empty()
+  claim not @mill.carriage.is_empty()
+
   if @mill.carriage.up == side { return }
   @unclamp()
   @take_step(:turn((Int(side) - Int(@mill.carriage.up)).floor_mod(4)))
@@ -166,6 +184,8 @@ fn Draft.turn_up(edit self, side: Side) {
 
 // Saws as near to a height as the clamps allow, if there's any wood above that.
 fn Draft.saw_down_to(edit self, height: Int) {
+  claim @mill.carriage.is_empty() == (old @mill.carriage).is_empty()
+
   blade = max(height, lowest_blade)
   if blade >= @mill.carriage.height() { return }
   if not (@mill.carriage.clamp is some(tips) and tips < blade) { @take_step(:clamp(lowest_clamp)) }
@@ -178,6 +198,9 @@ fn Draft.unclamp(edit self) {
 }
 
 fn Draft.take_step(edit self, step: Step) {
+  // **The planner never takes a step that the mill would refuse,** even in a draft.
+  proved require step.is_safe_on(@mill.carriage)
+
   _ = @mill.obey(step) catch refusal { panic("the mill refused a planned step: {refusal.name}") }
   @steps.push(step)
 }

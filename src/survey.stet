@@ -61,6 +61,8 @@ fn Room.is_in(self, area: Area) -> Bool {
 
 // The greatest height above the bed that the rectangle's underside can have.
 pub fn Room.highest_level(self, wood: Area, up: Side) -> Int? {
+  claim if result is not none { wood.left < wood.right and wood.bottom < wood.top }
+
   if not @is_in(wood) { return none }
 
   height = wood.height(up)
