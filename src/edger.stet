@@ -81,7 +81,7 @@ fn longest_run(flags: [Bool]) -> Run {
   var best = Run { from: 0, to: 0 }, from = 0
   for at, flag in flags {
     invariant 0 <= from <= at and (from == 0 or not flags[from - 1])
-    invariant is_longest(best, flags, at)
+    invariant is_longest(best, flags, at)  // It's the longest so far.
 
     if not flag {
       from = at + 1

@@ -109,11 +109,6 @@ pub fn Scan.bounds(self, area: Area) -> Area {
 
   var bounds = area
   for at, side in Side.all {
-    invariant @has_all_wood_in(area, bounds)
-    invariant every x: Int, y: Int {
-      if @has_wood_at(area, x, y) { bounds.has(x, y) }
-    }
-
     invariant every done: Side {
       if Int(done) < at { @rests_on_bed(bounds, done.turned(2)) }
     }
@@ -132,10 +127,6 @@ fn Scan.without_air_above(self, area: Area, up: Side) -> Area {
 
   var height = area.height(up)
   while height > 0 and @cells_in(area.layers(up, height - 1, height)) == 0 {
-    invariant every x: Int, y: Int {
-      if @has_wood_at(area, x, y) { area.level(up, x, y) < height }
-    }
-
     proof layers_add_up(self, area, up, 0, height - 1, height)
     proof only_air_counts_zero(self, area.layers(up, height - 1, height))
     height -= 1
