@@ -28,7 +28,7 @@ pub fn Session.run(edit self, command: Command) -> Text {
   claim if succeeds and command is :step(step) {
     any outcome: Outcome {
       step.is_done(old @mill.carriage, @mill.carriage, outcome)
-        and @mill.book.has_counted(outcome.filled(), old @mill.book.orders)
+        and @mill.has_delivered(outcome, old @mill)
         and result == outcome_lines(@mill.carriage, outcome)
     }
   }

@@ -63,27 +63,23 @@ pub spec fn Step.is_done(self, before: Carriage, after: Carriage, outcome: Outco
   }
 }
 
+// **An order is filled only by a board that meets its size from end to end,** and by one that has
+// just left the carriage. A board that an open order could use is never spare.
+pub spec fn Mill.has_delivered(self, outcome: Outcome, before: Mill) -> Bool {
+  if not @book.has_counted(outcome.filled(), before.book.orders) { return false }
+  board = outcome.board() else return outcome.filled() is none
+  if outcome.filled() is some(order) and not board.size.meets(order.size) { return false }
+
+  board.is_sound(@carriage.log)
+    and @carriage.boards == before.carriage.boards + [board]
+    and before.book.passes_over_none(board.size, outcome.filled())
+}
+
 pub fn Mill.obey(edit self, step: Step) -> Outcome {
   // **Every safe step is obeyed, and no other.**
   claim succeeds == step.is_safe_on(old @carriage)
   claim if succeeds { step.is_done(old @carriage, @carriage, result) } else { self == old self }
-
-  // **An order is filled only by a board that meets its size from end to end,** and by one that has
-  // just left the carriage.
-  claim if succeeds { @book.has_counted(result.filled(), old @book.orders) }
-  claim if succeeds and result.filled() is some(order) {
-    result.board() is some(board)
-      and board.size.meets(order.size)
-      and board.is_sound(@carriage.log)
-      and @carriage.boards == old @carriage.boards + [board]
-  }
-
-  // A board that an open order could use is never spare, and goes to the largest and then the
-  // oldest.
-  claim if succeeds and result.board() is some(board) {
-    (old @book).passes_over_none(board.size, result.filled())
-  }
-
+  claim if succeeds { @has_delivered(result, old self) }
   claim @book.last_id == old @book.last_id
 
   match step {
