@@ -53,9 +53,11 @@ pub spec fn Step.is_done(self, before: Carriage, after: Carriage, outcome: Outco
 
   match self {
     :saw => outcome is :sawn(pass, _)
+      and outcome.board() == pass.piece.board
       and after.has_sawn(before, pass)
       and after.gained(before, pass.piece, pass.sawdust)
     :unload => outcome is :unloaded(piece, _)
+      and outcome.board() == piece.board
       and after.gained(before, piece, 0)
       and after.has_unloaded(before, piece)
     :clamp(_) | :unclamp | :turn(_) | :blade(_) =>
