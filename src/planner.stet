@@ -194,6 +194,9 @@ fn Draft.saw_down_to(edit self, height: Int) {
 }
 
 fn Draft.unclamp(edit self) {
+  claim @mill.carriage.clamp is none
+  claim @mill.carriage.is_empty() == (old @mill.carriage).is_empty()
+
   if @mill.carriage.clamp is not none { @take_step(:unclamp) }
 }
 
