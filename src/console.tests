@@ -273,6 +273,16 @@ test "PLAN draws a pattern and lists its steps, and changes nothing" {
   expect session == before
 }
 
+test "a log that's thicker at one end gives the boards that its thin end would" {
+  ends = each("11 11", "12 11", "11 12")
+  expect ask("ORDER 1 5 11 2; TAPER {ends} 2; LOAD; PLAN").ends_with("OK fills=1 missing=0")
+}
+
+test "a butt that's 3 cm thicker doesn't cost two of five posts" {
+  butt = each(64, 70)
+  expect ask("ORDER 5 20 20 30; TAPER {butt} 64 30; LOAD; PLAN").ends_with("OK fills=5 missing=0")
+}
+
 type Diameter = Int where 8 <= it <= 30
 type Small = Int where 1 <= it <= 9
 
