@@ -16,6 +16,10 @@ pub fn Section.cells_in(self, area: Area) -> Int {
   @rows[area.bottom..area.top].sum(row => row[area.left..area.right].count(is_wood => is_wood))
 }
 
+spec fn Section.covers(self, other: Section) -> Bool {
+  every y in 0..frame_size, x in 0..frame_size { @rows[y][x] or not other.rows[y][x] }
+}
+
 // A cell is wood if its center is inside the ellipse.
 pub fn oval(width: Span, height: Span, offset: Offset = Offset {}) -> Section {
   place(width, height, offset, (x, y) => {
@@ -38,6 +42,13 @@ pub fn drawn(drawing: Str, offset: Offset = Offset {}) -> Section {
 
 // Sections of a round log, whose diameter changes evenly from one end to the other.
 pub fn taper(first: Span, last: Span, count: Length) -> List<Section> {
+  claim succeeds and result.size == count
+
+  // **The log is straight:** all of a section's wood runs on to the thicker end.
+  claim succeeds and every far in 0..count, near in 0..far {
+    if first > last { result[near].covers(result[far]) } else { result[far].covers(result[near]) }
+  }
+
   steps = max(count - 1, 1)
   List.filled_by(count, i => {
     diameter = (first * (steps - i) + last * i + steps / 2) / steps
