@@ -18,6 +18,7 @@
 - A blade that's level with the clamps' tips hits them, even if it's above the wood. At height 0 it hits the bed, and that's the reason given.
 - A pass that's above both the wood and the clamps is made, and cuts nothing.
 - The clamps hold at any height from 2 up, so the least that a pass can leave on the bed is 3 cells.
+- A section of odd width or height sits half a cell left of or below the center that was asked for. To keep a `TAPER` straight despite that, each of its sections also has all the wood of the thinner ones. Sections from `OVAL` and `DRAW` are taken as they come.
 - The log lies level, with its lowest cell on the bed, and wood that's drawn in separate parts moves as one.
 - The feed is 400 mm/s through up to 30 cells of wood, and otherwise 12,000 divided by the cells, rounded down. A hollow doesn't count. Replies don't wait for the simulated time.
 - A board may meet an order flat or on edge, and may be larger or longer than the order asks. It isn't cut down to size.

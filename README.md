@@ -11,7 +11,7 @@ Any line-based client will do, such as `nc 127.0.0.1 9000`. There's no sign-in, 
 Everything is measured in cells, which are 5 mm wide, 5 mm high and one 10 cm section long. What you type is shown after `>`.
 
     > TAPER 12 10 4
-    OK sections=4 cells=386
+    OK sections=4 cells=390
     > LOAD
     OK height=12 width=12 turned=0 clamp=open blade=180
     > ORDER 2 2 6 4
@@ -19,8 +19,8 @@ Everything is measured in cells, which are 5 mm wide, 5 mm high and one 10 cm se
     > PLAN
     ROW  11  ....++++....
     ROW  10  ..++####++..
-    ROW   9  .+1111111++.
-    ROW   8  .+1111111#+.
+    ROW   9  .+11111111+.
+    ROW   8  .+11111111+.
     ROW   7  +##########+
     ROW   6  +1111111111+
     ROW   5  +1111111111+
@@ -34,7 +34,7 @@ Everything is measured in cells, which are 5 mm wide, 5 mm high and one 10 cm se
     STEP SAW
     STEP BLADE 7
     STEP SAW
-    BOARD size=2x7x4 cells=56 order=1
+    BOARD size=2x8x4 cells=64 order=1
     STEP BLADE 4
     STEP SAW
     BOARD size=2x10x4 cells=80 order=1
@@ -56,10 +56,10 @@ Everything is measured in cells, which are 5 mm wide, 5 mm high and one 10 cm se
     OK height=10 width=12 turned=0 clamp=2 blade=7
     > SAW
     FEED 400 400 400 400
-    BOARD size=2x7x4 cells=56 order=1
-    OK sawdust=44 offcuts=12 ms=1000
+    BOARD size=2x8x4 cells=64 order=1
+    OK sawdust=44 offcuts=6 ms=1000
     > TALLY
-    OK log=386 boards=56 sawdust=66 offcuts=16 remaining=248
+    OK log=390 boards=64 sawdust=66 offcuts=10 remaining=250
 
 ## Commands
 A command is one line, in upper or lower case. Its reply is any lines of detail, and then one line that begins with `OK`, or with `ERR`, a reason and some advice. src/refusal.stet lists the reasons.

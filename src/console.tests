@@ -46,7 +46,7 @@ test "the scanner counts the cells of each section" {
   var session = Session()
   expect session.ask("OVAL 4 4") == "OK sections=1 cells=12"
   expect session.ask("DRAW .#./#.#/### 5 -7") == "OK sections=2 cells=18"
-  expect session.ask("TAPER 4 2 3") == "OK sections=5 cells=43"  // 12, 9 and 4 more
+  expect session.ask("TAPER 4 2 3") == "OK sections=5 cells=44"  // 13, 9 and 4 more
   expect session.ask("RESCAN; OVAL 1 1") == "OK sections=1 cells=1"
 }
 

@@ -64,7 +64,7 @@ test "a refusal or a mistake leaves the log and the orders as they were" with sc
       "ORDER 2 2 6 4\nTAPER 12 10 4\nLOAD\nCLAMP 2\nBLADE 10\nSAW\nBLADE 7\nSAW\nBLADE 2\n",
     )
     before = send("a", "SHOW\nTALLY\nORDERS\n")
-    expect before.contains("boards=56") and before.contains("filled=1/2")
+    expect before.contains("boards=64") and before.contains("filled=1/2")
 
     for line in ["SAW", "UNLOAD", "LOAD", "CANCEL 2", "BLADE x", "SAWW", "#".repeat(40_000)] {
       expect send("a", "{line}\n").starts_with("ERR")

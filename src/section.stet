@@ -50,10 +50,47 @@ pub fn taper(first: Span, last: Span, count: Length) -> List<Section> {
   }
 
   steps = max(count - 1, 1)
-  List.filled_by(count, i => {
+  var sections = List.filled_by(count, i => {
     diameter = (first * (steps - i) + last * i + steps / 2) / steps
     oval(diameter, diameter)
   })
+
+  // Odd and even circles have centers half a cell apart, so a circle can stick out of the next size
+  // up. Working from the thin end, each section takes in the one before it.
+  if first > last { sections.reverse() }
+  for i in 1..count {
+    invariant every thick in 0..i, thin in 0..thick { sections[thick].covers(sections[thin]) }
+
+    sections[i] = sections[i].union(sections[i - 1])
+  }
+
+  if first > last { sections.reverse() }
+  sections
+}
+
+fn Section.union(self, other: Section) -> Section {
+  claim every y in 0..frame_size, x in 0..frame_size {
+    result.rows[y][x] == (@rows[y][x] or other.rows[y][x])
+  }
+
+  var rows = @rows
+  for y in 0..frame_size {
+    invariant every row in 0..frame_size, x in 0..frame_size {
+      rows[row][x] == (@rows[row][x] or (row < y and other.rows[row][x]))
+    }
+
+    add_wood(edit rows[y], other.rows[y])
+  }
+
+  Section { rows }
+}
+
+fn add_wood(edit row: [Bool; frame_size], other: [Bool; frame_size]) {
+  claim every x in 0..frame_size { row[x] == ((old row)[x] or other[x]) }
+
+  for x, is_wood in other {
+    if is_wood { row[x] = true }
+  }
 }
 
 fn place(width: Span, height: Span, offset: Offset, is_wood: fn(Int, Int) -> Bool) -> Section {

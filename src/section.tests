@@ -24,7 +24,32 @@ test "a cell of an oval is wood just if its center is inside" (width: Span, heig
 }
 
 test "a taper's diameters are rounded to the nearest cell" {
-  expect taper(10, 13, 5) == [10, 11, 12, 12, 13].map(diameter => oval(diameter, diameter))
+  // A section has the wood of its own circle and of the thinner ones, and no more.
+  circles = [10, 11, 12, 12, 13].map(diameter => oval(diameter, diameter))
+  sections = taper(10, 13, 5)
+  expect sections.size == 5
+  for at, section in sections {
+    for y in 0..frame_size {
+      for x in 0..frame_size {
+        expect section.rows[y][x] == circles[..at + 1].any(circle => circle.rows[y][x])
+      }
+    }
+  }
+}
+
+type Short = Int where 2 <= it <= 8
+
+test "a taper's thin end is a circle, and its thick end is as wide and high as was asked" (
+  first: Span,
+  last: Span,
+  count: Short,
+) {
+  sections = taper(first, last, count)
+  (thin, thick) = (min(first, last), max(first, last))
+  (tip, butt) = if first < last { (0, count - 1) } else { (count - 1, 0) }
+  expect sections[tip] == oval(thin, thin)
+  expect sections[butt].rows.count(row => row.has(true)) == thick
+  expect sections[butt].rows.map(row => row.count(is_wood => is_wood)).max() == thick
 }
 
 test "a taper begins and ends at the diameters that were given" {
