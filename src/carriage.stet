@@ -53,6 +53,8 @@ pub fn Carriage.is_empty(self) -> Bool { @height() == 0 }
 pub fn Carriage.tally(self) -> Tally {
   claim result.boards + result.sawdust + result.offcuts + result.remaining == result.log
   claim result.log == @log.sections.sum(section => section.cells())
+  claim result.boards == @boards.sum(board => board.size.cells())
+  claim result.sawdust == @sawdust and result.offcuts == @offcuts
   claim result.sawdust >= 0 and result.offcuts >= 0 and result.remaining >= 0
   claim (result.remaining == 0) == @is_empty()
 
@@ -165,7 +167,8 @@ pub spec fn Carriage.has_loaded(self, log: Scan, before: Carriage) -> Bool {
 }
 
 // The kerf is the layer that was level with the blade, and its wood in each section is the sawdust.
-// Just the wood that was under it stays, and just the wood that was above it comes off.
+// Just the wood that was under it stays, and just the wood that was above it comes off. That piece
+// has no layer of air on any side, which would rule out a board of its whole thickness.
 pub spec fn Carriage.has_sawn(self, before: Carriage, pass: Pass) -> Bool {
   height = before.height()
   under = before.wood.layers(before.up, 0, min(before.blade, height))
@@ -181,6 +184,7 @@ pub spec fn Carriage.has_sawn(self, before: Carriage, pass: Pass) -> Bool {
     and @log.has_all_wood_in(under, @wood)
     and @log.has_all_wood_in(above, pass.piece.area)
     and pass.piece.has_widest_board(@log, before.up)
+    and every up: Side { @log.rests_on_bed(pass.piece.area, up) }
 }
 
 // All the wood came off as this piece.
