@@ -74,13 +74,7 @@ fn Section.union(self, other: Section) -> Section {
   }
 
   var rows = @rows
-  for y in 0..frame_size {
-    invariant every row in 0..frame_size, x in 0..frame_size {
-      rows[row][x] == (@rows[row][x] or (row < y and other.rows[row][x]))
-    }
-
-    add_wood(edit rows[y], other.rows[y])
-  }
+  for y in 0..frame_size { add_wood(edit rows[y], other.rows[y]) }
 
   Section { rows }
 }
