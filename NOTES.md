@@ -4,6 +4,10 @@
 - **Is there one mill, or one for each console?** Each console has its own, so that trainees can't spoil each other's logs. It lasts as long as the connection, and nothing is saved.
 - **May a board be cut shorter than its log?** No. "Along its entire length" is taken to mean every section of the log, so a piece that's wide enough only at the butt fills no order, even a short one.
 - **May one piece be ripped into several boards?** No. A piece gives at most one board, and can't go back on the carriage.
+- **May a board be thinner than its piece?** No, only its edges are trimmed. So half of a tapered log, sawn off in one pass, is all offcuts, though there's a good plank inside it.
+- **Should an order's length count when a board is given out?** It does, since the order with the most cells comes first. So a 20x20x50 beam goes to an order for 5x20x50 planks while one for a 20x20x10 post is open, and a sawyer can't say which was meant. Ranking by thickness times width would give it to the post.
+- **How near to the best must a plan be?** It's a quick search with no promise. With several sizes on order, a plan can fill fewer cells than it would with one order left out, by as much as a quarter in trials. A longer search would narrow that.
+- **Should a log that's scanned as ovals be kept straight, as a `TAPER` is?** It isn't. `OVAL 11 11` has two cells that `OVAL 12 12` lacks, so a log with odd and even sizes is slightly crooked, which can cost a board.
 
 ## Rules that must always hold
 1. The blade never touches a clamp or the bed, and never saws a loose log. A refused command changes nothing.
@@ -26,4 +30,4 @@
 - Orders carry over from log to log, and filled ones stay in the book until they're canceled. An order's number isn't used again.
 - The tally is for the last log that was loaded. Loading opens the clamps and raises the blade to 180.
 - A plan aims to fill the most ordered cells, then to leave the most solid wood on the carriage, and then to take the fewest steps.
-- A connection is closed if its first line isn't a command or is over 32 KiB, or after two hours of silence. Later mistakes only get an `ERR`, and blank lines get no reply.
+- A connection is closed if its first line isn't a command or is over 32 KiB, after two hours of silence, or if replies back up unread for a minute. Later mistakes only get an `ERR`, and blank lines get no reply.

@@ -86,13 +86,14 @@ A command is one line, in upper or lower case. Its reply is any lines of detail,
 A piece's board keeps the piece's whole thickness and length, and is as wide as its widest strip that's wood throughout. The rest of the piece is offcuts. Sizes are written as thickness, width and length, as in `5x20x30`.
 
 ## What's proved
-These hold for every log and every series of commands. They start from a command that has been read and a log that's already in cells, and stop at the numbers that go into a reply.
+These hold for every log and every series of commands. They start from a command that has been read and, but for the first, a log that's already in cells. They stop at the numbers that go into a reply.
+- A `TAPER` is straight: wherever one of its sections has wood, so do all those toward its thicker end.
 - A pass is made exactly when there's clamped wood and the blade is above the clamps' tips. It takes nothing from the bottom layer, or from the layers that the clamps hold. `TURN` and `UNLOAD` are obeyed exactly when there's unclamped wood, `CLAMP` when there's any wood, and `UNCLAMP` and `BLADE` always.
 - The wood lies on the bed however it's turned, and a pass doesn't raise or lower what's left.
 - A command that the mill refuses changes nothing. Only a pass or an unloading takes wood from a log or fills an order, and `PLAN` and the other questions change nothing.
 - A pass turns just the layer at the blade's height into sawdust. All the wood above it comes off, and all the wood under it stays.
 - Boards, sawdust, offcuts and remaining wood always add up to the cells of the sections that were loaded. What a pass or an unloading reports is what the tally gains.
-- All of a board's size is wood in every section of the log, and no two boards from a log share a cell. A piece that has a strip of wood throughout gives a board as wide as the widest such strip.
+- All of a board's size is wood in every section of the log, and no two boards from a log share a cell. If a piece has a strip that's wood through its whole thickness and length, it gives a board as wide as the widest such strip.
 - A step fills at most one order, and only with the board that it has just given, which meets the order's size. No order gets more boards than it asked for.
 - A board that meets an open order always fills one: the one with the most cells per board, and then the oldest. `CANCEL` removes just its own order, and no number is used twice.
 - `FEED` has the speed that NOTES.md gives for the wood that this pass turned to sawdust in each section, and those amounts add up to the pass's sawdust. A section with more wood in the cut is never fed faster than one with less, and no speed is zero.
@@ -105,7 +106,7 @@ Each plan is rehearsed on a fresh copy of the mill before it's sent, and its `BO
 - The wording of replies, a pass's `ms`, and that turns go clockwise. src/sessions.tests draws sessions of several logs, with cancellations and refused steps. It compares each pass and unloading with a model that moves every cell, and after each command it sets `TALLY` and `ORDERS` beside what the console has been told.
 - That a console which follows a plan gets the boards it was promised, from the places in the picture. Those sessions follow plans for logs that have been turned and sawn, and every step's line is read back.
 - How good a plan is. The planner is a search, and may miss the best pattern. It takes a few milliseconds for an everyday log, and a few seconds for the largest log with a full order book.
-- Reading commands, turning shapes into cells, drawing `SHOW`, and handling connections, including that each has its own mill. test/run.stet runs the largest log through the built server, beside twenty other consoles.
+- Reading commands, which cells a shape has, drawing `SHOW`, and handling connections, including that each has its own mill. test/run.stet runs the largest log through the built server, beside twenty other consoles.
 
 ## The code
 - **talk**, **protocol**, **console** and **view** read commands and word the replies.

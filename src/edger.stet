@@ -30,7 +30,7 @@ pub spec fn Piece.has_widest_board(self, log: Scan, up: Side) -> Bool {
 }
 
 // A board keeps its piece's whole thickness and length, since only the edges can be trimmed. So a
-// slab with a round back is all offcuts.
+// slab whose back tapers is all offcuts.
 pub fn edge(log: Scan, area: Area, up: Side) -> Piece {
   claim result.area == area and result.offcuts >= 0
   claim result.has_widest_board(log, up)
