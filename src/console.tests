@@ -283,6 +283,32 @@ test "a butt that's 3 cm thicker doesn't cost two of five posts" {
   expect ask("ORDER 5 20 20 30; TAPER {butt} 64 30; LOAD; PLAN").ends_with("OK fills=5 missing=0")
 }
 
+// Asks for a plan and follows it, checking what it promised. Returns its ordered cells.
+fn Session.follow_plan(edit self) -> Int {
+  before = @mill.book.orders.map(order => order.filled)
+  plan = @ask("PLAN")
+
+  var replies = ""
+  for step in plan.lines().filter_map(line => line.strip_prefix("STEP ")) {
+    replies.add("{@ask(step)}\n")
+  }
+
+  expect not replies.contains("ERR")
+  expect replies.lines().filter(line => line.starts_with("BOARD"))
+    == plan.lines().filter(line => line.starts_with("BOARD"))
+
+  var fills = 0, missing = 0, cells = 0
+  for index, order in @mill.book.orders {
+    boards = order.filled - before[index]
+    fills += boards
+    missing += order.missing()
+    cells += boards * order.size.thickness * order.size.width * order.size.length
+  }
+
+  expect plan.ends_with("OK fills={fills} missing={missing}")
+  cells
+}
+
 type Diameter = Int where 8 <= it <= 30
 type Small = Int where 1 <= it <= 9
 
@@ -293,20 +319,49 @@ test "following a plan gives the boards that it promised" (
 ) {
   var session = Session()
   for (count, thickness, width) in wanted { _ = session.ask("ORDER {count} {thickness} {width} 3") }
-  plan = session.ask("TAPER {butt} {tip} 3; LOAD; PLAN")
+  _ = session.ask("TAPER {butt} {tip} 3; LOAD")
+  _ = session.follow_plan()
+}
 
-  var replies = ""
-  for step in plan.lines().filter_map(line => line.strip_prefix("STEP ")) {
-    replies.add("{session.ask(step)}\n")
+// The commands that place some orders, which are separated by ", ".
+fn ordering(orders: Str) -> Text { orders.split_text(", ").map(it => "ORDER {it}").join("; ") }
+
+test "a plan has the ordered cells that it would with some orders left out" {
+  (log, orders, least) = each(
+    ("96 90 47", "50 10 20 21, 10 5 30 11", 58_800),
+    ("69 60 37", "2 8 40 18, 6 5 10 12, 4 10 40 36", 60_600),
+    ("121 113 25", "2 4 20 24, 10 8 40 12, 50 5 30 24, 10 10 20 24", 111_840),
+    ("117 110 25", "4 4 20 24, 50 15 15 18, 4 10 10 12, 6 8 40 24, 10 5 30 12", 84_330),
+  )
+  var session = Session()
+  _ = session.ask("TAPER {log}; LOAD; {ordering(orders)}")
+  expect session.follow_plan() >= least
+}
+
+test "a second order doesn't spoil the plan for a log that's partly sawn" {
+  var session = Session()
+  _ = session.ask("TAPER 96 90 47; LOAD; CLAMP 2; BLADE 80; SAW; UNCLAMP; TURN 90")
+  _ = session.ask(ordering("50 10 20 21, 10 5 30 11"))
+  expect session.follow_plan() >= 54_600
+}
+
+test "a plan for six orders has the ordered cells that the last would give alone" {
+  orders = "2 15 15 24, 4 20 20 18, 4 4 20 18, 20 10 30 12, 10 10 20 12, 50 5 30 24"
+  var session = Session()
+  _ = session.ask("TAPER 79 71 25; LOAD; {ordering(orders)}")
+  expect session.follow_plan() >= 57_600
+}
+
+test "orders that are filled don't count toward the five" {
+  var session = Session()
+  for _ in 0..3 {
+    _ = session.ask("ORDER 1 2 6 3")
+    expect session.deliver_plank() != "none"
   }
 
-  expect not replies.contains("ERR")
-  expect replies.lines().filter(line => line.starts_with("BOARD"))
-    == plan.lines().filter(line => line.starts_with("BOARD"))
-  orders = session.mill.book.orders
-  expect plan.ends_with(
-    "OK fills={orders.sum(order => order.filled)} missing={orders.sum(order => order.missing())}"
-  )
+  orders = "4 4 20 24, 50 15 15 18, 4 10 10 12, 6 8 40 24, 10 5 30 12"
+  _ = session.ask("TAPER 117 110 25; LOAD; {ordering(orders)}")
+  expect session.follow_plan() >= 84_330
 }
 
 type Word = number(Int) | small(Small) | other(Text)

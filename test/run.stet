@@ -30,8 +30,9 @@ fn field(line: Str, name: Str) -> Int {
   word.trim_prefix("{name}=").to_int() else panic("{word} isn't a number")
 }
 
-// Follows a plan for the loaded log, and checks that what the console was told adds up.
-fn follow_plan(edit console: listener.Connection) {
+// Follows a plan for the loaded log, and checks that what the console was told adds up. Returns
+// the plan's boards.
+fn follow_plan(edit console: listener.Connection) -> List<Text> {
   plan = ask(edit console, "PLAN")
   var replies = List<Text>()
   for step in plan.filter_map(line => line.strip_prefix("STEP ")) {
@@ -50,6 +51,8 @@ fn follow_plan(edit console: listener.Connection) {
   if gone + field(tally, "remaining") != field(tally, "log") {
     panic("{gone} cells are gone: {tally}")
   }
+
+  boards
 }
 
 fn saw_everyday_log(edit console: listener.Connection, tip: Int) {
@@ -57,7 +60,7 @@ fn saw_everyday_log(edit console: listener.Connection, tip: Int) {
     _ = ask(edit console, command)
   }
 
-  follow_plan(edit console)
+  _ = follow_plan(edit console)
 }
 
 // A full frame and a full order book, with the thinnest boards, make the most work for the planner.
@@ -71,7 +74,26 @@ fn saw_largest_log(edit console: listener.Connection) {
     if ask(edit console, command).size != 181 { panic("{command} didn't draw every row") }
   }
 
-  follow_plan(edit console)
+  _ = follow_plan(edit console)
+}
+
+// Fifty orders, which one log can't use up, are planned and sawn within ten seconds.
+fn saw_for_full_book(edit console: listener.Connection) {
+  for command in ["TAPER 180 170 64", "LOAD"] { _ = ask(edit console, command) }
+  sizes = List.filled_by(50, n => (1 + n % 5, 2 + n, 1 + n))
+  for (thickness, width, length) in sizes {
+    _ = ask(edit console, "ORDER 10000 {thickness} {width} {length}")
+  }
+
+  start = Clock.monotonic()
+  boards = follow_plan(edit console).filter(line => not line.ends_with("order=none"))
+  time = Clock.monotonic() - start
+  cells = boards.sum(line => {
+    (thickness, width, length) = sizes[field(line, "order") - 1]
+    thickness * width * length
+  })
+
+  if cells < 582_950 or time > 10s { panic("a full book got {cells} ordered cells in {time}") }
 }
 
 fn main() {
@@ -82,6 +104,7 @@ fn main() {
     else panic("the server didn't start")
   if Exec.stream(server, :output)?.next() is none { panic("the server didn't start") }
 
+  with_console(port, console => saw_for_full_book(edit console))
   _ = tasks.map_index(21, i => with_console(port, console => {
     if i == 0 { saw_largest_log(edit console) } else { saw_everyday_log(edit console, 40 + i) }
   }))
