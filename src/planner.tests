@@ -126,3 +126,69 @@ test "a plan can be followed from wherever the sawyer has got to" (
   // No plan uses up wood for nothing.
   expect plan(mill).is_empty() or ordered_cells(after_plan(mill)) > ordered_cells(mill)
 }
+
+// A log that may be partly sawn, and a book that begins with an order that's been filled.
+data Job { tip: Tip, swell: Few, slab: (Few, Small)?, wanted: [(Small, Few, Width, Few); 7] }
+
+type Tip = Int where 10 <= it <= 20
+type Width = Int where 3 <= it <= 12
+
+fn Job.with_open_orders(self, count: Int) -> Mill {
+  var mill = mill_with(section.taper(@tip + @swell, @tip, 3), [(1, 1, 1)])
+  _ = mill.book.fill(Dimensions { thickness: 1, width: 1, length: 1 })
+  if @slab is some((quarters, depth)) {
+    for step in [Step.clamp(2), :blade(@tip + 1 - depth), :saw, :unclamp, :turn(quarters)] {
+      _ = mill.obey(step)
+    }
+  }
+
+  for (boards, thickness, width, length) in @wanted[..count] {
+    _ = mill.book.add(boards, Dimensions { thickness, width, length })
+  }
+
+  mill
+}
+
+// What following a plan gives, as its ordered cells, the solid wood that's left, and the steps.
+fn worth_of_plan(take mill: Mill) -> (Int, Int, Int) {
+  steps = plan(mill)
+  var cells = 0
+  for step in steps {
+    if mill.obey(step).filled() is some(order) {
+      cells += order.size.thickness * order.size.width * order.size.length
+    }
+  }
+
+  (cells, survey.solid_places(mill.carriage.log).count_in(mill.carriage.wood), -steps.size)
+}
+
+// Cancels every order whose number isn't kept.
+fn keeping(take mill: Mill, is_kept: fn(Int) -> Bool) -> Mill {
+  for id in 1..=mill.book.last_id {
+    if not is_kept(id) { mill.book.cancel(id) }
+  }
+
+  mill
+}
+
+type UpToFive = Int where 2 <= it <= 5
+
+test "with up to five orders open, canceling some never gives a better plan" (
+  job: Job,
+  open: UpToFive,
+  choices: [[Bool; 6]; 3],
+) {
+  mill = job.with_open_orders(open)
+  worth = worth_of_plan(mill)
+  for kept in choices {
+    expect worth >= worth_of_plan(keeping(mill, id => kept[id - 1]))
+  }
+}
+
+test "with more orders open, no one of them alone gives a better plan" (job: Job, is_seven: Bool) {
+  mill = job.with_open_orders(if is_seven { 7 } else { 6 })
+  worth = worth_of_plan(mill)
+  for order in mill.book.orders {
+    expect worth >= worth_of_plan(keeping(mill, id => id == order.id))
+  }
+}
