@@ -6,7 +6,6 @@
 - **May one piece be ripped into several boards?** No. A piece gives at most one board, and can't go back on the carriage.
 - **May a board be thinner than its piece?** No, only its edges are trimmed. So half of a tapered log, sawn off in one pass, is all offcuts, though there's a good plank inside it.
 - **Should an order's length count when a board is given out?** It does, since the order with the most cells comes first. So a 20x20x50 beam goes to an order for 5x20x50 planks while one for a 20x20x10 post is open, and a sawyer can't say which was meant. Ranking by thickness times width would give it to the post.
-- **How near to the best must a plan be?** It's a quick search with no promise. With several sizes on order, a plan can fill fewer cells than it would with one order left out, by as much as a quarter in trials. A longer search would narrow that.
 - **Should a log that's scanned as ovals be kept straight, as a `TAPER` is?** It isn't. `OVAL 11 11` has two cells that `OVAL 12 12` lacks, so a log with odd and even sizes is slightly crooked, which can cost a board.
 
 ## Rules that must always hold
@@ -17,6 +16,7 @@
 5. No wood is handed out twice.
 6. Wider wood is never fed faster than narrower wood, and the feed never stops.
 7. If I follow a plan, none of its steps is refused, and I get the boards that it promised.
+8. With up to five orders open, canceling some of them never gives me a plan with more ordered cells. With more open, no one of them alone does. Filled orders don't count toward the five.
 
 ## Other rules
 - A blade that's level with the clamps' tips hits them, even if it's above the wood. At height 0 it hits the bed, and that's the reason given.
@@ -29,5 +29,6 @@
 - A board goes to the open order with the most cells per board that it meets, and then to the oldest. A board that meets none is spare, and isn't counted toward later orders.
 - Orders carry over from log to log, and filled ones stay in the book until they're canceled. An order's number isn't used again.
 - The tally is for the last log that was loaded. Loading opens the clamps and raises the blade to 180.
-- A plan aims to fill the most ordered cells, then to leave the most solid wood on the carriage, and then to take the fewest steps.
+- A plan aims to fill the most ordered cells, then to leave the most solid wood on the carriage, and then to take the fewest steps. It need be no nearer to the best than rule 8 says.
+- An everyday log is planned within about half a second, and the largest log with a full book within about ten.
 - A connection is closed if its first line isn't a command or is over 32 KiB, after two hours of silence, or if replies back up unread for a minute. Later mistakes only get an `ERR`, and blank lines get no reply.

@@ -85,6 +85,13 @@ A command is one line, in upper or lower case. Its reply is any lines of detail,
 
 A piece's board keeps the piece's whole thickness and length, and is as wide as its widest strip that's wood throughout. The rest of the piece is offcuts. Sizes are written as thickness, width and length, as in `5x20x30`.
 
+## How good a plan is
+A plan's *ordered cells* are the thickness times width times length of the order, added up over each board that the plan gives to an order. An order is *open* while it's missing a board. On a fresh log or a partly sawn one:
+- With five open orders or fewer, a plan has at least as many ordered cells as `PLAN` would give, on the same wood, if any of those orders were canceled first, whether one or several.
+- With more open orders, it has at least as many as `PLAN` would give for any one of them alone.
+
+Filled orders don't count toward the five. Among patterns with equal ordered cells, the planner prefers the most solid wood left on the carriage, and then the fewest steps. Beyond these two rules, a plan may miss the best pattern.
+
 ## What's proved
 These hold for every log and every series of commands. They start from a command that has been read and, but for the first, a log that's already in cells. They stop at the numbers that go into a reply.
 - A `TAPER` is straight: wherever one of its sections has wood, so do all those toward its thicker end.
@@ -105,11 +112,11 @@ Each plan is rehearsed on a fresh copy of the mill before it's sent, and its `BO
 ## What's only tested
 - The wording of replies, a pass's `ms`, and that turns go clockwise. src/sessions.tests draws sessions of several logs, with cancellations and refused steps. It compares each pass and unloading with a model that moves every cell, and after each command it sets `TALLY` and `ORDERS` beside what the console has been told.
 - That a console which follows a plan gets the boards it was promised, from the places in the picture. Those sessions follow plans for logs that have been turned and sawn, and every step's line is read back.
-- How good a plan is. The planner is a search, and may miss the best pattern. It takes a few milliseconds for an everyday log, and a few seconds for the largest log with a full order book.
+- How good a plan is. The planner is a search, and may miss the best pattern. It takes under half a second for an everyday log, and a few seconds for the largest log with a full order book.
 - Reading commands, which cells a shape has, drawing `SHOW`, and handling connections, including that each has its own mill. test/run.stet runs the largest log through the built server, beside twenty other consoles.
 
 ## The code
 - **talk**, **protocol**, **console** and **view** read commands and word the replies.
 - **section** and **scan** hold the log, which never changes. The wood that remains is an **area** of it.
 - **carriage**, **edger**, **feed** and **orders** have the rules, and **mill** joins the carriage to the orders.
-- **planner** searches for a pattern, using the tables in **survey**.
+- **planner** searches for a pattern for each **shortlist** of the open orders, using the tables in **survey**, and picks the best for the whole book.

@@ -62,6 +62,16 @@ pub fn OrderBook.fill(edit self, board: Dimensions) -> Order? {
   @orders[index]
 }
 
+// The ordered cells that these boards would fill, if they came off the carriage in this order.
+pub fn OrderBook.cells_filled_by(self, boards: [Dimensions]) -> Int {
+  var book = copy self, cells = 0
+  for board in boards {
+    if book.fill(board) is some(order) { cells += order.size.cells() }
+  }
+
+  cells
+}
+
 // The only change since `before` is that this order, if there is one, has one more board.
 pub spec fn OrderBook.has_counted(self, counted: Order?, before: [Order]) -> Bool {
   order = counted else return @orders == before

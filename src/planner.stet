@@ -2,10 +2,16 @@
 //
 // It's a beam search that takes one board at a time from any side of the wood. Each draft is sawn
 // on a copy of the mill, so the estimates here can make a plan worse, but can't make it wrong.
+//
+// One more order can lead that search astray, so it's run for each shortlist of the open orders,
+// and the plan is the pattern that does the most for the whole book.
 import ./area { Area, Side }
-import ./carriage { lowest_clamp }
+import ./carriage { Carriage, lowest_clamp }
 import ./mill { Mill, Step }
+import ./orders { Order, OrderBook }
+import ./shortlist
 import ./survey { Places, Room }
+import ./units { Dimensions }
 
 const lowest_blade = lowest_clamp + 1
 
@@ -25,6 +31,38 @@ data Cut { up: Side, level: Int, thickness: Int }
 data Candidate { draft: Int, cut: Cut, rest: Area, filled: Int, rank: (Int, Int, Int) }
 
 pub fn plan(mill: Mill) -> List<Step> {
+  patterns = shortlist.all(mill.book).map(orders => pattern_for(mill.carriage, orders))
+  patterns.max_by(steps => merit(mill, steps)) else panic("there's always a shortlist")
+}
+
+// The ordered cells that some steps would fill, the solid wood that they'd leave, and their number.
+// The greater merit is the better.
+fn merit(mill: Mill, steps: [Step]) -> (Int, Int, Int) {
+  (boards, solid) = yield_of(mill.carriage, steps)
+  (mill.book.cells_filled_by(boards), solid, -steps.size)
+}
+
+// The boards that some steps would give, and the solid wood that they'd leave.
+fn yield_of(carriage: Carriage, steps: [Step]) -> (List<Dimensions>, Int) {
+  var mill = Mill { carriage }, boards = List<Dimensions>()
+  for step in steps {
+    outcome = mill.obey(step) catch refusal { panic("a planned step was refused: {refusal.name}") }
+    if outcome.board() is some(board) { boards.push(board.size) }
+  }
+
+  (boards, survey.solid_places(carriage.log).count_in(mill.carriage.wood))
+}
+
+// ## Searching for one shortlist
+
+// The search sees nothing of the book but these orders, so it gives the same steps for them
+// whatever else is on order.
+fn pattern_for(carriage: Carriage, orders: [Order]) -> List<Step> {
+  var mill = Mill { carriage }
+  for order in orders {
+    _ = mill.book.add(order.missing(), order.size) catch _ { panic("they all came from one book") }
+  }
+
   search = Search(mill)
   var best = Draft { mill }, beam: List<Draft> = [Draft { mill }]
   while not beam.is_empty() {
@@ -42,7 +80,7 @@ fn Search.new(mill: Mill) -> Search {
   var demands = List<Demand>()
   for index, order in mill.book.orders {
     size = order.size
-    if order.missing() == 0 or size.length > mill.carriage.log.length() { continue }
+    if size.length > mill.carriage.log.length() { continue }
     var rooms: List<Room> = [Room(solid, size.width, size.thickness)]
     if size.width != size.thickness { rooms.push(Room(solid, size.thickness, size.width)) }
     demands.push(Demand { order: index, rooms })
