@@ -39,6 +39,7 @@ pub fn OrderBook.add(edit self, wanted: Quantity, size: Dimensions) -> Int {
 pub fn OrderBook.cancel(edit self, id: Int) {
   claim succeeds == any order in old @orders { order.id == id }
   claim if succeeds { @has_canceled(id, old self) } else { self == old self }
+  claim @is_part_of(old self)
 
   index = @orders.find_where(order => order.id == id) else fail Refusal.no_such_order
   _ = @orders.remove(index)
@@ -60,16 +61,6 @@ pub fn OrderBook.fill(edit self, board: Dimensions) -> Order? {
   if not @orders[index].accepts(board) { return none }
   @orders[index].filled += 1
   @orders[index]
-}
-
-// The ordered cells that these boards would fill, if they came off the carriage in this order.
-pub fn OrderBook.cells_filled_by(self, boards: [Dimensions]) -> Int {
-  var book = copy self, cells = 0
-  for board in boards {
-    if book.fill(board) is some(order) { cells += order.size.cells() }
-  }
-
-  cells
 }
 
 // The only change since `before` is that this order, if there is one, has one more board.
@@ -109,4 +100,24 @@ pub spec fn OrderBook.has_added(
 pub spec fn OrderBook.has_canceled(self, id: Int, before: OrderBook) -> Bool {
   @last_id == before.last_id
     and any i, order in before.orders { order.id == id and @orders == before.orders.without(i) }
+}
+
+// This book is what the other would be if some of its orders, or none, were canceled.
+pub spec fn OrderBook.is_part_of(self, whole: OrderBook) -> Bool {
+  every order in @orders { whole.orders.has(order) }
+}
+
+// Each of these orders is in the other book too, and is missing at least as many boards there.
+pub spec fn OrderBook.wants_no_more_than(self, other: OrderBook) -> Bool {
+  every order in @orders {
+    any same in other.orders {
+      same.id == order.id
+        and same.size == order.size
+        and same.wanted - same.filled >= order.wanted - order.filled
+    }
+  }
+}
+
+pub spec fn OrderBook.open_count(self) -> Int {
+  @orders.count(order => order.filled < order.wanted)
 }

@@ -8,10 +8,9 @@
 import ./area { Area, Side }
 import ./carriage { Carriage, lowest_clamp }
 import ./mill { Mill, Step }
-import ./orders { Order, OrderBook }
+import ./orders { Order }
 import ./shortlist
 import ./survey { Places, Room }
-import ./units { Dimensions }
 
 const lowest_blade = lowest_clamp + 1
 
@@ -31,26 +30,82 @@ data Cut { up: Side, level: Int, thickness: Int }
 data Candidate { draft: Int, cut: Cut, rest: Area, filled: Int, rank: (Int, Int, Int) }
 
 pub fn plan(mill: Mill) -> List<Step> {
-  patterns = shortlist.all(mill.book).map(orders => pattern_for(mill.carriage, orders))
-  patterns.max_by(steps => merit(mill, steps)) else panic("there's always a shortlist")
-}
-
-// The ordered cells that some steps would fill, the solid wood that they'd leave, and their number.
-// The greater merit is the better.
-fn merit(mill: Mill, steps: [Step]) -> (Int, Int, Int) {
-  (boards, solid) = yield_of(mill.carriage, steps)
-  (mill.book.cells_filled_by(boards), solid, -steps.size)
-}
-
-// The boards that some steps would give, and the solid wood that they'd leave.
-fn yield_of(carriage: Carriage, steps: [Step]) -> (List<Dimensions>, Int) {
-  var mill = Mill { carriage }, boards = List<Dimensions>()
-  for step in steps {
-    outcome = mill.obey(step) catch refusal { panic("a planned step was refused: {refusal.name}") }
-    if outcome.board() is some(board) { boards.push(board.size) }
+  claim any orders in shortlist.all(mill.book) { result == pattern_for(mill.carriage, orders) }
+  claim every orders in shortlist.all(mill.book) {
+    merit(mill, pattern_for(mill.carriage, orders)) <= merit(mill, result)
   }
 
-  (boards, survey.solid_places(carriage.log).count_in(mill.carriage.wood))
+  // Each of those patterns has been found and tried.
+  claim every orders in shortlist.all(mill.book) {
+    pattern_for(mill.carriage, orders) returns _
+      and merit(mill, pattern_for(mill.carriage, orders)) returns _
+  }
+
+  patterns = shortlist.all(mill.book).map(orders => pattern_for(mill.carriage, orders))
+  merits = patterns.map(steps => merit(mill, steps))
+  patterns[merits.find_max_by(it => it) else panic("there's always a shortlist")]
+}
+
+// Follows some steps on a copy of the mill. Their merit is the ordered cells that they fill, then
+// the solid wood that they leave, and then how few they are.
+fn merit(mill: Mill, steps: [Step]) -> (Int, Int, Int) {
+  var sawn = copy mill, cells = 0
+  for step in steps {
+    outcome = sawn.obey(step) catch refusal { panic("a planned step was refused: {refusal.name}") }
+    if outcome.filled() is some(order) { cells += order.size.cells() }
+  }
+
+  (cells, survey.solid_places(sawn.carriage.log).count_in(sawn.carriage.wood), -steps.size)
+}
+
+// **Canceling orders never gives a better plan,** if up to five were open or just one is left open.
+pub proof fn canceling_gains_nothing(mill: Mill, fewer: Mill) {
+  require fewer.carriage == mill.carriage and fewer.book.is_part_of(mill.book)
+  require mill.book.open_count() <= 5 or fewer.book.open_count() <= 1
+  require plan(mill) returns _, plan(fewer) returns _
+  require merit(fewer, plan(fewer)) returns _, merit(mill, plan(mill)) returns _
+  claim merit(fewer, plan(fewer)) <= merit(mill, plan(mill))
+
+  prove shortlist.all(fewer.book) returns _ and shortlist.all(mill.book) returns _
+  prove every list in shortlist.all(fewer.book) { shortlist.all(mill.book).has(list) } by {
+    shortlist.canceling_adds_none(fewer.book, mill.book, list)
+  }
+
+  prove identical(fewer.carriage, mill.carriage)
+
+  // The plan for the fewer orders is among the patterns that were tried for the whole book.
+  prove any list in shortlist.all(mill.book) { plan(fewer) == pattern_for(mill.carriage, list) }
+  prove merit(mill, plan(fewer)) returns _
+  prove merit(mill, plan(fewer)) <= merit(mill, plan(mill))
+
+  more_orders_fill_no_less(fewer, mill, plan(fewer))
+  prove merit(fewer, plan(fewer)) <= merit(mill, plan(fewer))
+}
+
+proof fn more_orders_fill_no_less(fewer: Mill, mill: Mill, steps: [Step]) {
+  require fewer.carriage == mill.carriage and fewer.book.is_part_of(mill.book)
+  require merit(fewer, steps) returns _, merit(mill, steps) returns _
+  claim merit(fewer, steps) <= merit(mill, steps)
+
+  prove every n in 0..steps.size + 1 {
+    merit.given(fewer, steps).reaches(n) and merit.given(mill, steps).reaches(n)
+  }
+
+  // The orders make no difference to the wood, so both mills saw the same boards.
+  prove every n in 0..steps.size + 1 {
+    identical(
+      merit.given(fewer, steps).after(n).sawn.carriage,
+      merit.given(mill, steps).after(n).sawn.carriage,
+    )
+  }
+
+  // An order that takes a board from another is at least as large, and leaves the other open.
+  prove every n in 0..steps.size + 1 {
+    merit.given(fewer, steps)
+        .after(n).sawn.book
+        .wants_no_more_than(merit.given(mill, steps).after(n).sawn.book)
+      and merit.given(fewer, steps).after(n).cells <= merit.given(mill, steps).after(n).cells
+  }
 }
 
 // ## Searching for one shortlist
