@@ -66,20 +66,14 @@ pub proof fn canceling_gains_nothing(mill: Mill, fewer: Mill) {
   require merit(fewer, plan(fewer)) returns _, merit(mill, plan(mill)) returns _
   claim merit(fewer, plan(fewer)) <= merit(mill, plan(mill))
 
-  prove shortlist.all(fewer.book) returns _ and shortlist.all(mill.book) returns _
   prove every list in shortlist.all(fewer.book) { shortlist.all(mill.book).has(list) } by {
     shortlist.canceling_adds_none(fewer.book, mill.book, list)
   }
 
-  prove identical(fewer.carriage, mill.carriage)
-
   // The plan for the fewer orders is among the patterns that were tried for the whole book.
   prove any list in shortlist.all(mill.book) { plan(fewer) == pattern_for(mill.carriage, list) }
-  prove merit(mill, plan(fewer)) returns _
-  prove merit(mill, plan(fewer)) <= merit(mill, plan(mill))
 
   more_orders_fill_no_less(fewer, mill, plan(fewer))
-  prove merit(fewer, plan(fewer)) <= merit(mill, plan(fewer))
 }
 
 proof fn more_orders_fill_no_less(fewer: Mill, mill: Mill, steps: [Step]) {

@@ -19,7 +19,6 @@ pub fn all(book: OrderBook) -> List<List<Order>> {
     if is_open_in(list, book) and list.size == 1 { list == [list[0]] and open.has(list[0]) }
   }
 
-  prove open.size == book.open_count()
   if open.size <= max_combined { return choices(open) }
   [open] + open.map(order => [order]) + [[]]
 }
@@ -34,6 +33,8 @@ fn choices(orders: [Order]) -> List<List<Order>> {
   var lists: List<List<Order>> = [[]]
   for at, order in orders {
     invariant every list in lists { is_choice(list, orders[..at]) }
+
+    // No choice of the orders so far is missing.
     invariant every list: List<Order> {
       if is_choice(list, orders[..at]) { lists.has(list) }
     }
@@ -77,6 +78,4 @@ pub proof fn canceling_adds_none(fewer: OrderBook, book: OrderBook, list: List<O
   prove if list.size > 1 {
     list[0].id < list[1].id and fewer.orders.has(list[0]) and fewer.orders.has(list[1])
   }
-
-  prove if list.size > 1 { fewer.open_count() > 1 }
 }
