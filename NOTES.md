@@ -17,6 +17,7 @@
 6. Wider wood is never fed faster than narrower wood, and the feed never stops.
 7. If I follow a plan, none of its steps is refused, and I get the boards that it promised.
 8. With up to five orders open, canceling some of them never gives me a plan with more ordered cells. With more open, no one of them alone does. Filled orders don't count toward the five.
+9. Asking a question changes nothing.
 
 ## Other rules
 - A blade that's level with the clamps' tips hits them, even if it's above the wood. At height 0 it hits the bed, and that's the reason given.

@@ -97,7 +97,7 @@ These hold for every log and every series of commands. They start from a command
 - A `TAPER` is straight: wherever one of its sections has wood, so do all those toward its thicker end.
 - A pass is made exactly when there's clamped wood and the blade is above the clamps' tips. It takes nothing from the bottom layer, or from the layers that the clamps hold. `TURN` and `UNLOAD` are obeyed exactly when there's unclamped wood, `CLAMP` when there's any wood, and `UNCLAMP` and `BLADE` always.
 - The wood lies on the bed however it's turned, and a pass doesn't raise or lower what's left.
-- A command that the mill refuses changes nothing. Only a pass or an unloading takes wood from a log or fills an order, and `PLAN` and the other questions change nothing.
+- A command that the mill refuses changes nothing. Only a pass or an unloading takes wood from a log or fills an order, and `PLAN` and the other questions change nothing in a session. A connection never starts a second session.
 - A pass turns just the layer at the blade's height into sawdust. All the wood above it comes off, and all the wood under it stays.
 - Boards, sawdust, offcuts and remaining wood always add up to the cells of the sections that were loaded. What a pass or an unloading reports is what the tally gains.
 - All of a board's size is wood in every section of the log, and no two boards from a log share a cell. If a piece has a strip that's wood through its whole thickness and length, it gives a board as wide as the widest such strip.
@@ -114,7 +114,7 @@ Each plan is rehearsed on a fresh copy of the mill before it's sent, and its `BO
 - The wording of replies, a pass's `ms`, and that turns go clockwise. src/sessions.tests draws sessions of several logs, with cancellations and refused steps. It compares each pass and unloading with a model that moves every cell, and after each command it sets `TALLY` and `ORDERS` beside what the console has been told.
 - That a console which follows a plan gets the boards it was promised, from the places in the picture. Those sessions follow plans for logs that have been turned and sawn, and every step's line is read back.
 - That the planner finds boards at all, how it counts solid wood, and its speed. It takes under half a second for an everyday log, and a few seconds for the largest log with a full order book.
-- Reading commands, which cells a shape has, drawing `SHOW`, and handling connections, including that each has its own mill. test/run.stet runs the largest log through the built server, beside twenty other consoles.
+- Reading commands, which cells a shape has, drawing `SHOW`, and handling connections, including that each has its own mill, and that a question sent over one leaves the log, the orders and the scanner as they were. test/run.stet runs the largest log through the built server, beside twenty other consoles.
 
 ## The code
 - **talk**, **protocol**, **console** and **view** read commands and word the replies.

@@ -73,6 +73,21 @@ test "a refusal or a mistake leaves the log and the orders as they were" with sc
   })
 }
 
+test "a question leaves the log, the orders and the next scan as they were" with scenarios {
+  // There's no ninth section, so that question is refused.
+  question = each("HELP", "PLAN", "SHOW", "SHOW 1", "SHOW 9", "STATUS", "TALLY", "ORDERS")
+  with_server(() => {
+    _ = send("a", "TAPER 12 10 4\nLOAD\nORDER 2 2 6 4\nCLAMP 2\nBLADE 10\nSAW\nBLADE 7\nSAW\n")
+    expect send("a", "OVAL 1 1\n") == "OK sections=1 cells=1\n"
+
+    expect send("a", "{question}\n").starts_with("ERR") == (question == "SHOW 9")
+    expect send("a", "TALLY\n") == "OK log=390 boards=64 sawdust=66 offcuts=10 remaining=250\n"
+    expect send("a", "ORDERS\n") == "ORDER 1 size=2x6x4 filled=1/2\nOK\n"
+    expect send("a", "STATUS\n") == "OK height=7 width=12 turned=0 clamp=2 blade=7\n"
+    expect send("a", "OVAL 1 1\n") == "OK sections=2 cells=2\n"
+  })
+}
+
 test "a connection is closed after two hours of silence" with scenarios {
   with_server(() => {
     expect send("a", "ORDER 1 5 20 3\n") == "OK order=1\n"

@@ -17,6 +17,9 @@ pub const options: listener.Options = listener.Options {
 }
 
 pub fn handle_connection(edit connection: listener.Connection) {
+  // A console keeps its one session, so no command can cost it the log or the orders that way.
+  claim Session.new.calls.size <= 1
+
   var session = Session(), is_console = false
   loop {
     command = read_command(edit connection) catch Refusal(refusal) {
