@@ -1,12 +1,7 @@
 # Notes
 
 ## Open questions about the spec
-- **Is there one mill, or one for each console?** Each console has its own, so that trainees can't spoil each other's logs. It lasts as long as the connection, and nothing is saved.
-- **May a board be cut shorter than its log?** No. "Along its entire length" is taken to mean every section of the log, so a piece that's wide enough only at the butt fills no order, even a short one.
-- **May one piece be ripped into several boards?** No. A piece gives at most one board, and can't go back on the carriage.
-- **May a board be thinner than its piece?** No, only its edges are trimmed. So half of a tapered log, sawn off in one pass, is all offcuts, though there's a good plank inside it.
-- **Should an order's length count when a board is given out?** It does, since the order with the most cells comes first. So a 20x20x50 beam goes to an order for 5x20x50 planks while one for a 20x20x10 post is open, and a sawyer can't say which was meant. Ranking by thickness times width would give it to the post.
-- **Should a log that's scanned as ovals be kept straight, as a `TAPER` is?** It isn't. `OVAL 11 11` has two cells that `OVAL 12 12` lacks, so a log with odd and even sizes is slightly crooked, which can cost a board.
+None.
 
 ## Rules that must always hold
 1. The blade never touches a clamp or the bed, and never saws a loose log. A refused command changes nothing.
@@ -20,14 +15,16 @@
 9. Asking a question changes nothing.
 
 ## Other rules
+- Each console has its own mill. It lasts as long as the connection, and nothing is saved.
+- A piece gives at most one board, with the piece's whole thickness and length, and can't go back on the carriage. So a piece that's wide enough only at the butt fills no order, even a short one, and half of a tapered log is all offcuts.
 - A blade that's level with the clamps' tips hits them, even if it's above the wood. At height 0 it hits the bed, and that's the reason given.
 - A pass that's above both the wood and the clamps is made, and cuts nothing.
 - The clamps hold at any height from 2 up, so the least that a pass can leave on the bed is 3 cells.
-- A section of odd width or height sits half a cell left of or below the center that was asked for. To keep a `TAPER` straight despite that, each of its sections also has all the wood of the thinner ones. Sections from `OVAL` and `DRAW` are taken as they come.
+- A section of odd width or height sits half a cell left of or below the center that was asked for. To keep a `TAPER` straight despite that, each of its sections also has all the wood of the thinner ones. Sections from `OVAL` and `DRAW` are taken as scanned.
 - The log lies level, with its lowest cell on the bed, and wood that's drawn in separate parts moves as one.
 - The feed is 400 mm/s through up to 30 cells of wood, and otherwise 12,000 divided by the cells, rounded down. A hollow doesn't count. Replies don't wait for the simulated time.
 - A board may meet an order flat or on edge, and may be larger or longer than the order asks. It isn't cut down to size.
-- A board goes to the open order with the most cells per board that it meets, and then to the oldest. A board that meets none is spare, and isn't counted toward later orders.
+- A board goes to the open order with the most cells that it meets, length included, since that wastes the least of it. A tie goes to the oldest. A board that meets none is spare, and isn't counted toward later orders.
 - Orders carry over from log to log, and filled ones stay in the book until they're canceled. An order's number isn't used again.
 - The tally is for the last log that was loaded. Loading opens the clamps and raises the blade to 180.
 - A plan aims to fill the most ordered cells, then to leave the most solid wood on the carriage, and then to take the fewest steps. It need be no nearer to the best than rule 8 says.

@@ -85,6 +85,8 @@ A command is one line, in upper or lower case. Its reply is any lines of detail,
 
 A piece's board keeps the piece's whole thickness and length, and is as wide as its widest strip that's wood throughout. The rest of the piece is offcuts. Sizes are written as thickness, width and length, as in `5x20x30`.
 
+Sections from `OVAL` and `DRAW` are taken as scanned. A mix of odd and even sizes lies half a cell out of line, which can cost a board.
+
 ## How good a plan is
 A plan's *ordered cells* are the thickness times width times length of the order, added up over each board that the plan gives to an order. An order is *open* while it's missing a board. On a fresh log or a partly sawn one:
 - With five open orders or fewer, a plan has at least as many ordered cells as `PLAN` would give, on the same wood, if any of those orders were canceled first, whether one or several.
