@@ -107,7 +107,7 @@ These hold for every log and every series of commands. They start from a command
 - A board that meets an open order always fills one: the one with the most cells per board, and then the oldest. `CANCEL` removes just its own order, and no number is used twice.
 - `FEED` has the speed that NOTES.md gives for the wood that this pass turned to sawdust in each section, and those amounts add up to the pass's sawdust. A section with more wood in the cut is never fed faster than one with less, and no speed is zero.
 - The planner only takes steps that its copy of the mill would obey.
-- With up to five orders open, canceling some of them never gives a plan whose steps fill more ordered cells. With more open, canceling all but one never does. If the ordered cells are equal, the plan after canceling doesn't win on the planner's count of solid wood, or then on steps.
+- With up to five orders open, canceling some of them never gives a better plan. With more open, canceling all but one never does. Better means more ordered cells, then more solid wood left, and then fewer steps, as the planner counts them when it follows a plan on a copy of the mill. That counting is only tested.
 
 ## What's checked on every call
 Each plan is rehearsed on a fresh copy of the mill before it's sent, and its `BOARD` lines and totals come from that rehearsal. If a step were refused there, the connection would end with no plan.
@@ -115,7 +115,8 @@ Each plan is rehearsed on a fresh copy of the mill before it's sent, and its `BO
 ## What's only tested
 - The wording of replies, a pass's `ms`, and that turns go clockwise. src/sessions.tests draws sessions of several logs, with cancellations and refused steps. It compares each pass and unloading with a model that moves every cell, and after each command it sets `TALLY` and `ORDERS` beside what the console has been told.
 - That a console which follows a plan gets the boards it was promised, from the places in the picture. Those sessions follow plans for logs that have been turned and sawn, and every step's line is read back.
-- That the planner finds boards at all, how it counts solid wood, and its speed. It takes under half a second for an everyday log, and a few seconds for the largest log with a full order book.
+- That the planner finds boards, and counts a pattern's worth rightly. src/planner.tests compares plans for drawn logs before and after canceling, and counts their ordered cells for itself.
+- The planner's speed. It takes under half a second for an everyday log, and a few seconds for the largest log with a full order book.
 - Reading commands, which cells a shape has, drawing `SHOW`, and handling connections, including that each has its own mill, and that a question sent over one leaves the log, the orders and the scanner as they were. test/run.stet runs the largest log through the built server, beside twenty other consoles.
 
 ## The code
