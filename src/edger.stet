@@ -3,10 +3,26 @@ import ./area { Area, Side }
 import ./scan { Scan }
 import ./units { Dimensions }
 
-pub data Board { area: Area, size: Dimensions }
+// `from` is the board's first section, counted from 0.
+pub data Board { area: Area, from: Int = 0, size: Dimensions }
 
-// The wood that came off the carriage in one go.
-pub data Piece { area: Area, board: Board?, offcuts: Int }
+// A board that was cut to size for an order. `left` is its first column in the piece.
+pub data Trimmed { board: Board, left: Int, order: Int }
+
+// The wood that came off the carriage in one go. `board` is from what any trimming left, and
+// `sawdust` is from the trimming's kerfs.
+pub data Piece {
+  area: Area,
+  trimmed: List<Trimmed> = [],
+  board: Board?,
+  sawdust: Int = 0,
+  offcuts: Int,
+}
+
+// Whether the board or one of its kerfs is in this column of the piece.
+pub fn Trimmed.reaches(self, column: Int) -> Bool {
+  @left - 1 <= column <= @left + @board.size.width
+}
 
 // The board is really there: its area has its size, and is all wood in every section of the log.
 pub spec fn Board.is_sound(self, log: Scan) -> Bool {
@@ -42,35 +58,42 @@ pub fn edge(log: Scan, area: Area, up: Side) -> Piece {
     result.offcuts == log.cells_in(area)
   }
 
-  thickness = area.height(up)
   width = area.width(up)
-  solid = List.filled_by(width, at => log.is_solid(area.columns(up, at, at + 1)))
-  run = longest_run(solid)
-  prove every to in 0..=width, from in 0..to {
-    if log.is_all_wood(area.columns(up, from, to)) {
-      every at in from..to { solid[at] }
-    }
-  }
-
-  if thickness == 0 or log.length() == 0 or run.from == run.to {
-    return Piece { area, board: none, offcuts: log.cells_in(area) }
-  }
-
-  board = Board {
-    area: area.columns(up, run.from, run.to),
-    size: Dimensions { thickness, width: run.to - run.from, length: log.length() },
-  }
+  run = widest_strip(log, area, up, [])
+  board = board_in(log, area, up, run)
+    else return Piece { area, board: none, offcuts: log.cells_in(area) }
 
   proof scan.layers_add_up(log, area, up.turned(3), 0, run.from, width)
   proof scan.layers_add_up(log, area, up.turned(3), run.from, run.to, width)
-  proof scan.solid_layers_stack(log, area, up.turned(3), run.from, run.to)
   proof scan.solid_wood_fills_its_box(log, board.area)
   left_edge = area.columns(up, 0, run.from)
   right_edge = area.columns(up, run.to, width)
   Piece { area, board, offcuts: log.cells_in(left_edge) + log.cells_in(right_edge) }
 }
 
-data Run { from: Int, to: Int }
+pub data Run { from: Int, to: Int }
+
+// The most columns side by side that are wood throughout, and are clear of boards and kerfs.
+pub fn widest_strip(log: Scan, area: Area, up: Side, trimmed: [Trimmed]) -> Run {
+  width = area.width(up)
+  solid = List.filled_by(width, at => {
+    log.is_solid(area.columns(up, at, at + 1)) and not trimmed.any(it => it.reaches(at))
+  })
+
+  run = longest_run(solid)
+  proof scan.solid_layers_stack(log, area, up.turned(3), run.from, run.to)
+  run
+}
+
+// The board that has a strip's whole thickness and length, unless there's nothing in the strip.
+pub fn board_in(log: Scan, area: Area, up: Side, strip: Run) -> Board? {
+  thickness = area.height(up)
+  if thickness == 0 or log.length() == 0 or strip.from == strip.to { return none }
+  Board {
+    area: area.columns(up, strip.from, strip.to),
+    size: Dimensions { thickness, width: strip.to - strip.from, length: log.length() },
+  }
+}
 
 // The longest stretch that's all true, or the first of them if there's a tie.
 fn longest_run(flags: [Bool]) -> Run {

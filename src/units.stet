@@ -23,6 +23,13 @@ pub fn Dimensions.meets(self, wanted: Dimensions) -> Bool {
   (fits_flat or fits_on_edge) and @length >= wanted.length
 }
 
+// The narrowest board of some thickness that meets this size, if any does.
+pub fn Dimensions.trimmed_from(self, thickness: Int) -> Dimensions? {
+  (thin, wide) = (min(@thickness, @width), max(@thickness, @width))
+  if thickness < thin { return none }
+  Dimensions { thickness, width: if thickness >= wide { thin } else { wide }, length: @length }
+}
+
 pub Dimensions is Shown {
   fn text(self) -> Text { "{@thickness}x{@width}x{@length}" }
 }
