@@ -66,3 +66,13 @@ pub fn Area.layers(self, up: Side, from: Int, to: Int) -> Area {
 
 // The part that's between two distances from the edge that lies on the left.
 pub fn Area.columns(self, up: Side, from: Int, to: Int) -> Area { @layers(up.turned(3), from, to) }
+
+// The number of columns that lie to the left of a part.
+pub fn Area.columns_left_of(self, up: Side, part: Area) -> Int {
+  match up {
+    :top => part.left - @left
+    :left => part.bottom - @bottom
+    :bottom => @right - part.right
+    :right => @top - part.top
+  }
+}

@@ -1,8 +1,10 @@
 // The carriage, with its log, clamps and blade. Heights are in cells above the bed.
 import ./area { Area, frame, nowhere, Quarters, Side }
 import ./edger { Board, Piece }
+import ./orders { Order }
 import ./refusal { Refusal }
 import ./scan { Scan }
+import ./trimmer
 import ./units { frame_size }
 
 pub const lowest_clamp = 2  // The jaws need a centimeter to grip.
@@ -97,8 +99,9 @@ pub fn Carriage.turn(edit self, quarters: Quarters) {
 
 pub fn Carriage.set_blade(edit self, height: BladeHeight) { @blade = height }
 
-// Runs the blade along the log. It turns one layer into sawdust, and all that's above comes off.
-pub fn Carriage.saw(edit self) -> Pass {
+// Runs the blade along the log. It turns one layer into sawdust, and all that's above comes off
+// and is trimmed for the named orders.
+pub fn Carriage.saw(edit self, named: [Order] = []) -> Pass {
   // **The blade clears the clamps and the bed,** and no pass that would clear them is refused.
   claim succeeds == (not old @is_empty() and old @clamp is some(tips) and old @blade > tips)
   claim if fails { self == old self }
@@ -139,25 +142,26 @@ pub fn Carriage.saw(edit self) -> Pass {
   kerf = @wood.layers(@up, kerf_bottom, kerf_top)
   sawdust = @log.cells_in(kerf)
   proof scan.sections_add_up(@log, kerf)
-  piece = edger.edge(@log, @log.bounds(@wood.layers(@up, kerf_top, height)), @up)
+  piece = trimmer.trim(@log, @log.bounds(@wood.layers(@up, kerf_top, height)), @up, named)
   @wood = @log.bounds(@wood.layers(@up, 0, kerf_bottom))
-  @sawdust += sawdust
+  @sawdust += sawdust + piece.sawdust
   @offcuts += piece.offcuts
-  if piece.board is some(board) { @boards.push(board) }
+  @boards.append(piece.boards())
   Pass { kerf, sawdust, piece }
 }
 
-// Lifts off all the wood that remains.
-pub fn Carriage.unload(edit self) -> Piece {
+// Lifts off all the wood that remains, and trims it for the named orders.
+pub fn Carriage.unload(edit self, named: [Order] = []) -> Piece {
   claim succeeds == (not old @is_empty() and old @clamp is none)
   claim if succeeds { @has_unloaded(old self, result) } else { self == old self }
   claim if succeeds { @gained(old self, result, 0) }
 
   @check_movable()
-  piece = edger.edge(@log, @wood, @up)
+  piece = trimmer.trim(@log, @wood, @up, named)
   @wood = nowhere
+  @sawdust += piece.sawdust
   @offcuts += piece.offcuts
-  if piece.board is some(board) { @boards.push(board) }
+  @boards.append(piece.boards())
   piece
 }
 
@@ -203,10 +207,9 @@ pub spec fn Carriage.has_same_wood(self, before: Carriage) -> Bool {
 
 // The log's tally has grown by just this piece and this much sawdust.
 pub spec fn Carriage.gained(self, before: Carriage, piece: Piece, sawdust: Int) -> Bool {
-  boards = if piece.board is some(board) { before.boards + [board] } else { before.boards }
   @log == before.log
-    and @boards == boards
-    and @sawdust == before.sawdust + sawdust
+    and @boards == before.boards + piece.boards()
+    and @sawdust == before.sawdust + sawdust + piece.sawdust
     and @offcuts == before.offcuts + piece.offcuts
 }
 

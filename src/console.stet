@@ -1,8 +1,9 @@
 // Carries out one console's commands, and words the replies. A reply is any number of lines of
 // detail, and then one line that begins with OK or ERR.
 import cores
-import ./area { Area }
+import ./area { Area, Side }
 import ./carriage { Carriage, Tally }
+import ./edger { Board, Trimmed }
 import ./feed
 import ./mill { Mill, Outcome }
 import ./orders { OrderBook }
@@ -65,7 +66,8 @@ pub fn Session.run(edit self, command: Command) -> Text {
     :show(some(number)) => view.one_section(@mill.carriage, number) + status_line(@mill.carriage)
     // A plan can take a few seconds, and other consoles mustn't have to wait for it.
     :plan => cores.compute(() => plan_lines(@mill)) else fail Refusal.interrupted
-    :help => Verb.all.map(verb => "HELP {verb.usage}\n").join("") + "OK\n"
+    :help =>
+      Verb.all.map(verb => verb.forms.map(form => "HELP {form}\n").join("")).join("") + "OK\n"
     :quit => "OK\n"
   }
 }
@@ -111,20 +113,40 @@ fn outcome_lines(carriage: Carriage, outcome: Outcome) -> Text {
     :adjusted => status_line(carriage)
     :sawn(pass, _) => {
       speeds = feed.speeds(carriage.log, pass.kerf)
-      waste = "sawdust={pass.sawdust} offcuts={pass.piece.offcuts}"
-      "{feed_line(speeds)}{board_line(outcome)}OK {waste} ms={feed.milliseconds(speeds)}\n"
+      waste = "sawdust={pass.sawdust + pass.piece.sawdust} offcuts={pass.piece.offcuts}"
+      boards = board_lines(outcome, carriage.up)
+      "{feed_line(speeds)}{boards}OK {waste} ms={feed.milliseconds(speeds)}\n"
     }
-    :unloaded(piece, _) => "{board_line(outcome)}OK sawdust=0 offcuts={piece.offcuts}\n"
+    :unloaded(piece, _) =>
+      "{board_lines(outcome, carriage.up)}OK sawdust={piece.sawdust} offcuts={piece.offcuts}\n"
   }
 }
 
 fn feed_line(speeds: [Int]) -> Text { "FEED {speeds.map(speed => "{speed}").join(" ")}\n" }
 
-fn board_line(outcome: Outcome) -> Text {
-  board = outcome.board() else return ""
-  order = if outcome.filled() is some(filled) { "{filled.id}" } else { "none" }
-  "BOARD size={board.size} cells={board.size.cells()} order={order}\n"
+fn board_lines(outcome: Outcome, up: Side) -> Text {
+  // Columns are counted across all the wood that was on the carriage, as a pass's kerf runs.
+  across = match outcome {
+    :adjusted => return ""
+    :sawn(pass, _) => pass.kerf
+    :unloaded(piece, _) => piece.area
+  }
+
+  var lines = ""
+  for Trimmed { board, order, .. } in outcome.trimmed() {
+    place = "section={board.from + 1} column={across.columns_left_of(up, board.area)}"
+    lines.add("{board_words(board)} order={order} {place}\n")
+  }
+
+  if outcome.board() is some(board) {
+    order = if outcome.filled() is some(filled) { "{filled.id}" } else { "none" }
+    lines.add("{board_words(board)} order={order}\n")
+  }
+
+  lines
 }
+
+fn board_words(board: Board) -> Text { "BOARD size={board.size} cells={board.size.cells()}" }
 
 // The plan is rehearsed on a copy of the mill, so it promises just what the mill will do.
 fn plan_lines(mill: Mill) -> Text {
@@ -136,7 +158,7 @@ fn plan_lines(mill: Mill) -> Text {
       panic("a planned step was refused: {refusal.name}")
     }
 
-    steps.add("STEP {protocol.line_for(step)}\n{board_line(outcome)}")
+    steps.add("STEP {protocol.line_for(step)}\n{board_lines(outcome, rehearsal.carriage.up)}")
     if outcome.board() is some(board) and outcome.filled() is some(order) {
       boards.push((board.area, order.id))
     }

@@ -19,6 +19,13 @@ pub data Piece {
   offcuts: Int,
 }
 
+// All of the piece's boards, in the sequence that they were taken.
+pub fn Piece.boards(self) -> List<Board> {
+  var boards = @trimmed.map(it => it.board)
+  if @board is some(board) { boards.push(board) }
+  boards
+}
+
 // Whether the board or one of its kerfs is in this column of the piece.
 pub fn Trimmed.reaches(self, column: Int) -> Bool {
   @left - 1 <= column <= @left + @board.size.width

@@ -1,6 +1,6 @@
 // The whole mill, and the steps that a sawyer can take with it.
 import ./carriage { BladeHeight, Carriage, ClampHeight, Pass }
-import ./edger { Board, Piece }
+import ./edger { Board, Piece, Trimmed }
 import ./orders { Order, OrderBook }
 
 pub data Mill { carriage: Carriage = Carriage(), book: OrderBook = OrderBook() }
@@ -8,8 +8,18 @@ pub data Mill { carriage: Carriage = Carriage(), book: OrderBook = OrderBook() }
 // Quarters, clockwise. There's no TURN 0, so a plan that had one couldn't be followed.
 pub type Turn = Int where 1 <= it <= 3
 
-pub type Step = clamp(ClampHeight) | unclamp | turn(Turn) | blade(BladeHeight) | saw | unload
+// What's done with a piece that comes off. `trim` with no numbers is for every open order.
+pub type Cutting = whole | trim(ids: List<Int>)
 
+pub type Step =
+  | clamp(ClampHeight)
+  | unclamp
+  | turn(Turn)
+  | blade(BladeHeight)
+  | saw(Cutting)
+  | unload(Cutting)
+
+// `filled` is the order that took the piece's untrimmed board.
 pub type Outcome =
   | adjusted
   | sawn(pass: Pass, filled: Order?)
@@ -20,6 +30,14 @@ pub fn Outcome.board(self) -> Board? {
     :adjusted => none
     :sawn(pass, _) => pass.piece.board
     :unloaded(piece, _) => piece.board
+  }
+}
+
+pub fn Outcome.trimmed(self) -> [Trimmed] {
+  match self {
+    :adjusted => []
+    :sawn(pass, _) => pass.piece.trimmed
+    :unloaded(piece, _) => piece.trimmed
   }
 }
 
@@ -34,8 +52,8 @@ pub spec fn Step.is_safe_on(self, carriage: Carriage) -> Bool {
   match self {
     :unclamp | :blade(_) => true
     :clamp(_) => not carriage.is_empty()
-    :turn(_) | :unload => not carriage.is_empty() and carriage.clamp is none
-    :saw => not carriage.is_empty() and carriage.clamp is some(tips) and carriage.blade > tips
+    :turn(_) | :unload(_) => not carriage.is_empty() and carriage.clamp is none
+    :saw(_) => not carriage.is_empty() and carriage.clamp is some(tips) and carriage.blade > tips
   }
 }
 
@@ -52,11 +70,11 @@ pub spec fn Step.is_done(self, before: Carriage, after: Carriage, outcome: Outco
   if after.clamp != clamp or after.up != up or after.blade != blade { return false }
 
   match self {
-    :saw => outcome is :sawn(pass, _)
+    :saw(_) => outcome is :sawn(pass, _)
       and outcome.board() == pass.piece.board
       and after.has_sawn(before, pass)
       and after.gained(before, pass.piece, pass.sawdust)
-    :unload => outcome is :unloaded(piece, _)
+    :unload(_) => outcome is :unloaded(piece, _)
       and outcome.board() == piece.board
       and after.gained(before, piece, 0)
       and after.has_unloaded(before, piece)
@@ -74,7 +92,7 @@ pub spec fn Mill.has_delivered(self, outcome: Outcome, before: Mill) -> Bool {
 
   board.is_sound(@carriage.log)
     and @carriage.boards == before.carriage.boards + [board]
-    and before.book.passes_over_none(board.size, outcome.filled())
+    and before.book.passes_over_none(board.size, [], outcome.filled())
 }
 
 pub fn Mill.obey(edit self, step: Step) -> Outcome {
@@ -89,17 +107,29 @@ pub fn Mill.obey(edit self, step: Step) -> Outcome {
     :unclamp => @carriage.open_clamps()
     :turn(quarters) => @carriage.turn(quarters)
     :blade(height) => @carriage.set_blade(height)
-    :saw => {
-      pass = @carriage.saw()
-      return :sawn(pass, @deliver(pass.piece))
+    :saw(cutting) => {
+      named = @named(cutting)
+      pass = @carriage.saw(named)
+      return :sawn(pass, @deliver(pass.piece, named))
     }
-    :unload => {
-      piece = @carriage.unload()
-      return :unloaded(piece, @deliver(piece))
+    :unload(cutting) => {
+      named = @named(cutting)
+      piece = @carriage.unload(named)
+      return :unloaded(piece, @deliver(piece, named))
     }
   }
 
   :adjusted
 }
 
-fn Mill.deliver(edit self, piece: Piece) -> Order? { @book.fill((try piece.board).size) }
+fn Mill.named(self, cutting: Cutting) -> List<Order> {
+  match cutting {
+    :whole => []
+    :trim(ids) => @book.named(ids)
+  }
+}
+
+fn Mill.deliver(edit self, piece: Piece, named: [Order]) -> Order? {
+  @book.fill_trimmed(piece.trimmed)
+  @book.fill((try piece.board).size, named)
+}

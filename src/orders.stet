@@ -1,4 +1,5 @@
 // The boards that are wanted, and how many of each have been sawn.
+import ./edger { Trimmed }
 import ./refusal { Refusal }
 import ./units { Dimensions }
 
@@ -10,7 +11,11 @@ pub data Order { id: Int, size: Dimensions, wanted: Quantity, filled: Size = 0 }
 
 pub fn Order.missing(self) -> Int { @wanted - @filled }
 
-fn Order.accepts(self, board: Dimensions) -> Bool { @missing() > 0 and board.meets(@size) }
+pub fn Order.is_among(self, orders: [Order]) -> Bool { orders.any(order => order.id == @id) }
+
+fn Order.accepts(self, board: Dimensions, named: [Order]) -> Bool {
+  @missing() > 0 and board.meets(@size) and not @is_among(named)
+}
 
 pub type OrderBook { pub readonly orders: List<Order> = [], pub readonly last_id: Int = 0 }
   // No order gets more boards than it asked for.
@@ -45,20 +50,48 @@ pub fn OrderBook.cancel(edit self, id: Int) {
   _ = @orders.remove(index)
 }
 
+// The orders with these numbers, each just once. No numbers means every open order, with the most
+// cells per board first, and then the oldest.
+pub fn OrderBook.named(self, ids: [Int]) -> List<Order> {
+  if ids.is_empty() {
+    return @orders.filter(order => order.missing() > 0).sorted_by(order => -order.size.cells())
+  }
+
+  var named = List<Order>()
+  for id in ids {
+    order = @orders.first_where(order => order.id == id) else fail Refusal.no_such_order
+    named.push_unique(order)
+  }
+
+  named
+}
+
+// Counts each trimmed board toward the order that it was cut for.
+pub fn OrderBook.fill_trimmed(edit self, trimmed: [Trimmed]) {
+  for edit order in @orders { order.filled += trimmed.count(it => it.order == order.id) }
+}
+
 // Counts a board toward the largest order that it meets, since a smaller one is easier to fill from
-// what's left. A tie goes to the oldest. Returns that order as it now stands.
-pub fn OrderBook.fill(edit self, board: Dimensions) -> Order? {
-  // A board is spare only if no order that it meets is still open.
-  claim (result is none)
-    == every order in old @orders { order.filled == order.wanted or not board.meets(order.size) }
+// what's left. A tie goes to the oldest. Returns that order as it now stands. The orders that were
+// named for trimming are left out.
+pub fn OrderBook.fill(edit self, board: Dimensions, named: [Order] = []) -> Order? {
+  // A board is spare only if no order that it could go to is still open.
+  claim (result is none) == every order in old @orders {
+    order.filled == order.wanted or not board.meets(order.size) or order.is_among(named)
+  }
+
   claim @has_counted(result, old @orders)
   claim if result is some(order) { board.meets(order.size) }
-  claim (old self).passes_over_none(board, result)
+  claim (old self).passes_over_none(board, named, result)
   claim @last_id == old @last_id
 
-  index =
-    try @orders.find_max_by(order => if order.accepts(board) { order.size.cells() } else { 0 })
-  if not @orders[index].accepts(board) { return none }
+  index = try @orders.find_max_by(order => if order.accepts(board, named) {
+    order.size.cells()
+  } else {
+    0
+  })
+
+  if not @orders[index].accepts(board, named) { return none }
   @orders[index].filled += 1
   @orders[index]
 }
@@ -73,10 +106,16 @@ pub spec fn OrderBook.has_counted(self, counted: Order?, before: [Order]) -> Boo
   }
 }
 
-// Each open order that the board meets is the chosen one, or is smaller, or is as large and newer.
-pub spec fn OrderBook.passes_over_none(self, board: Dimensions, chosen: Order?) -> Bool {
+// Each open order that the board meets was named, or is the chosen one, or is smaller, or is as
+// large and newer.
+pub spec fn OrderBook.passes_over_none(
+  self,
+  board: Dimensions,
+  named: [Order],
+  chosen: Order?,
+) -> Bool {
   every other in @orders {
-    if other.filled < other.wanted and board.meets(other.size) {
+    if other.filled < other.wanted and board.meets(other.size) and not other.is_among(named) {
       chosen is some(order)
         and (other.size.cells() < order.size.cells()
           or (other.size.cells() == order.size.cells() and other.id >= order.id))

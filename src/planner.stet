@@ -257,7 +257,7 @@ fn Draft.cut_out(edit self, cut: Cut) {
   }
 
   @unclamp()
-  @take_step(:unload)
+  @take_step(:unload(:whole))
 }
 
 fn Draft.turn_up(edit self, side: Side) {
@@ -277,7 +277,7 @@ fn Draft.saw_down_to(edit self, height: Int) {
   if blade >= @mill.carriage.height() { return }
   if not (@mill.carriage.clamp is some(tips) and tips < blade) { @take_step(:clamp(lowest_clamp)) }
   if @mill.carriage.blade != blade { @take_step(:blade(blade)) }
-  @take_step(:saw)
+  @take_step(:saw(:whole))
 }
 
 fn Draft.unclamp(edit self) {

@@ -35,11 +35,11 @@ fn best_possible(mill: Mill, edit known: Map<(Area, List<Int>), Int>) -> Int {
   for _ in Side.all {
     for step in [Step.unclamp, :turn(1)] { _ = turned.obey(step) }
     var lifted = copy turned
-    _ = lifted.obey(:unload)
+    _ = lifted.obey(:unload(:whole))
     best = max(best, ordered_cells(lifted))
     for blade in 3..turned.carriage.height() {
       var sawn = copy turned
-      for step in [Step.clamp(2), :blade(blade), :saw] { _ = sawn.obey(step) }
+      for step in [Step.clamp(2), :blade(blade), :saw(:whole)] { _ = sawn.obey(step) }
       best = max(best, best_possible(sawn, edit known))
     }
   }
@@ -75,7 +75,7 @@ test "a plan leaves the wood that isn't needed on the carriage" {
 
 test "a plan doesn't turn the log if that gains nothing" {
   cant = section.drawn(List.filled(10, "#".repeat(10)).join("/"))
-  expect plan(mill_with([cant], [(1, 3, 10)])) == [Step.clamp(2), :blade(6), :saw]
+  expect plan(mill_with([cant], [(1, 3, 10)])) == [Step.clamp(2), :blade(6), :saw(:whole)]
 }
 
 test "nothing is sawn for orders that the log can't fill" {
@@ -117,7 +117,7 @@ test "a plan can be followed from wherever the sawyer has got to" (
     steps: List<Step> = match move {
       :turn(quarters) => [:unclamp, :turn(quarters)]
       :clamp(height) => [:clamp(height + 1)]
-      :saw(height) => [:clamp(2), :blade(height + 2), :saw]
+      :saw(height) => [:clamp(2), :blade(height + 2), :saw(:whole)]
     }
 
     for step in steps { _ = mill.obey(step) }
@@ -137,7 +137,7 @@ fn Job.with_open_orders(self, count: Int) -> Mill {
   var mill = mill_with(section.taper(@tip + @swell, @tip, 3), [(1, 1, 1)])
   _ = mill.book.fill(Dimensions { thickness: 1, width: 1, length: 1 })
   if @slab is some((quarters, depth)) {
-    for step in [Step.clamp(2), :blade(@tip + 1 - depth), :saw, :unclamp, :turn(quarters)] {
+    for step in [Step.clamp(2), :blade(@tip + 1 - depth), :saw(:whole), :unclamp, :turn(quarters)] {
       _ = mill.obey(step)
     }
   }

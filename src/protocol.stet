@@ -1,6 +1,6 @@
 // Parses a line into a command. README.md lists the commands.
 import ./carriage { BladeHeight, ClampHeight }
-import ./mill { Step, Turn }
+import ./mill { Cutting, Step, Turn }
 import ./orders { Quantity }
 import ./refusal { Refusal }
 import ./section { Offset, Shift }
@@ -23,27 +23,27 @@ pub type Command =
   | help
   | quit
 
-pub table Verb | usage: Str {
-  order        | "ORDER count thickness width length"
-  cancel       | "CANCEL order"
-  orders       | "ORDERS"
-  oval         | "OVAL width height [right up]"
-  draw         | "DRAW row/row/... [right up]"
-  taper        | "TAPER first-diameter last-diameter sections"
-  rescan       | "RESCAN"
-  load         | "LOAD"
-  clamp        | "CLAMP height"
-  unclamp      | "UNCLAMP"
-  turn         | "TURN 90|180|270"
-  blade        | "BLADE height"
-  status       | "STATUS"
-  saw          | "SAW"
-  unload       | "UNLOAD"
-  tally        | "TALLY"
-  show         | "SHOW [section]"
-  plan         | "PLAN"
-  help         | "HELP"
-  quit         | "QUIT"
+pub table Verb | forms: [Str] {
+  order        | ["ORDER count thickness width length"]
+  cancel       | ["CANCEL order"]
+  orders       | ["ORDERS"]
+  oval         | ["OVAL width height [right up]"]
+  draw         | ["DRAW row/row/... [right up]"]
+  taper        | ["TAPER first-diameter last-diameter sections"]
+  rescan       | ["RESCAN"]
+  load         | ["LOAD"]
+  clamp        | ["CLAMP height"]
+  unclamp      | ["UNCLAMP"]
+  turn         | ["TURN 90|180|270"]
+  blade        | ["BLADE height"]
+  status       | ["STATUS"]
+  saw          | ["SAW", "SAW TRIM [order ...]"]
+  unload       | ["UNLOAD", "UNLOAD TRIM [order ...]"]
+  tally        | ["TALLY"]
+  show         | ["SHOW [section]"]
+  plan         | ["PLAN"]
+  help         | ["HELP"]
+  quit         | ["QUIT"]
 }
 
 pub fn parse(line: [u8]) -> Command {
@@ -67,8 +67,8 @@ pub fn parse(line: [u8]) -> Command {
     (:turn, [degrees]) => :step(:turn(quarters(degrees)))
     (:blade, [height]) => :step(:blade(BladeHeight.of(number(height)) else fail Refusal.number))
     (:status, []) => :status
-    (:saw, []) => :step(:saw)
-    (:unload, []) => :step(:unload)
+    (:saw, _) => :step(:saw(cutting(words[1..])))
+    (:unload, _) => :step(:unload(cutting(words[1..])))
     (:tally, []) => :tally
     (:show, []) => :show(none)
     (:show, [section]) => :show(sections(section))
@@ -86,8 +86,23 @@ pub fn line_for(step: Step) -> Text {
     :unclamp => "UNCLAMP"
     :turn(quarters) => "TURN {90 * quarters}"
     :blade(height) => "BLADE {height}"
-    :saw => "SAW"
-    :unload => "UNLOAD"
+    :saw(cutting) => "SAW{words_for(cutting)}"
+    :unload(cutting) => "UNLOAD{words_for(cutting)}"
+  }
+}
+
+fn words_for(cutting: Cutting) -> Text {
+  match cutting {
+    :whole => ""
+    :trim(ids) => " TRIM" + ids.map(id => " {id}").join("")
+  }
+}
+
+fn cutting(words: [Str]) -> Cutting {
+  match words {
+    [] => :whole
+    ["trim", ..] => :trim(words[1..].map(number))
+    else => fail Refusal.arguments
   }
 }
 
