@@ -1,4 +1,6 @@
 // A console's own books, which it keeps from just the lines that it sends and is sent.
+import ./model { Want }
+import ./units { Dimensions }
 
 pub type Ledger {
   scanned: Int = 0,
@@ -27,6 +29,27 @@ pub fn field(line: Str, name: Str) -> Str {
 
 pub fn Ledger.has_order(self, id: Int) -> Bool { @orders.any(order => order.id == id) }
 
+// The open orders that a command trims for, in turn, or none if it names one that isn't here.
+pub fn Ledger.wants(self, command: Str) -> List<Want>? {
+  words = command.words().list()
+  if not words.has("TRIM") { return [] }
+
+  var named = List<Entry>()
+  if words.size == 2 {
+    named = @orders.sorted_by(order => (-volume(order.size), order.id))
+  }
+
+  for word in words[2..] {
+    named.push_unique(try @orders.first_where(it => it.id == number(word)))
+  }
+
+  named.filter(order => order.filled < order.wanted).map(order => Want {
+    id: order.id,
+    size: Dimensions { thickness: order.size[0], width: order.size[1], length: order.size[2] },
+    missing: order.wanted - order.filled,
+  })
+}
+
 // Enters a command that was accepted.
 pub fn Ledger.enter(edit self, command: Str, reply: Str) {
   match command.words().list() {
@@ -42,27 +65,37 @@ pub fn Ledger.enter(edit self, command: Str, reply: Str) {
       expect @remaining() == 0
       self = Ledger { log: @scanned, orders: @orders, last_id: @last_id }
     }
-    ["SAW" | "UNLOAD"] => {
+    ["SAW" | "UNLOAD", ..] => {
+      named = (@wants(command) else panic("{command} names an unknown order")).map(it => it.id)
       for line in reply.lines() {
-        if line.starts_with("BOARD") { @enter_board(line) }
+        if line.starts_with("BOARD") { @enter_board(line, named) }
       }
 
       @sawdust += number(field(reply, "sawdust"))
       @offcuts += number(field(reply, "offcuts"))
-      if command == "UNLOAD" { expect @remaining() == 0 }
+      if command.starts_with("UNLOAD") { expect @remaining() == 0 }
     }
     else => {}
   }
 }
 
-fn Ledger.enter_board(edit self, line: Str) {
+fn Ledger.enter_board(edit self, line: Str, named: [Int]) {
   size = field(line, "size").split('x').map(number)
   expect number(field(line, "cells")) == volume(size)
   @boards += volume(size)
 
+  if line.contains("section=") {
+    edit order = @orders.first_where(it => "{it.id}" == field(line, "order"))
+      else panic("{line} is for an unknown order")
+    expect named.has(order.id) and order.filled < order.wanted and covers(size, order.size)
+    order.filled += 1
+    return
+  }
+
   // The orders are oldest first, so only a larger one takes a board from an earlier one.
   var chosen: Int? = none, largest = 0
   for index, order in @orders {
+    if named.has(order.id) { continue }
     if order.filled < order.wanted and covers(size, order.size) and volume(order.size) > largest {
       chosen = index
       largest = volume(order.size)

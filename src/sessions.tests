@@ -1,8 +1,9 @@
 // Draws whole sessions, with several logs, and checks every reply from the console's side.
 import ./console { Session }
 import ./ledger { field, Ledger, number }
-import ./model { Cell, Model, Yield }
+import ./model { Cell, Model, Want, Yield }
 import ./protocol
+import ./units { Dimensions }
 
 type Sawyer {
   session: Session = Session(),
@@ -28,11 +29,13 @@ fn Sawyer.send(edit self, command: Str) -> Text {
 
 // Takes a step on both the mill and the model, and compares what they give.
 fn Sawyer.step(edit self, command: Str) -> Text {
+  wants = @ledger.wants(command)
   reply = @send(command)
-  expected = @step_model(command)
+  expect (reply == "ERR no_such_order") == (wants is none)
+  expected = @step_model(command, wants else return reply)
   expect reply.starts_with("ERR") == (expected is none)
-  if expected is some(given) and command is "SAW" | "UNLOAD" {
-    expect reply.lines().map(line => copy line.cut_text(" order=").0) == lines_for(given)
+  if expected is some(given) and command.cut(' ').0 is "SAW" | "UNLOAD" {
+    expect reply.lines().map(line => copy without_usual_order(line)) == lines_for(given)
   }
 
   expect @ledger.remaining() == @model.cells.size
@@ -40,36 +43,47 @@ fn Sawyer.step(edit self, command: Str) -> Text {
   reply
 }
 
-fn Sawyer.step_model(edit self, command: Str) -> Yield? {
+fn without_usual_order(line: Str) -> Str {
+  if line.contains("section=") { line } else { line.cut_text(" order=").0 }
+}
+
+fn Sawyer.step_model(edit self, command: Str, wants: [Want]) -> Yield? {
   match command.words().list() {
     ["CLAMP", _] if @model.cells.is_empty() => return none
     ["CLAMP", height] => @model.clamp = number(height)
     ["UNCLAMP"] => @model.clamp = none
     ["BLADE", height] => @blade = number(height)
     ["TURN", degrees] => return @model.turn(number(degrees) / 90)
-    ["SAW"] => return @model.saw(@blade)
-    ["UNLOAD"] => return @model.unload()
+    ["SAW", ..] => return @model.saw(@blade, wants)
+    ["UNLOAD", ..] => return @model.unload(wants)
     else => panic("{command} isn't a step")
   }
 
   Yield {}
 }
 
-// The reply to a pass or an unloading, without the board's order, which the ledger checks.
+// The reply to a pass or an unloading, without the untrimmed board's order, which the ledger
+// checks.
 fn lines_for(given: Yield) -> List<Text> {
-  var lines = List<Text>(), last = "OK sawdust={given.sawdust.sum()} offcuts={given.offcuts}"
+  sawdust = given.sawdust.sum() + given.trimming_dust
+  var lines = List<Text>(), last = "OK sawdust={sawdust} offcuts={given.offcuts}"
   if not given.sawdust.is_empty() {
     speeds = given.sawdust.map(cells => min(400, 12_000 / max(cells, 1)))
     lines.push("FEED {speeds.map(speed => "{speed}").join(" ")}")
     last.add(" ms={speeds.sum(speed => (100_000 + speed - 1) / speed)}")
   }
 
-  if given.board is some(size) {
-    cells = size.thickness * size.width * size.length
-    lines.push("BOARD size={size.thickness}x{size.width}x{size.length} cells={cells}")
+  for it in given.trimmed {
+    lines.push("{board_line(it.size)} order={it.order} section={it.along + 1} column={it.x}")
   }
 
+  if given.board is some(size) { lines.push(board_line(size)) }
   lines + [last]
+}
+
+fn board_line(size: Dimensions) -> Text {
+  cells = size.thickness * size.width * size.length
+  "BOARD size={size.thickness}x{size.width}x{size.length} cells={cells}"
 }
 
 // Follows a plan, and checks each of its promises, and its picture, against what really happens.
@@ -92,7 +106,7 @@ fn Sawyer.follow_plan(edit self) {
     order = field(board, "order")
     if order == "none" { continue }
     fills += 1
-    for cell in @model.last_board {
+    for cell in @model.last_boards[0] {
       digits[cell.mark else panic("every cell was marked")] = Char(order[order.size - 1])
     }
   }
@@ -185,14 +199,16 @@ type Action =
   | saw(Inset, Small)
   | unload
 
+fn Sawyer.slice(edit self, quarters: Int, depth: Int, saw: Str) {
+  _ = @step("UNCLAMP")
+  if quarters > 0 { _ = @step("TURN {90 * quarters}") }
+  blade = max(@model.height() - 1 - depth, 0)
+  for command in ["CLAMP 2", "BLADE {blade}", saw] { _ = @step(command) }
+}
+
 fn Sawyer.act(edit self, action: Action) {
   match action {
-    :slice(quarters, depth) => {
-      _ = @step("UNCLAMP")
-      if quarters > 0 { _ = @step("TURN {90 * quarters}") }
-      blade = max(@model.height() - 1 - depth, 0)
-      for command in ["CLAMP 2", "BLADE {blade}", "SAW"] { _ = @step(command) }
-    }
+    :slice(quarters, depth) => @slice(quarters, depth, "SAW")
     :follow_plan => @follow_plan()
     :order(count, thickness, width, length) => {
       expect @send("ORDER {count} {thickness} {width} {length}").starts_with("OK")
@@ -247,4 +263,32 @@ test "a plan's boards and picture come true, wherever the sawyer has got to" (
 
   sawyer.act(last)
   sawyer.follow_plan()
+}
+
+type Many = Int where 1 <= it <= 250
+
+// The orders that a trim names. There may be none, or repeats, or a number that isn't in the book.
+data Naming { count: Quarters, ids: [Small; 3] }
+
+fn Naming.words(self) -> Text { "TRIM" + @ids[..@count].map(id => " {id}").join("") }
+
+test "trimmed pieces match the model, however the wood is turned and whichever orders are named" (
+  log: Log,
+  wanted: [(Many, Few, Small, Few); 3],
+  scarce: [(Few, Few, Small, Few); 2],
+  slices: [(Quarters, Small, Naming); 5],
+  last: Naming,
+) {
+  var sawyer = Sawyer {}
+  for (count, thickness, width, length) in wanted {
+    _ = sawyer.send("ORDER {count} {thickness} {width} {length}")
+  }
+
+  for (count, thickness, width, length) in scarce {
+    sawyer.act(:order(count, thickness, width, length))
+  }
+
+  sawyer.load(log)
+  for (quarters, depth, naming) in slices { sawyer.slice(quarters, depth, "SAW {naming.words()}") }
+  for command in ["UNCLAMP", "UNLOAD {last.words()}"] { _ = sawyer.step(command) }
 }
