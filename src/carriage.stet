@@ -8,6 +8,7 @@ import ./trimmer
 import ./units { frame_size }
 
 pub const lowest_clamp = 2  // The jaws need a centimeter to grip.
+pub const lowest_blade = lowest_clamp + 1
 
 pub type ClampHeight = Int where lowest_clamp <= it <= frame_size
 pub type BladeHeight = Int where 0 <= it <= frame_size

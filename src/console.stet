@@ -1,7 +1,7 @@
 // Carries out one console's commands, and words the replies. A reply is any number of lines of
 // detail, and then one line that begins with OK or ERR.
 import cores
-import ./area { Area, Side }
+import ./area { Side }
 import ./carriage { Carriage, Tally }
 import ./edger { Board, Trimmed }
 import ./feed
@@ -65,7 +65,8 @@ pub fn Session.run(edit self, command: Command) -> Text {
     :show(none) => view.whole_log(@mill.carriage) + status_line(@mill.carriage)
     :show(some(number)) => view.one_section(@mill.carriage, number) + status_line(@mill.carriage)
     // A plan can take a few seconds, and other consoles mustn't have to wait for it.
-    :plan => cores.compute(() => plan_lines(@mill)) else fail Refusal.interrupted
+    :plan(may_trim) =>
+      cores.compute(() => plan_lines(@mill, may_trim)) else fail Refusal.interrupted
     :help =>
       Verb.all.map(verb => verb.forms.map(form => "HELP {form}\n").join("")).join("") + "OK\n"
     :quit => "OK\n"
@@ -86,7 +87,7 @@ spec fn Session.has_changed_for(self, command: Command, before: Session) -> Bool
       and has_same_book
       and @scanner.sections.is_empty()
     :step(_) => @mill.book.last_id == before.mill.book.last_id and has_same_scan
-    :orders | :tally | :status | :show(_) | :plan | :help | :quit => self == before
+    :orders | :tally | :status | :show(_) | :plan(_) | :help | :quit => self == before
   }
 }
 
@@ -149,18 +150,19 @@ fn board_lines(outcome: Outcome, up: Side) -> Text {
 fn board_words(board: Board) -> Text { "BOARD size={board.size} cells={board.size.cells()}" }
 
 // The plan is rehearsed on a copy of the mill, so it promises just what the mill will do.
-fn plan_lines(mill: Mill) -> Text {
+fn plan_lines(mill: Mill, may_trim: Bool) -> Text {
   if mill.carriage.is_empty() { fail Refusal.empty }
 
-  var rehearsal = copy mill, steps = "", boards = List<(Area, Int)>()
-  for step in planner.plan(mill) {
+  var rehearsal = copy mill, steps = "", boards = List<(Board, Int)>()
+  for step in planner.plan(mill, may_trim) {
     outcome = rehearsal.obey(step) catch refusal {
       panic("a planned step was refused: {refusal.name}")
     }
 
     steps.add("STEP {protocol.line_for(step)}\n{board_lines(outcome, rehearsal.carriage.up)}")
+    for it in outcome.trimmed() { boards.push((it.board, it.order)) }
     if outcome.board() is some(board) and outcome.filled() is some(order) {
-      boards.push((board.area, order.id))
+      boards.push((board, order.id))
     }
   }
 

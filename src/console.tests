@@ -43,7 +43,7 @@ test "HELP shows how to write each command" {
 }
 
 test "HELP gives the forms that trim" {
-  form = each("SAW TRIM [order ...]", "UNLOAD TRIM [order ...]")
+  form = each("SAW TRIM [order ...]", "UNLOAD TRIM [order ...]", "PLAN TRIM")
   expect ask("HELP").lines().has("HELP {form}")
 }
 
@@ -381,9 +381,9 @@ test "a butt that's 3 cm thicker doesn't cost two of five posts" {
 }
 
 // Asks for a plan and follows it, checking what it promised. Returns its ordered cells.
-fn Session.follow_plan(edit self) -> Int {
+fn Session.follow_plan(edit self, command: Str = "PLAN") -> Int {
   before = @mill.book.orders.map(order => order.filled)
-  plan = @ask("PLAN")
+  plan = @ask(command)
 
   var replies = ""
   for step in plan.lines().filter_map(line => line.strip_prefix("STEP ")) {
@@ -459,6 +459,66 @@ test "orders that are filled don't count toward the five" {
   orders = "4 4 20 24, 50 15 15 18, 4 10 10 12, 6 8 40 24, 10 5 30 12"
   _ = session.ask("TAPER 117 110 25; LOAD; {ordering(orders)}")
   expect session.follow_plan() >= 84_330
+}
+
+test "PLAN TRIM takes no more words, needs wood, and saws nothing if there are no orders" {
+  expect ask("PLAN TRIM") == "ERR empty"
+  expect ask("{diamond}; LOAD; {each("PLAN TRIM 1", "PLAN 1")}") == "ERR arguments"
+  expect ask("{diamond}; LOAD; PLAN TRIM").ends_with("..##..\nOK fills=0 missing=0")
+}
+
+test "where boards lie end to end, a plan's picture shows the one nearest the first end" {
+  // Only the short board fits in the first section.
+  var session = Session()
+  _ = session.ask("DRAW ##..; DRAW ####; DRAW ####; LOAD; ORDER 1 1 2 1; ORDER 1 1 4 2")
+  before = copy session
+  lines = session.ask("PLAN TRIM").lines().map(line => copy line)
+  expect lines[0] == "ROW   0  1122" and lines[1].starts_with("STEP UNLOAD TRIM")
+  expect lines[2..].sorted().join("\n") == """
+    BOARD size=1x2x1 cells=2 order=1 section=1 column=0
+    BOARD size=1x4x2 cells=8 order=2 section=2 column=0
+    OK fills=2 missing=0
+    """
+  expect session == before
+}
+
+// It's 10 cells higher in the middle than at its ends.
+fn bowed_log() -> Text {
+  sections = List.filled_by(40, i => {
+    up = (10 * (39 * 39 - (2 * i - 39).pow(2)) + 39 * 39 / 2) / (39 * 39)
+    "OVAL {70 - i / 4} {70 - i / 4} 0 {up}"
+  })
+
+  sections.join("; ")
+}
+
+test "PLAN TRIM finds boards across and along a piece, and in a butt or a bend" {
+  (scan, order, plain, least) = each(
+    ("TAPER 130 118 48", "100 10 20 24", 18, 84),
+    ("TAPER 88 78 40", "200 5 10 36", 24, 68),
+    ("TAPER 70 46 48", "100 4 20 18", 12, 39),
+    ("TAPER 40 20 30", "10 20 20 5", 0, 3),
+    (bowed_log()[..], "40 5 30 20", 10, 22),
+  )
+  var session = Session()
+  expect session.ask("{scan}; LOAD; ORDER {order}; PLAN").contains("OK fills={plain} ")
+  _ = session.follow_plan("PLAN TRIM")
+  expect session.mill.book.orders[0].filled >= least
+}
+
+test "PLAN TRIM mixes sizes, and does no better with some of them canceled" {
+  var session = Session()
+  _ = session.ask("TAPER 88 78 40; LOAD; {ordering("30 10 20 24, 20 5 30 36, 40 5 10 12")}")
+  var plain = copy session, whole = copy session
+  expect plain.follow_plan() == 102_600
+  cells = whole.follow_plan("PLAN TRIM")
+  expect cells >= 115_200
+
+  for ids in ["1", "2", "3", "1 2", "1 3", "2 3"] {
+    var fewer = copy session
+    for id in ids.words() { _ = fewer.ask("CANCEL {id}") }
+    expect fewer.follow_plan("PLAN TRIM") <= cells
+  }
 }
 
 type Word = number(Int) | small(Small) | other(Text)

@@ -19,6 +19,15 @@ pub type Step =
   | saw(Cutting)
   | unload(Cutting)
 
+// The same step, but with any piece that it gives trimmed for these orders.
+pub fn Step.trimming(self, ids: [Int]) -> Step {
+  match self {
+    :saw(_) => :saw(:trim(ids))
+    :unload(_) => :unload(:trim(ids))
+    :clamp(_) | :unclamp | :turn(_) | :blade(_) => self
+  }
+}
+
 // `filled` is the order that took the piece's untrimmed board.
 pub type Outcome =
   | adjusted

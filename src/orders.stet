@@ -50,6 +50,11 @@ pub fn OrderBook.cancel(edit self, id: Int) {
   _ = @orders.remove(index)
 }
 
+// The cells that were ordered, in all the boards that have gone to orders.
+pub fn OrderBook.filled_cells(self) -> Int {
+  @orders.sum(order => order.filled * order.size.cells())
+}
+
 // The orders with these numbers, each just once. No numbers means every open order, with the most
 // cells per board first, and then the oldest.
 pub fn OrderBook.named(self, ids: [Int]) -> List<Order> {

@@ -6,13 +6,12 @@
 // One more order can lead that search astray, so it's run for each shortlist of the open orders,
 // and the plan is the pattern that does the most for the whole book.
 import ./area { Area, Side }
-import ./carriage { Carriage, lowest_clamp }
+import ./carriage { Carriage, lowest_blade, lowest_clamp }
 import ./mill { Mill, Step }
 import ./orders { Order }
 import ./shortlist
+import ./slicer
 import ./survey { Places, Room }
-
-const lowest_blade = lowest_clamp + 1
 
 // An open order, with the room for its board when it's flat and when it's on edge.
 data Demand { order: Int, rooms: List<Room> }
@@ -29,7 +28,7 @@ data Cut { up: Side, level: Int, thickness: Int }
 // A cut in one of the beam's drafts, with estimates of what it would leave.
 data Candidate { draft: Int, cut: Cut, rest: Area, filled: Int, rank: (Int, Int, Int) }
 
-pub fn plan(mill: Mill) -> List<Step> {
+pub fn plan(mill: Mill, may_trim: Bool = false) -> List<Step> {
   claim any orders in shortlist.all(mill.book) { result == pattern_for(mill.carriage, orders) }
   claim every orders in shortlist.all(mill.book) {
     merit(mill, pattern_for(mill.carriage, orders)) <= merit(mill, result)
@@ -41,7 +40,12 @@ pub fn plan(mill: Mill) -> List<Step> {
       and merit(mill, pattern_for(mill.carriage, orders)) returns _
   }
 
-  patterns = shortlist.all(mill.book).map(orders => pattern_for(mill.carriage, orders))
+  lists = shortlist.all(mill.book)
+  var patterns = lists.map(orders => pattern_for(mill.carriage, orders))
+  if may_trim {
+    patterns.append(lists.map(orders => trimmed_pattern_for(mill.carriage, orders)))
+  }
+
   merits = patterns.map(steps => merit(mill, steps))
   patterns[merits.find_max_by(it => it) else panic("there's always a shortlist")]
 }
@@ -49,12 +53,12 @@ pub fn plan(mill: Mill) -> List<Step> {
 // Follows some steps on a copy of the mill. Their merit is the ordered cells that they fill, then
 // the solid wood that they leave, and then how few they are.
 fn merit(mill: Mill, steps: [Step]) -> (Int, Int, Int) {
-  var sawn = copy mill, cells = 0
+  var sawn = copy mill
   for step in steps {
-    outcome = sawn.obey(step) catch refusal { panic("a planned step was refused: {refusal.name}") }
-    if outcome.filled() is some(order) { cells += order.size.cells() }
+    _ = sawn.obey(step) catch refusal { panic("a planned step was refused: {refusal.name}") }
   }
 
+  cells = sawn.book.filled_cells() - mill.book.filled_cells()
   (cells, survey.solid_places(sawn.carriage.log).count_in(sawn.carriage.wood), -steps.size)
 }
 
@@ -96,9 +100,8 @@ proof fn more_orders_fill_no_less(fewer: Mill, mill: Mill, steps: [Step]) {
   // An order that takes a board from another is at least as large, and leaves the other open.
   prove every n in 0..steps.size + 1 {
     merit.given(fewer, steps)
-        .after(n).sawn.book
-        .wants_no_more_than(merit.given(mill, steps).after(n).sawn.book)
-      and merit.given(fewer, steps).after(n).cells <= merit.given(mill, steps).after(n).cells
+      .after(n).sawn.book
+      .wants_no_more_than(merit.given(mill, steps).after(n).sawn.book)
   }
 }
 
@@ -237,11 +240,28 @@ fn Search.stack(self, draft: Draft, served_order: Int, rest: Area, up: Side) -> 
   cells
 }
 
+// ## Trimming for one shortlist
+
+// Every piece is trimmed for all of these orders. So none of them can lose a board to an order that
+// isn't on the list, and they get the same boards whatever else is on order.
+fn trimmed_pattern_for(carriage: Carriage, orders: [Order]) -> List<Step> {
+  stack = slicer.best_stack(carriage, orders)
+
+  // The orders make no difference to where the blade goes, so the draft does without them.
+  var draft = Draft { mill: Mill { carriage } }, steps = List<Step>()
+  for layer in stack.layers {
+    if draft.mill.carriage.is_empty() { panic("only the last slice is lifted off the bed") }
+    draft.cut_out(Cut { up: stack.up, level: layer.level, thickness: layer.thickness })
+    ids = slicer.sequence(orders, layer.first, layer.thickness).map(at => orders[at].id)
+    for step in replace(edit draft.steps, []) { steps.push(step.trimming(ids)) }
+  }
+
+  steps
+}
+
 // ## Turning a cut into steps
 
-fn Draft.filled(self) -> Int {
-  @mill.book.orders.sum(order => order.filled * order.size.cells())
-}
+fn Draft.filled(self) -> Int { @mill.book.filled_cells() }
 
 fn Draft.cut_out(edit self, cut: Cut) {
   proved require not @mill.carriage.is_empty()

@@ -19,7 +19,7 @@ pub type Command =
   | status
   | tally
   | show(section: Length?)
-  | plan
+  | plan(may_trim: Bool)
   | help
   | quit
 
@@ -41,7 +41,7 @@ pub table Verb | forms: [Str] {
   unload       | ["UNLOAD", "UNLOAD TRIM [order ...]"]
   tally        | ["TALLY"]
   show         | ["SHOW [section]"]
-  plan         | ["PLAN"]
+  plan         | ["PLAN", "PLAN TRIM"]
   help         | ["HELP"]
   quit         | ["QUIT"]
 }
@@ -72,7 +72,8 @@ pub fn parse(line: [u8]) -> Command {
     (:tally, []) => :tally
     (:show, []) => :show(none)
     (:show, [section]) => :show(sections(section))
-    (:plan, []) => :plan
+    (:plan, []) => :plan(false)
+    (:plan, ["trim"]) => :plan(true)
     (:help, []) => :help
     (:quit, []) => :quit
     else => fail Refusal.arguments

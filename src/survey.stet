@@ -65,11 +65,13 @@ pub fn Room.highest_level(self, wood: Area, up: Side) -> Int? {
 
   if not @is_in(wood) { return none }
 
+  // It's usually at or near the top, so the search starts there, and takes longer steps as it goes.
   height = wood.height(up)
-  var fits = 0, too_high = height
+  var fits = 0, too_high = height - @thickness(up) + 1, step = 1
   while too_high - fits > 1 {
-    level = (fits + too_high) / 2
+    level = max(too_high - step, (fits + too_high) / 2)
     if @is_in(wood.layers(up, level, height)) { fits = level } else { too_high = level }
+    step *= 2
   }
 
   fits

@@ -1,6 +1,7 @@
 // Draws the wood as it lies on the bed, seen from the end that was scanned first.
 import ./area { Area }
 import ./carriage { Carriage }
+import ./edger { Board }
 import ./refusal { Refusal }
 import ./scan { Scan }
 
@@ -17,10 +18,17 @@ pub fn one_section(carriage: Carriage, number: Int) -> Text {
 }
 
 // The whole log, with each board that's planned for an order drawn in that order's last digit.
-pub fn pattern(carriage: Carriage, boards: [(Area, Int)]) -> Text {
+// Where boards lie end to end, the one that's nearest the first end is seen.
+pub fn pattern(carriage: Carriage, boards: [(Board, Int)]) -> Text {
+  var seen = Map<(Int, Int), Int>()
+  for (board, order) in boards.sorted_by(((board, _)) => -board.from) {
+    for y in board.area.bottom..board.area.top {
+      for x in board.area.left..board.area.right { seen[(x, y)] = order }
+    }
+  }
+
   draw(carriage, cell => {
-    (_, order) = boards.first_where(((area, _)) => area.contains(cell))
-      else return wood_symbol(carriage.log, cell)
+    order = seen.get((cell.left, cell.bottom)) else return wood_symbol(carriage.log, cell)
     Char(u8(Int('0') + order % 10))
   })
 }
