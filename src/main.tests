@@ -75,7 +75,8 @@ test "a refusal or a mistake leaves the log and the orders as they were" with sc
 
 test "a question leaves the log, the orders and the next scan as they were" with scenarios {
   // There's no ninth section, so that question is refused.
-  question = each("HELP", "PLAN", "SHOW", "SHOW 1", "SHOW 9", "STATUS", "TALLY", "ORDERS")
+  question =
+    each("HELP", "PLAN", "PLAN TRIM", "SHOW", "SHOW 1", "SHOW 9", "STATUS", "TALLY", "ORDERS")
   with_server(() => {
     _ = send("a", "TAPER 12 10 4\nLOAD\nORDER 2 2 6 4\nCLAMP 2\nBLADE 10\nSAW\nBLADE 7\nSAW\n")
     expect send("a", "OVAL 1 1\n") == "OK sections=1 cells=1\n"

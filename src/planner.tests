@@ -15,8 +15,8 @@ fn mill_with(sections: [Section], wanted: [(Int, Int, Int)]) -> Mill {
 }
 
 // Fails if any step is refused.
-fn after_plan(take mill: Mill) -> Mill {
-  for step in plan(mill) { _ = mill.obey(step) }
+fn after_plan(take mill: Mill, may_trim: Bool = false) -> Mill {
+  for step in plan(mill, may_trim) { _ = mill.obey(step) }
   mill
 }
 
@@ -150,12 +150,16 @@ fn Job.with_open_orders(self, count: Int) -> Mill {
 }
 
 // What following a plan gives, as its ordered cells, the solid wood that's left, and the steps.
-fn worth_of_plan(take mill: Mill) -> (Int, Int, Int) {
-  steps = plan(mill)
+fn worth_of_plan(take mill: Mill, may_trim: Bool = false) -> (Int, Int, Int) {
+  steps = plan(mill, may_trim)
   var cells = 0
   for step in steps {
-    if mill.obey(step).filled() is some(order) {
-      cells += order.size.thickness * order.size.width * order.size.length
+    outcome = mill.obey(step)
+    var served = outcome.trimmed().map(it => it.order)
+    if outcome.filled() is some(order) { served.push(order.id) }
+    for order in mill.book.orders {
+      boards = served.count(id => id == order.id)
+      cells += boards * order.size.thickness * order.size.width * order.size.length
     }
   }
 
@@ -191,4 +195,65 @@ test "with more orders open, no one of them alone gives a better plan" (job: Job
   for order in mill.book.orders {
     expect worth >= worth_of_plan(keeping(mill, id => id == order.id))
   }
+}
+
+test "with up to five orders open, a plan that trims is as good as a plain one, or one for fewer" (
+  job: Job,
+  open: UpToFive,
+  choices: [[Bool; 6]; 3],
+) {
+  mill = job.with_open_orders(open)
+  worth = worth_of_plan(mill, may_trim: true)
+  expect worth >= worth_of_plan(mill)
+  for kept in choices {
+    expect worth >= worth_of_plan(keeping(mill, id => kept[id - 1]), may_trim: true)
+  }
+}
+
+test "with more orders open, a plan that trims is as good as a plain one, or one for any alone" (
+  job: Job,
+) {
+  mill = job.with_open_orders(7)
+  worth = worth_of_plan(mill, may_trim: true)
+  expect worth >= worth_of_plan(mill)
+  for order in mill.book.orders {
+    expect worth >= worth_of_plan(keeping(mill, id => id == order.id), may_trim: true)
+  }
+}
+
+// The most boards that trimming gives, over every way to saw from the top down and then unload.
+fn most_by_sawing_through(mill: Mill) -> Int {
+  var lifted = copy mill
+  for step in [Step.unclamp, :unload(:trim([]))] { _ = lifted.obey(step) }
+
+  var most = filled(lifted)[0]
+  for blade in 3..mill.carriage.height() {
+    var sawn = copy mill
+    for step in [Step.clamp(2), :blade(blade), :saw(:trim([]))] { _ = sawn.obey(step) }
+    most = max(most, most_by_sawing_through(sawn))
+  }
+
+  most
+}
+
+type Slim = Int where 1 <= it <= 10
+
+test "for one size, a plan that trims does as well as any way to saw straight through" (
+  ends: [(Slim, Slim); 3],
+  board: (Few, Few, Few),
+) {
+  var mill = mill_with(ends.map(end => section.oval(end.0, end.1)), [])
+  _ = mill.book.add(100, Dimensions { thickness: board.0, width: board.1, length: board.2 })
+  expect filled(after_plan(mill, may_trim: true))[0] >= most_by_sawing_through(mill)
+}
+
+test "a plan that trims leaves the wood that isn't needed, and doesn't turn it for nothing" {
+  cant = section.drawn(List.filled(10, "#".repeat(10)).join("/"))
+  expect plan(mill_with([cant, cant], [(4, 2, 4)]), may_trim: true)
+    == [Step.clamp(2), :blade(7), :saw(:trim([1]))]
+}
+
+test "small trimmed boards don't spoil the only beam" {
+  mill = mill_with(section.taper(34, 30, 3), [(40, 2, 4), (1, 20, 20)])
+  expect filled(after_plan(mill, may_trim: true)) == [40, 1]
 }

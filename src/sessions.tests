@@ -87,8 +87,8 @@ fn board_line(size: Dimensions) -> Text {
 }
 
 // Follows a plan, and checks each of its promises, and its picture, against what really happens.
-fn Sawyer.follow_plan(edit self) {
-  plan = @send("PLAN")
+fn Sawyer.follow_plan(edit self, may_trim: Bool) {
+  plan = @send(if may_trim { "PLAN TRIM" } else { "PLAN" })
   if @model.cells.is_empty() {
     expect plan == "ERR empty"
     return
@@ -96,18 +96,21 @@ fn Sawyer.follow_plan(edit self) {
 
   @model.mark()
   (start, blade) = (copy @model, @blade)
-  var lines = List<Text>(), digits = Map<(Int, Int), Char>(), fills = 0
+  var lines = List<Text>(), digits = Map<(Int, Int), (Int, Char)>(), fills = 0
   for command in plan.lines().filter_map(line => line.strip_prefix("STEP ")) {
     reply = @step(command)
     expect not reply.starts_with("ERR")
     lines.push("STEP {command}")
-    board = reply.lines().first_where(line => line.starts_with("BOARD")) else continue
-    lines.push(board)
-    order = field(board, "order")
-    if order == "none" { continue }
-    fills += 1
-    for cell in @model.last_boards[0] {
-      digits[cell.mark else panic("every cell was marked")] = Char(order[order.size - 1])
+    for index, board in reply.lines().filter(line => line.starts_with("BOARD")) {
+      lines.push(board)
+      order = field(board, "order")
+      if order == "none" { continue }
+      fills += 1
+      for cell in @model.last_boards[index] {
+        here = (cell.along, Char(order[order.size - 1]))
+        edit nearest = digits.get_or_insert(cell.mark else panic("every cell was marked"), here)
+        if here.0 < nearest.0 { nearest = here }
+      }
     }
   }
 
@@ -115,8 +118,9 @@ fn Sawyer.follow_plan(edit self) {
   expect plan == (picture(start, blade, digits) + lines).join("\n")
 }
 
-// The model as it's seen from its first end, with a digit at some places.
-fn picture(model: Model, blade: Int, digits: Map<(Int, Int), Char>) -> List<Text> {
+// The model as it's seen from its first end, with a digit at some places. Each digit is kept with
+// the section that it was seen in.
+fn picture(model: Model, blade: Int, digits: Map<(Int, Int), (Int, Char)>) -> List<Text> {
   var depths = Map<(Int, Int), Int>(), rows = List<Text>()
   for cell in model.cells { depths.increment((cell.x, cell.y)) }
 
@@ -126,7 +130,7 @@ fn picture(model: Model, blade: Int, digits: Map<(Int, Int), Char>) -> List<Text
     for x in 0..width {
       depth = depths.get((x, y)) else 0
       symbol: Char = if depth == 0 { '.' } else if depth < model.length { '+' } else { '#' }
-      wood.push_char(digits.get((x, y)) else symbol)
+      wood.push_char(if digits.get((x, y)) is some((_, digit)) { digit } else { symbol })
     }
 
     row = if y < (model.clamp else 0) { "|{wood}|" } else { " {wood}" }
@@ -187,11 +191,17 @@ fn Sawyer.load(edit self, log: Log) {
     == "OK height={@model.height()} width={@model.width()} turned=0 clamp=open blade=180"
 }
 
+// The orders that a trim names. There may be none, or repeats, or a number that isn't in the book.
+data Naming { count: Quarters, ids: [Small; 3] }
+
+fn Naming.words(self) -> Text { "TRIM" + @ids[..@count].map(id => " {id}").join("") }
+
 // A slice is the usual round of steps, with the blade some way under the top of the wood. The
 // single steps after it are often refused.
 type Action =
   | slice(Quarters, Small)
-  | follow_plan
+  | follow_plan(Bool)
+  | trim(Quarters, Small, Naming)
   | order(Few, Few, Small, Few)
   | cancel(Small)
   | clamp(Small)
@@ -209,7 +219,8 @@ fn Sawyer.slice(edit self, quarters: Int, depth: Int, saw: Str) {
 fn Sawyer.act(edit self, action: Action) {
   match action {
     :slice(quarters, depth) => @slice(quarters, depth, "SAW")
-    :follow_plan => @follow_plan()
+    :trim(quarters, depth, naming) => @slice(quarters, depth, "SAW {naming.words()}")
+    :follow_plan(may_trim) => @follow_plan(may_trim)
     :order(count, thickness, width, length) => {
       expect @send("ORDER {count} {thickness} {width} {length}").starts_with("OK")
     }
@@ -262,15 +273,30 @@ test "a plan's boards and picture come true, wherever the sawyer has got to" (
   for (quarters, depth) in slices { sawyer.act(:slice(quarters, depth)) }
 
   sawyer.act(last)
-  sawyer.follow_plan()
+  sawyer.follow_plan(false)
+}
+
+type Dozens = Int where 1 <= it <= 24
+
+test "a plan that trims comes true too, with boards of several lengths" (
+  log: Log,
+  wanted: [(Dozens, Few, Small, Few); 3],
+  slices: [(Quarters, Small); 2],
+  last: Action,
+) {
+  var sawyer = Sawyer {}
+  sawyer.load(log)
+  for (quarters, depth) in slices { sawyer.act(:slice(quarters, depth)) }
+
+  sawyer.act(last)
+  for (count, thickness, width, length) in wanted {
+    _ = sawyer.send("ORDER {count} {thickness} {width} {length}")
+  }
+
+  sawyer.follow_plan(true)
 }
 
 type Many = Int where 1 <= it <= 250
-
-// The orders that a trim names. There may be none, or repeats, or a number that isn't in the book.
-data Naming { count: Quarters, ids: [Small; 3] }
-
-fn Naming.words(self) -> Text { "TRIM" + @ids[..@count].map(id => " {id}").join("") }
 
 test "trimmed pieces match the model, however the wood is turned and whichever orders are named" (
   log: Log,
@@ -289,6 +315,6 @@ test "trimmed pieces match the model, however the wood is turned and whichever o
   }
 
   sawyer.load(log)
-  for (quarters, depth, naming) in slices { sawyer.slice(quarters, depth, "SAW {naming.words()}") }
+  for (quarters, depth, naming) in slices { sawyer.act(:trim(quarters, depth, naming)) }
   for command in ["UNCLAMP", "UNLOAD {last.words()}"] { _ = sawyer.step(command) }
 }
