@@ -32,8 +32,8 @@ fn field(line: Str, name: Str) -> Int {
 
 // Follows a plan for the loaded log, and checks that what the console was told adds up. Returns
 // the plan's boards.
-fn follow_plan(edit console: listener.Connection) -> List<Text> {
-  plan = ask(edit console, "PLAN")
+fn follow_plan(edit console: listener.Connection, command: Str) -> List<Text> {
+  plan = ask(edit console, command)
   var replies = List<Text>()
   for step in plan.filter_map(line => line.strip_prefix("STEP ")) {
     replies.append(ask(edit console, step))
@@ -60,7 +60,7 @@ fn saw_everyday_log(edit console: listener.Connection, tip: Int) {
     _ = ask(edit console, command)
   }
 
-  _ = follow_plan(edit console)
+  _ = follow_plan(edit console, if tip % 2 == 0 { "PLAN" } else { "PLAN TRIM" })
 }
 
 // A full frame and a full order book, with the thinnest boards, make the most work for the planner.
@@ -74,11 +74,11 @@ fn saw_largest_log(edit console: listener.Connection) {
     if ask(edit console, command).size != 181 { panic("{command} didn't draw every row") }
   }
 
-  _ = follow_plan(edit console)
+  _ = follow_plan(edit console, "PLAN")
 }
 
 // Fifty orders, which one log can't use up, are planned and sawn within ten seconds.
-fn saw_for_full_book(edit console: listener.Connection) {
+fn saw_for_full_book(edit console: listener.Connection, plan: Str) {
   for command in ["TAPER 180 170 64", "LOAD"] { _ = ask(edit console, command) }
   sizes = List.filled_by(50, n => (1 + n % 5, 2 + n, 1 + n))
   for (thickness, width, length) in sizes {
@@ -86,14 +86,26 @@ fn saw_for_full_book(edit console: listener.Connection) {
   }
 
   start = Clock.monotonic()
-  boards = follow_plan(edit console).filter(line => not line.ends_with("order=none"))
+  boards = follow_plan(edit console, plan).filter(line => not line.ends_with("order=none"))
   time = Clock.monotonic() - start
   cells = boards.sum(line => {
     (thickness, width, length) = sizes[field(line, "order") - 1]
     thickness * width * length
   })
 
-  if cells < 582_950 or time > 10s { panic("a full book got {cells} ordered cells in {time}") }
+  if cells < 582_950 or time > 10s { panic("{plan} got {cells} ordered cells in {time}") }
+}
+
+// The smallest boards make the longest replies, since every piece gives all that it may.
+fn trim_smallest_boards(edit console: listener.Connection) {
+  for command in ["TAPER 180 170 64", "LOAD", "ORDER 10000 1 1 1"] {
+    _ = ask(edit console, command)
+  }
+
+  start = Clock.monotonic()
+  fills = follow_plan(edit console, "PLAN TRIM").count(line => line.contains("order=1"))
+  time = Clock.monotonic() - start
+  if fills < 5_000 or time > 10s { panic("the smallest order got {fills} boards in {time}") }
 }
 
 fn main() {
@@ -104,7 +116,9 @@ fn main() {
     else panic("the server didn't start")
   if Exec.stream(server, :output)?.next() is none { panic("the server didn't start") }
 
-  with_console(port, console => saw_for_full_book(edit console))
+  with_console(port, console => saw_for_full_book(edit console, "PLAN"))
+  with_console(port, console => saw_for_full_book(edit console, "PLAN TRIM"))
+  with_console(port, console => trim_smallest_boards(edit console))
   _ = tasks.map_index(21, i => with_console(port, console => {
     if i == 0 { saw_largest_log(edit console) } else { saw_everyday_log(edit console, 40 + i) }
   }))
