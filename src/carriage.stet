@@ -35,7 +35,7 @@ pub type Carriage {
   claim every up: Side { @log.rests_on_bed(@wood, up) }
   // **Every board is really there, and no wood is handed out twice.**
   claim every board in @boards { board.is_sound(@log) and board.area.is_apart_from(@wood) }
-  claim every i in 0..@boards.size, j in 0..i { @boards[i].area.is_apart_from(@boards[j].area) }
+  claim every i in 0..@boards.size, j in 0..i { @boards[i].is_apart_from(@boards[j]) }
 
 // Where the cells of the last log that was loaded are now.
 pub data Tally { log: Int, boards: Int, sawdust: Int, offcuts: Int, remaining: Int }
@@ -112,6 +112,8 @@ pub fn Carriage.saw(edit self, named: [Order] = []) -> Pass {
     @has_sawn(old self, result) and @gained(old self, result.piece, result.sawdust)
   }
 
+  claim if succeeds { trimmer.is_trimmed_for(result.piece, @log, @up, named) }
+
   // The wood that's in the clamps doesn't shift.
   claim if succeeds {
     not @is_empty()
@@ -156,6 +158,7 @@ pub fn Carriage.unload(edit self, named: [Order] = []) -> Piece {
   claim succeeds == (not old @is_empty() and old @clamp is none)
   claim if succeeds { @has_unloaded(old self, result) } else { self == old self }
   claim if succeeds { @gained(old self, result, 0) }
+  claim if succeeds { trimmer.is_trimmed_for(result, @log, @up, named) }
 
   @check_movable()
   piece = trimmer.trim(@log, @wood, @up, named)
@@ -209,7 +212,7 @@ pub spec fn Carriage.has_same_wood(self, before: Carriage) -> Bool {
 // The log's tally has grown by just this piece and this much sawdust.
 pub spec fn Carriage.gained(self, before: Carriage, piece: Piece, sawdust: Int) -> Bool {
   @log == before.log
-    and @boards == before.boards + piece.boards()
+    and @boards == before.boards + piece.all_boards()
     and @sawdust == before.sawdust + sawdust + piece.sawdust
     and @offcuts == before.offcuts + piece.offcuts
 }

@@ -21,9 +21,16 @@ pub data Piece {
 
 // All of the piece's boards, in the sequence that they were taken.
 pub fn Piece.boards(self) -> List<Board> {
+  claim result == @all_boards()
+
   var boards = @trimmed.map(it => it.board)
   if @board is some(board) { boards.push(board) }
   boards
+}
+
+pub spec fn Piece.all_boards(self) -> [Board] {
+  trimmed = @trimmed.map(it => it.board)
+  if @board is some(board) { trimmed + [board] } else { trimmed }
 }
 
 // Whether the board or one of its kerfs is in this column of the piece.
@@ -31,20 +38,39 @@ pub fn Trimmed.reaches(self, column: Int) -> Bool {
   @left - 1 <= column <= @left + @board.size.width
 }
 
-// The board is really there: its area has its size, and is all wood in every section of the log.
+// The board is really there: its area has its size, and is all wood in each of its sections.
 pub spec fn Board.is_sound(self, log: Scan) -> Bool {
   sides = (@area.top - @area.bottom, @area.right - @area.left)
   (sides == (@size.thickness, @size.width) or sides == (@size.width, @size.thickness))
-    and @size.length == log.sections.size
-    and log.is_all_wood(@area)
+    and 0 <= @from <= log.sections.size - @size.length
+    and every along in @from..@from + @size.length { log.sections[along].is_all_wood(@area) }
 }
 
-// Every strip of the piece that's wood throughout is matched by a board that's as thick, and as
-// wide or wider.
+// The two share no cell, since they lie side by side or end to end.
+pub spec fn Board.is_apart_from(self, other: Board) -> Bool {
+  @area.is_apart_from(other.area)
+    or @from + @size.length <= other.from
+    or other.from + other.size.length <= @from
+}
+
+// Its boards are really there and share no cell, and each of its cells is counted just once.
+pub spec fn Piece.is_sound(self, log: Scan) -> Bool {
+  boards = @all_boards()
+  (every board in boards { board.is_sound(log) and @area.contains(board.area) })
+    and (every i in 0..boards.size, j in 0..i { boards[i].is_apart_from(boards[j]) })
+    and @sawdust >= 0
+    and @offcuts >= 0
+    and boards.sum(board => board.size.cells()) + @sawdust + @offcuts == log.cells_in(@area)
+}
+
+// The untrimmed board is as long as the log. Every strip of the piece that's wood throughout, and
+// clear of trimmed boards and kerfs, is matched by that board, which is as thick and as wide or
+// wider.
 pub spec fn Piece.has_widest_board(self, log: Scan, up: Side) -> Bool {
+  if @board is some(board) and board.size.length != log.sections.size { return false }
   if @area.height(up) == 0 or log.sections.is_empty() { return true }
   every to in 0..=@area.width(up), from in 0..to {
-    if log.is_all_wood(@area.columns(up, from, to)) {
+    if is_clear_strip(log, @area, up, @trimmed, from, to) {
       @board is some(board)
         and board.size.thickness == @area.height(up)
         and board.size.width >= to - from
@@ -52,18 +78,25 @@ pub spec fn Piece.has_widest_board(self, log: Scan, up: Side) -> Bool {
   }
 }
 
+pub spec fn is_clear_strip(
+  log: Scan,
+  area: Area,
+  up: Side,
+  trimmed: [Trimmed],
+  from: Int,
+  to: Int,
+) -> Bool {
+  0 <= from <= to <= area.width(up)
+    and log.is_all_wood(area.columns(up, from, to))
+    and every at in from..to, it in trimmed { not it.reaches(at) }
+}
+
 // A board keeps its piece's whole thickness and length, since only the edges can be trimmed. So a
 // slab whose back tapers is all offcuts.
 pub fn edge(log: Scan, area: Area, up: Side) -> Piece {
-  claim result.area == area and result.offcuts >= 0
+  claim result.area == area and result.trimmed.is_empty() and result.sawdust == 0
   claim result.has_widest_board(log, up)
-  claim if result.board is some(board) {
-    board.is_sound(log)
-      and area.contains(board.area)
-      and board.size.cells() + result.offcuts == log.cells_in(area)
-  } else {
-    result.offcuts == log.cells_in(area)
-  }
+  claim result.is_sound(log)
 
   width = area.width(up)
   run = widest_strip(log, area, up, [])
@@ -73,6 +106,7 @@ pub fn edge(log: Scan, area: Area, up: Side) -> Piece {
   proof scan.layers_add_up(log, area, up.turned(3), 0, run.from, width)
   proof scan.layers_add_up(log, area, up.turned(3), run.from, run.to, width)
   proof scan.solid_wood_fills_its_box(log, board.area)
+  prove log.cells_in(board.area) == board.size.cells()
   left_edge = area.columns(up, 0, run.from)
   right_edge = area.columns(up, run.to, width)
   Piece { area, board, offcuts: log.cells_in(left_edge) + log.cells_in(right_edge) }
@@ -82,18 +116,42 @@ pub data Run { from: Int, to: Int }
 
 // The most columns side by side that are wood throughout, and are clear of boards and kerfs.
 pub fn widest_strip(log: Scan, area: Area, up: Side, trimmed: [Trimmed]) -> Run {
+  claim is_clear_strip(log, area, up, trimmed, result.from, result.to)
+  claim every to in 0..=area.width(up), from in 0..to {
+    if is_clear_strip(log, area, up, trimmed, from, to) { to - from <= result.to - result.from }
+  }
+
   width = area.width(up)
   solid = List.filled_by(width, at => {
     log.is_solid(area.columns(up, at, at + 1)) and not trimmed.any(it => it.reaches(at))
   })
 
   run = longest_run(solid)
+  prove every to in 0..=width, from in 0..to {
+    if is_clear_strip(log, area, up, trimmed, from, to) {
+      every at in from..to { solid[at] }
+    }
+  }
+
   proof scan.solid_layers_stack(log, area, up.turned(3), run.from, run.to)
   run
 }
 
 // The board that has a strip's whole thickness and length, unless there's nothing in the strip.
 pub fn board_in(log: Scan, area: Area, up: Side, strip: Run) -> Board? {
+  proved require 0 <= strip.from <= strip.to <= area.width(up)
+  proved require log.is_all_wood(area.columns(up, strip.from, strip.to))
+  claim (result is none)
+    == (area.height(up) == 0 or log.sections.is_empty() or strip.from == strip.to)
+  claim if result is some(board) {
+    board.is_sound(log)
+      and board.area == area.columns(up, strip.from, strip.to)
+      and board.from == 0
+      and board.size.thickness == area.height(up)
+      and board.size.width == strip.to - strip.from
+      and board.size.length == log.sections.size
+  }
+
   thickness = area.height(up)
   if thickness == 0 or log.length() == 0 or strip.from == strip.to { return none }
   Board {

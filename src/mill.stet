@@ -1,15 +1,13 @@
 // The whole mill, and the steps that a sawyer can take with it.
 import ./carriage { BladeHeight, Carriage, ClampHeight, Pass }
 import ./edger { Board, Piece, Trimmed }
-import ./orders { Order, OrderBook }
+import ./orders { Cutting, Order, OrderBook }
+import ./trimmer
 
 pub data Mill { carriage: Carriage = Carriage(), book: OrderBook = OrderBook() }
 
 // Quarters, clockwise. There's no TURN 0, so a plan that had one couldn't be followed.
 pub type Turn = Int where 1 <= it <= 3
-
-// What's done with a piece that comes off. `trim` with no numbers is for every open order.
-pub type Cutting = whole | trim(ids: List<Int>)
 
 pub type Step =
   | clamp(ClampHeight)
@@ -101,7 +99,7 @@ pub spec fn Mill.has_delivered(self, outcome: Outcome, before: Mill) -> Bool {
 
   board.is_sound(@carriage.log)
     and @carriage.boards == before.carriage.boards + [board]
-    and before.book.passes_over_none(board.size, [], outcome.filled())
+    and before.book.passes_over_none(board.size, :whole, outcome.filled())
 }
 
 pub fn Mill.obey(edit self, step: Step) -> Outcome {
@@ -117,28 +115,21 @@ pub fn Mill.obey(edit self, step: Step) -> Outcome {
     :turn(quarters) => @carriage.turn(quarters)
     :blade(height) => @carriage.set_blade(height)
     :saw(cutting) => {
-      named = @named(cutting)
+      named = @book.named(cutting)
       pass = @carriage.saw(named)
-      return :sawn(pass, @deliver(pass.piece, named))
+      return :sawn(pass, @deliver(pass.piece, cutting))
     }
     :unload(cutting) => {
-      named = @named(cutting)
+      named = @book.named(cutting)
       piece = @carriage.unload(named)
-      return :unloaded(piece, @deliver(piece, named))
+      return :unloaded(piece, @deliver(piece, cutting))
     }
   }
 
   :adjusted
 }
 
-fn Mill.named(self, cutting: Cutting) -> List<Order> {
-  match cutting {
-    :whole => []
-    :trim(ids) => @book.named(ids)
-  }
-}
-
-fn Mill.deliver(edit self, piece: Piece, named: [Order]) -> Order? {
+fn Mill.deliver(edit self, piece: Piece, cutting: Cutting) -> Order? {
   @book.fill_trimmed(piece.trimmed)
-  @book.fill((try piece.board).size, named)
+  @book.fill((try piece.board).size, cutting)
 }

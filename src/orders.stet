@@ -11,10 +11,15 @@ pub data Order { id: Int, size: Dimensions, wanted: Quantity, filled: Size = 0 }
 
 pub fn Order.missing(self) -> Int { @wanted - @filled }
 
-pub fn Order.is_among(self, orders: [Order]) -> Bool { orders.any(order => order.id == @id) }
+fn Order.accepts(self, board: Dimensions, cutting: Cutting) -> Bool {
+  @missing() > 0 and board.meets(@size) and not cutting.names(@id)
+}
 
-fn Order.accepts(self, board: Dimensions, named: [Order]) -> Bool {
-  @missing() > 0 and board.meets(@size) and not @is_among(named)
+// What's done with a piece that comes off. `trim` with no numbers is for every open order.
+pub type Cutting = whole | trim(ids: List<Int>)
+
+pub fn Cutting.names(self, id: Int) -> Bool {
+  self is :trim(ids) and (ids.is_empty() or ids.has(id))
 }
 
 pub type OrderBook { pub readonly orders: List<Order> = [], pub readonly last_id: Int = 0 }
@@ -55,48 +60,75 @@ pub fn OrderBook.filled_cells(self) -> Int {
   @orders.sum(order => order.filled * order.size.cells())
 }
 
-// The orders with these numbers, each just once. No numbers means every open order, with the most
-// cells per board first, and then the oldest.
-pub fn OrderBook.named(self, ids: [Int]) -> List<Order> {
-  if ids.is_empty() {
-    return @orders.filter(order => order.missing() > 0).sorted_by(order => -order.size.cells())
+// The orders that a piece is trimmed for, in turn. With no numbers, the most cells per board come
+// first, and then the oldest.
+pub fn OrderBook.named(self, cutting: Cutting) -> List<Order> {
+  claim succeeds == @knows(cutting)
+  claim if succeeds {
+    every order in result { @orders.has(order) and cutting.names(order.id) }
   }
 
-  var named = List<Order>()
-  for id in ids {
-    order = @orders.first_where(order => order.id == id) else fail Refusal.no_such_order
-    named.push_unique(order)
+  claim if succeeds {
+    every order in @orders {
+      if cutting.names(order.id) and order.filled < order.wanted { result.has(order) }
+    }
   }
 
-  named
+  match cutting {
+    :whole => []
+    :trim(ids) if ids.is_empty() =>
+      @orders.filter(order => order.missing() > 0).sorted_by(order => -order.size.cells())
+    :trim(ids) => ids.map(id => @order(id))
+  }
+}
+
+fn OrderBook.order(self, id: Int) -> Order {
+  claim succeeds == any order in @orders { order.id == id }
+  claim if succeeds { @orders.has(result) and result.id == id }
+
+  @orders.first_where(order => order.id == id) else fail Refusal.no_such_order
+}
+
+// Every number that's given is in the book.
+pub spec fn OrderBook.knows(self, cutting: Cutting) -> Bool {
+  :trim(ids) = cutting else return true
+  every id in ids {
+    any order in @orders { order.id == id }
+  }
 }
 
 // Counts each trimmed board toward the order that it was cut for.
 pub fn OrderBook.fill_trimmed(edit self, trimmed: [Trimmed]) {
+  proved require every order in @orders {
+    trimmed.count(it => it.order == order.id) <= order.wanted - order.filled
+  }
+
+  claim @last_id == old @last_id and @has_counted_trimmed(trimmed, old @orders)
+
   for edit order in @orders { order.filled += trimmed.count(it => it.order == order.id) }
 }
 
 // Counts a board toward the largest order that it meets, since a smaller one is easier to fill from
 // what's left. A tie goes to the oldest. Returns that order as it now stands. The orders that were
 // named for trimming are left out.
-pub fn OrderBook.fill(edit self, board: Dimensions, named: [Order] = []) -> Order? {
+pub fn OrderBook.fill(edit self, board: Dimensions, cutting: Cutting = :whole) -> Order? {
   // A board is spare only if no order that it could go to is still open.
   claim (result is none) == every order in old @orders {
-    order.filled == order.wanted or not board.meets(order.size) or order.is_among(named)
+    order.filled == order.wanted or not board.meets(order.size) or cutting.names(order.id)
   }
 
   claim @has_counted(result, old @orders)
   claim if result is some(order) { board.meets(order.size) }
-  claim (old self).passes_over_none(board, named, result)
+  claim (old self).passes_over_none(board, cutting, result)
   claim @last_id == old @last_id
 
-  index = try @orders.find_max_by(order => if order.accepts(board, named) {
+  index = try @orders.find_max_by(order => if order.accepts(board, cutting) {
     order.size.cells()
   } else {
     0
   })
 
-  if not @orders[index].accepts(board, named) { return none }
+  if not @orders[index].accepts(board, cutting) { return none }
   @orders[index].filled += 1
   @orders[index]
 }
@@ -111,16 +143,24 @@ pub spec fn OrderBook.has_counted(self, counted: Order?, before: [Order]) -> Boo
   }
 }
 
+// The only change since `before` is that each order has the boards that were trimmed for it.
+pub spec fn OrderBook.has_counted_trimmed(self, trimmed: [Trimmed], before: [Order]) -> Bool {
+  @orders.size == before.size and every i, order in @orders {
+    order.filled == before[i].filled + trimmed.count(it => it.order == order.id)
+      and (order.id, order.size, order.wanted) == (before[i].id, before[i].size, before[i].wanted)
+  }
+}
+
 // Each open order that the board meets was named, or is the chosen one, or is smaller, or is as
 // large and newer.
 pub spec fn OrderBook.passes_over_none(
   self,
   board: Dimensions,
-  named: [Order],
+  cutting: Cutting,
   chosen: Order?,
 ) -> Bool {
   every other in @orders {
-    if other.filled < other.wanted and board.meets(other.size) and not other.is_among(named) {
+    if other.filled < other.wanted and board.meets(other.size) and not cutting.names(other.id) {
       chosen is some(order)
         and (other.size.cells() < order.size.cells()
           or (other.size.cells() == order.size.cells() and other.id >= order.id))

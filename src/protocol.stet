@@ -1,7 +1,7 @@
 // Parses a line into a command. README.md lists the commands.
 import ./carriage { BladeHeight, ClampHeight }
-import ./mill { Cutting, Step, Turn }
-import ./orders { Quantity }
+import ./mill { Step, Turn }
+import ./orders { Cutting, Quantity }
 import ./refusal { Refusal }
 import ./section { Offset, Shift }
 import ./units { Dimensions, Length, Span }
@@ -102,7 +102,8 @@ fn words_for(cutting: Cutting) -> Text {
 fn cutting(words: [Str]) -> Cutting {
   match words {
     [] => :whole
-    ["trim", ..] => :trim(words[1..].map(number))
+    // An order that's repeated would find no more room, but would take time to look for it.
+    ["trim", ..] => :trim(Set.of(words[1..].map(number)).keys())
     else => fail Refusal.arguments
   }
 }

@@ -1,5 +1,5 @@
 // One cross section of a log, and the ways that a console can describe it.
-import ./area { Area }
+import ./area { Area, Side }
 import ./refusal { Refusal }
 import ./units { frame_size, Length, Span }
 
@@ -14,6 +14,35 @@ pub fn Section.cells(self) -> Int { @rows.sum(row => row.count(is_wood => is_woo
 
 pub fn Section.cells_in(self, area: Area) -> Int {
   @rows[area.bottom..area.top].sum(row => row[area.left..area.right].count(is_wood => is_wood))
+}
+
+pub spec fn Section.is_all_wood(self, area: Area) -> Bool {
+  every y in area.bottom..area.top, x in area.left..area.right { @rows[y][x] }
+}
+
+// An area has as many cells of wood as it has places just if they're all wood.
+pub proof fn only_wood_counts_in_full(section: Section, area: Area) {
+  claim 0 <= section.cells_in(area) <= (area.top - area.bottom) * (area.right - area.left)
+  claim section.is_all_wood(area)
+    == (section.cells_in(area) == (area.top - area.bottom) * (area.right - area.left))
+  decreases area.top
+
+  if area.bottom < area.top {
+    y = area.top - 1
+    only_wood_counts_in_full(section, Area { ..area, top: y })
+    in_row = section.rows[y][area.left..area.right].count(is_wood => is_wood)
+    prove section.cells_in(area) == section.cells_in(Area { ..area, top: y }) + in_row
+    prove (in_row == area.right - area.left)
+      == every x in area.left..area.right { section.rows[y][x] }
+  }
+}
+
+pub proof fn whole_columns_join(section: Section, area: Area, up: Side, from: Int, to: Int) {
+  require 0 <= from <= to <= area.width(up)
+  require every at in from..to { section.is_all_wood(area.columns(up, at, at + 1)) }
+  claim section.is_all_wood(area.columns(up, from, to))
+
+  if from < to { whole_columns_join(section, area, up, from, to - 1) }
 }
 
 spec fn Section.covers(self, other: Section) -> Bool {

@@ -3,6 +3,7 @@ import ./area { Area, Side }
 import ./edger { Board, Piece, Trimmed }
 import ./orders { Order }
 import ./scan { Scan }
+import ./section
 import ./sheet { Patch, Sheet }
 import ./units { Dimensions }
 
@@ -13,29 +14,248 @@ data Work { sheet: Sheet, trimmed: List<Trimmed> = [], sawdust: Int = 0 }
 
 // Each order in turn takes what it can, and what's left is edged like any other piece.
 pub fn trim(log: Scan, area: Area, up: Side, orders: [Order]) -> Piece {
+  // **Each board is all wood, and no cell is counted twice.**
+  claim result.area == area and result.is_sound(log)
+  claim result.has_widest_board(log, up)
+  claim is_trimmed_for(result, log, up, orders)
+
   if orders.is_empty() { return edger.edge(log, area, up) }
 
   var work = Work { sheet: Sheet(log, area, up) }
-  for order in orders { work.serve(area, up, order) }
+  for at, order in orders {
+    invariant work.is_sound(log, area, up) and is_for(work.trimmed, orders)
+    invariant every done in orders[..at] { work.has_served(done) }
 
-  run = edger.widest_strip(log, area, up, work.trimmed)
-  board = edger.board_in(log, area, up, run)
-  if board is not none {
-    work.sheet.lift(Patch { left: run.from, right: run.to, from: 0, to: log.length() })
+    work.serve(log, area, up, order)
   }
 
-  Piece { area, trimmed: work.trimmed, board, sawdust: work.sawdust, offcuts: work.sheet.cells() }
+  spec served = work
+  piece = work.finish(log, area, up)
+  prove every order in orders { leaves_no_room(piece, log, up, order) } by {
+    no_wider_board_fits(served, piece, log, up, order)
+  }
+
+  piece
 }
 
-fn Work.serve(edit self, area: Area, up: Side, order: Order) {
+fn Work.finish(take self, log: Scan, area: Area, up: Side) -> Piece {
+  proved require @is_sound(log, area, up)
+  claim result.area == area and result.trimmed == old @trimmed and result.sawdust == old @sawdust
+  claim result.is_sound(log)
+  claim result.has_widest_board(log, up)
+
+  run = edger.widest_strip(log, area, up, @trimmed)
+  board = edger.board_in(log, area, up, run)
+  if board is some(last) {
+    prove every it in @trimmed {
+      not it.reaches(max(run.from, it.left)) or max(run.from, it.left) >= run.to
+    }
+
+    prove every it in @trimmed { last.area.is_apart_from(it.board.area) }
+    prove every at in run.from..run.to, along in 0..log.sections.size {
+      is_free(log, area, up, @trimmed, at, along)
+    }
+
+    @sheet.lift(Patch { left: run.from, right: run.to, from: 0, to: log.length() })
+    prove @trimmed.sum(it => it.board.size.cells()) + last.size.cells() + @sawdust + @sheet.total()
+      == log.cells_in(area)
+  }
+
+  prove @trimmed.map(it => it.board).sum(one => one.size.cells())
+    == @trimmed.sum(it => it.board.size.cells())
+  Piece { area, trimmed: @trimmed, board, sawdust: @sawdust, offcuts: @sheet.cells() }
+}
+
+fn Work.serve(edit self, log: Scan, area: Area, up: Side, order: Order) {
+  proved require @is_sound(log, area, up)
+  claim @is_sound(log, area, up) and @has_served(order) and @follows(old self, order)
+
   size = order.size.trimmed_from(@sheet.thickness) else return
   var served = @trimmed.count(it => it.order == order.id), start = 0
   while served < order.missing() and @trimmed.size < max_boards {
+    invariant @is_sound(log, area, up) and @follows(old self, order)
+    invariant served == boards_for(@trimmed, order.id)
+    invariant start >= 0 and every left in 0..start, from: Int {
+      not @sheet.has_room(left, left + size.width, from, from + size.length)
+    }
+
     patch = @sheet.first_room(size.width, size.length, start) else return
-    @sawdust += @sheet.rip(patch)
-    board = Board { area: area.columns(up, patch.left, patch.right), from: patch.from, size }
-    @trimmed.push(Trimmed { board, left: patch.left, order: order.id })
+    @cut_out(log, area, up, patch, size, order.id)
     served += 1
     start = patch.left  // A cut makes no new room, so there's still none further left.
+  }
+}
+
+fn Work.cut_out(
+  edit self,
+  log: Scan,
+  area: Area,
+  up: Side,
+  patch: Patch,
+  size: Dimensions,
+  order: Int,
+) {
+  proved require @is_sound(log, area, up) and @trimmed.size < max_boards
+  proved require @sheet.has_room(patch.left, patch.right, patch.from, patch.to)
+  proved require size.thickness == @sheet.thickness
+    and size.width == patch.right - patch.left
+    and size.length == patch.to - patch.from
+  claim @is_sound(log, area, up)
+  claim @sheet.has_lost(old @sheet, patch.left - 1, patch.right + 1, patch.from, patch.to)
+  claim @trimmed.size == old @trimmed.size + 1
+    and @trimmed == old @trimmed + [@trimmed[old @trimmed.size]]
+  claim @trimmed[old @trimmed.size].order == order
+    and @trimmed[old @trimmed.size].board.size == size
+
+  board = Board { area: area.columns(up, patch.left, patch.right), from: patch.from, size }
+  prove every along in patch.from..patch.to, at in patch.left..patch.right {
+    @sheet.is_whole(at, along)
+  }
+
+  prove every along in patch.from..patch.to { log.sections[along].is_all_wood(board.area) } by {
+    section.whole_columns_join(log.sections[along], area, up, patch.left, patch.right)
+  }
+
+  prove every it in @trimmed {
+    if it.board.from < patch.to
+        and patch.from < it.board.from + it.board.size.length
+        and it.left < patch.right
+        and patch.left < it.left + it.board.size.width {
+      not @sheet.is_whole(max(it.left, patch.left), max(it.board.from, patch.from))
+    }
+  }
+
+  prove every it in @trimmed { board.is_apart_from(it.board) }
+
+  @sawdust += @sheet.rip(patch)
+  @trimmed.push(Trimmed { board, left: patch.left, order })
+}
+
+// ## What trimming guarantees
+
+// **Each board meets its order, and there's no room left for one that's still needed.**
+pub spec fn is_trimmed_for(piece: Piece, log: Scan, up: Side, orders: [Order]) -> Bool {
+  is_for(piece.trimmed, orders)
+    and piece.trimmed.size <= 200
+    and (piece.sawdust == 0 or not piece.trimmed.is_empty())
+    and every order in orders { leaves_no_room(piece, log, up, order) }
+}
+
+pub spec fn boards_for(trimmed: [Trimmed], id: Int) -> Int { trimmed.count(it => it.order == id) }
+
+// Each board meets one of these orders and is for it, and none gets more than it's missing.
+pub spec fn is_for(trimmed: [Trimmed], orders: [Order]) -> Bool {
+  (every it in trimmed {
+    any order in orders { order.id == it.order and it.board.size.meets(order.size) }
+  })
+    and every id: Int {
+      boards_for(trimmed, id) == 0 or any order in orders {
+        order.id == id and boards_for(trimmed, id) <= order.wanted - order.filled
+      }
+    }
+}
+
+// Unless the piece has given its 200 or the order is filled, no board that would meet the order
+// fits anywhere in the piece.
+pub spec fn leaves_no_room(piece: Piece, log: Scan, up: Side, order: Order) -> Bool {
+  if piece.trimmed.size == 200 { return true }
+  if boards_for(piece.trimmed, order.id) >= order.wanted - order.filled { return true }
+  every size: Dimensions, left: Int, from: Int {
+    if size.thickness == piece.area.height(up) and size.meets(order.size) {
+      any at in left..left + size.width, along in from..from + size.length {
+        not is_free(log, piece.area, up, piece.trimmed, at, along)
+      }
+    }
+  }
+}
+
+// In this section, the column is wood through its whole thickness, and has no board or kerf.
+spec fn is_free(log: Scan, area: Area, up: Side, trimmed: [Trimmed], at: Int, along: Int) -> Bool {
+  0 <= at < area.width(up)
+    and 0 <= along < log.sections.size
+    and log.sections[along].is_all_wood(area.columns(up, at, at + 1))
+    and every it in trimmed {
+      not (it.reaches(at) and it.board.from <= along < it.board.from + it.board.size.length)
+    }
+}
+
+// The sheet has just the wood that the boards and their kerfs have left.
+spec fn Work.is_sound(self, log: Scan, area: Area, up: Side) -> Bool {
+  @sheet.thickness == area.height(up)
+    and @sheet.length == log.sections.size
+    and @sheet.columns.size == area.width(up)
+    and (every at: Int, along: Int {
+      @sheet.is_whole(at, along) == is_free(log, area, up, @trimmed, at, along)
+    })
+    and (every it in @trimmed {
+      it.board.is_sound(log)
+        and 0 <= it.left <= area.width(up) - it.board.size.width
+        and it.board.area == area.columns(up, it.left, it.left + it.board.size.width)
+    })
+    and (every i in 0..@trimmed.size, j in 0..i {
+      @trimmed[i].board.is_apart_from(@trimmed[j].board)
+    })
+    and @trimmed.size <= max_boards
+    and @sawdust >= 0
+    and (@sawdust == 0 or not @trimmed.is_empty())
+    and @trimmed.sum(it => it.board.size.cells()) + @sawdust + @sheet.total() == log.cells_in(area)
+}
+
+spec fn Work.has_served(self, order: Order) -> Bool {
+  size = order.size.trimmed_from(@sheet.thickness) else return true
+  @trimmed.size == max_boards
+    or boards_for(@trimmed, order.id) >= order.wanted - order.filled
+    or every left: Int, from: Int {
+      not @sheet.has_room(left, left + size.width, from, from + size.length)
+    }
+}
+
+// All that has happened since `before` is that this order took some boards that it was missing.
+spec fn Work.follows(self, before: Work, order: Order) -> Bool {
+  @trimmed.size >= before.trimmed.size
+    and (every at: Int, along: Int {
+      if @sheet.is_whole(at, along) { before.sheet.is_whole(at, along) }
+    })
+    and (every i, it in @trimmed {
+      if i < before.trimmed.size {
+        it == before.trimmed[i]
+      } else {
+        it.order == order.id and it.board.size.meets(order.size)
+      }
+    })
+    and every id: Int {
+      boards_for(@trimmed, id) == boards_for(before.trimmed, id)
+        or (id == order.id
+          and boards_for(before.trimmed, id)
+            < boards_for(@trimmed, id)
+            <= order.wanted - order.filled)
+    }
+}
+
+// Where the least board that meets an order doesn't fit, no larger one does.
+proof fn no_wider_board_fits(work: Work, piece: Piece, log: Scan, up: Side, order: Order) {
+  require work.is_sound(log, piece.area, up)
+    and work.has_served(order)
+    and piece.trimmed == work.trimmed
+  claim leaves_no_room(piece, log, up, order)
+
+  if work.trimmed.size != max_boards
+      and boards_for(work.trimmed, order.id) < order.wanted - order.filled {
+    if order.size.trimmed_from(work.sheet.thickness) is some(least) {
+      prove every left: Int, from: Int {
+        any at in left..left + least.width, along in from..from + least.length {
+          not work.sheet.is_whole(at, along)
+        }
+      } by {
+        prove not work.sheet.has_room(left, left + least.width, from, from + least.length)
+        prove if work.sheet.is_whole(left, from)
+            and work.sheet.is_whole(left + least.width - 1, from + least.length - 1) {
+          0 <= left
+            and left + least.width <= work.sheet.columns.size
+            and 0 <= from
+            and from + least.length <= work.sheet.length
+        }
+      }
+    }
   }
 }

@@ -25,6 +25,16 @@ pub fn Dimensions.meets(self, wanted: Dimensions) -> Bool {
 
 // The narrowest board of some thickness that meets this size, if any does.
 pub fn Dimensions.trimmed_from(self, thickness: Int) -> Dimensions? {
+  claim if result is some(least) {
+    least.meets(self) and least.thickness == thickness and least.length == @length
+  }
+
+  claim every board: Dimensions {
+    if board.thickness == thickness and board.meets(self) {
+      result is some(least) and least.width <= board.width
+    }
+  }
+
   (thin, wide) = (min(@thickness, @width), max(@thickness, @width))
   if thickness < thin { return none }
   Dimensions { thickness, width: if thickness >= wide { thin } else { wide }, length: @length }
