@@ -25,11 +25,11 @@ pub fn Session.run(edit self, command: Command) -> Text {
   claim if fails { self == old self }
 
   // A step goes through the mill, and the reply tells of that step's outcome.
-  claim if command is :step(step) { succeeds == step.is_safe_on(old @mill.carriage) }
+  claim if command is :step(step) { succeeds == (old @mill).would_obey(step) }
   claim if succeeds and command is :step(step) {
     any outcome: Outcome {
       step.is_done(old @mill.carriage, @mill.carriage, outcome)
-        and @mill.has_delivered(outcome, old @mill)
+        and @mill.has_delivered(outcome, step.cutting(), old @mill)
         and result == outcome_lines(@mill.carriage, outcome)
     }
   }

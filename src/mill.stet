@@ -17,6 +17,13 @@ pub type Step =
   | saw(Cutting)
   | unload(Cutting)
 
+pub spec fn Step.cutting(self) -> Cutting {
+  match self {
+    :saw(cutting) | :unload(cutting) => cutting
+    :clamp(_) | :unclamp | :turn(_) | :blade(_) => :whole
+  }
+}
+
 // The same step, but with any piece that it gives trimmed for these orders.
 pub fn Step.trimming(self, ids: [Int]) -> Step {
   match self {
@@ -79,10 +86,12 @@ pub spec fn Step.is_done(self, before: Carriage, after: Carriage, outcome: Outco
   match self {
     :saw(_) => outcome is :sawn(pass, _)
       and outcome.board() == pass.piece.board
+      and outcome.trimmed() == pass.piece.trimmed
       and after.has_sawn(before, pass)
       and after.gained(before, pass.piece, pass.sawdust)
     :unload(_) => outcome is :unloaded(piece, _)
       and outcome.board() == piece.board
+      and outcome.trimmed() == piece.trimmed
       and after.gained(before, piece, 0)
       and after.has_unloaded(before, piece)
     :clamp(_) | :unclamp | :turn(_) | :blade(_) =>
@@ -91,22 +100,60 @@ pub spec fn Step.is_done(self, before: Carriage, after: Carriage, outcome: Outco
 }
 
 // **An order is filled only by a board that meets its size from end to end,** and by one that has
-// just left the carriage. A board that an open order could use is never spare.
-pub spec fn Mill.has_delivered(self, outcome: Outcome, before: Mill) -> Bool {
-  if not @book.has_counted(outcome.filled(), before.book.orders) { return false }
-  board = outcome.board() else return outcome.filled() is none
-  if outcome.filled() is some(order) and not board.size.meets(order.size) { return false }
+// just left the carriage. An untrimmed board that an open order could use is never spare, unless
+// that order was named.
+pub spec fn Mill.has_delivered(self, outcome: Outcome, cutting: Cutting, before: Mill) -> Bool {
+  if not @book.has_gained(outcome.trimmed(), outcome.filled(), before.book.orders) { return false }
+  piece = match outcome {
+    :adjusted => return outcome.filled() is none and outcome.trimmed().is_empty()
+    :sawn(pass, _) => pass.piece
+    :unloaded(piece, _) => piece
+  }
 
-  board.is_sound(@carriage.log)
-    and @carriage.boards == before.carriage.boards + [board]
-    and before.book.passes_over_none(board.size, :whole, outcome.filled())
+  if not piece.is_sound(@carriage.log) { return false }
+  if @carriage.boards != before.carriage.boards + piece.all_boards() { return false }
+  if not is_trimmed_as_named(piece, cutting, before.book, @carriage) { return false }
+
+  board = outcome.board() else return outcome.filled() is none
+  if outcome.filled() is some(order)
+      and (cutting.names(order.id) or not board.size.meets(order.size)) {
+    return false
+  }
+
+  before.book.passes_over_none(board.size, cutting, outcome.filled())
+}
+
+// The trimmed boards are for named orders that they meet, and **there's no room left for a board
+// that a named order still needs.** A piece that has none has no kerfs either.
+spec fn is_trimmed_as_named(
+  piece: Piece,
+  cutting: Cutting,
+  book: OrderBook,
+  carriage: Carriage,
+) -> Bool {
+  piece.trimmed.size <= 200
+    and (piece.sawdust == 0 or not piece.trimmed.is_empty())
+    and (every it in piece.trimmed {
+      cutting.names(it.order)
+        and any order in book.orders { order.id == it.order and it.board.size.meets(order.size) }
+    })
+    and every order in book.orders {
+      if cutting.names(order.id) {
+        trimmer.leaves_no_room(piece, carriage.log, carriage.up, order)
+      }
+    }
+}
+
+pub spec fn Mill.would_obey(self, step: Step) -> Bool {
+  step.is_safe_on(@carriage) and @book.knows(step.cutting())
 }
 
 pub fn Mill.obey(edit self, step: Step) -> Outcome {
-  // **Every safe step is obeyed, and no other.**
-  claim succeeds == step.is_safe_on(old @carriage)
+  // **Every safe step is obeyed, unless it names an order that isn't in the book, and no other
+  // is.**
+  claim succeeds == (old self).would_obey(step)
   claim if succeeds { step.is_done(old @carriage, @carriage, result) } else { self == old self }
-  claim if succeeds { @has_delivered(result, old self) }
+  claim if succeeds { @has_delivered(result, step.cutting(), old self) }
   claim @book.last_id == old @book.last_id
 
   match step {
@@ -117,19 +164,42 @@ pub fn Mill.obey(edit self, step: Step) -> Outcome {
     :saw(cutting) => {
       named = @book.named(cutting)
       pass = @carriage.saw(named)
-      return :sawn(pass, @deliver(pass.piece, cutting))
+      proof named_orders_are_served(pass.piece, cutting, named, @book, @carriage)
+      return :sawn(pass, @book.deliver(pass.piece, cutting))
     }
     :unload(cutting) => {
       named = @book.named(cutting)
       piece = @carriage.unload(named)
-      return :unloaded(piece, @deliver(piece, cutting))
+      proof named_orders_are_served(piece, cutting, named, @book, @carriage)
+      return :unloaded(piece, @book.deliver(piece, cutting))
     }
   }
 
   :adjusted
 }
 
-fn Mill.deliver(edit self, piece: Piece, cutting: Cutting) -> Order? {
-  @book.fill_trimmed(piece.trimmed)
-  @book.fill((try piece.board).size, cutting)
+proof fn named_orders_are_served(
+  piece: Piece,
+  cutting: Cutting,
+  named: [Order],
+  book: OrderBook,
+  carriage: Carriage,
+) {
+  require book.is_named(named, cutting)
+  require trimmer.is_trimmed_for(piece, carriage.log, carriage.up, named)
+  claim is_trimmed_as_named(piece, cutting, book, carriage)
+  claim book.can_take(piece.trimmed, cutting)
+
+  prove every order in book.orders {
+    if cutting.names(order.id) {
+      trimmer.leaves_no_room(piece, carriage.log, carriage.up, order)
+    }
+  } by {
+    cases order.filled < order.wanted
+  }
+
+  prove every order in book.orders {
+    trimmer.boards_for(piece.trimmed, order.id)
+      <= if cutting.names(order.id) { order.wanted - order.filled } else { 0 }
+  }
 }

@@ -1,5 +1,5 @@
 // The boards that are wanted, and how many of each have been sawn.
-import ./edger { Trimmed }
+import ./edger { Piece, Trimmed }
 import ./refusal { Refusal }
 import ./units { Dimensions }
 
@@ -64,15 +64,7 @@ pub fn OrderBook.filled_cells(self) -> Int {
 // first, and then the oldest.
 pub fn OrderBook.named(self, cutting: Cutting) -> List<Order> {
   claim succeeds == @knows(cutting)
-  claim if succeeds {
-    every order in result { @orders.has(order) and cutting.names(order.id) }
-  }
-
-  claim if succeeds {
-    every order in @orders {
-      if cutting.names(order.id) and order.filled < order.wanted { result.has(order) }
-    }
-  }
+  claim if succeeds { @is_named(result, cutting) }
 
   match cutting {
     :whole => []
@@ -89,6 +81,14 @@ fn OrderBook.order(self, id: Int) -> Order {
   @orders.first_where(order => order.id == id) else fail Refusal.no_such_order
 }
 
+// These are orders that the cutting names, and include all of those that are open.
+pub spec fn OrderBook.is_named(self, named: [Order], cutting: Cutting) -> Bool {
+  (every order in named { @orders.has(order) and cutting.names(order.id) })
+    and every order in @orders {
+      if cutting.names(order.id) and order.filled < order.wanted { named.has(order) }
+    }
+}
+
 // Every number that's given is in the book.
 pub spec fn OrderBook.knows(self, cutting: Cutting) -> Bool {
   :trim(ids) = cutting else return true
@@ -97,13 +97,33 @@ pub spec fn OrderBook.knows(self, cutting: Cutting) -> Bool {
   }
 }
 
-// Counts each trimmed board toward the order that it was cut for.
-pub fn OrderBook.fill_trimmed(edit self, trimmed: [Trimmed]) {
+// Counts a piece's boards toward the orders. Returns the one that took its untrimmed board.
+pub fn OrderBook.deliver(edit self, piece: Piece, cutting: Cutting) -> Order? {
+  proved require @can_take(piece.trimmed, cutting)
+  claim @last_id == old @last_id and @has_gained(piece.trimmed, result, old @orders)
+  claim if piece.board is some(board) { (old self).passes_over_none(board.size, cutting, result) }
+  claim if result is some(order) {
+    piece.board is some(board) and board.size.meets(order.size) and not cutting.names(order.id)
+  }
+
+  @fill_trimmed(piece.trimmed)
+  @fill((try piece.board).size, cutting)
+}
+
+// The boards are for named orders, and no more than those are missing.
+pub spec fn OrderBook.can_take(self, trimmed: [Trimmed], cutting: Cutting) -> Bool {
+  every order in @orders {
+    trimmed.count(it => it.order == order.id)
+      <= if cutting.names(order.id) { order.wanted - order.filled } else { 0 }
+  }
+}
+
+fn OrderBook.fill_trimmed(edit self, trimmed: [Trimmed]) {
   proved require every order in @orders {
     trimmed.count(it => it.order == order.id) <= order.wanted - order.filled
   }
 
-  claim @last_id == old @last_id and @has_counted_trimmed(trimmed, old @orders)
+  claim @last_id == old @last_id and @has_gained(trimmed, none, old @orders)
 
   for edit order in @orders { order.filled += trimmed.count(it => it.order == order.id) }
 }
@@ -118,7 +138,7 @@ pub fn OrderBook.fill(edit self, board: Dimensions, cutting: Cutting = :whole) -
   }
 
   claim @has_counted(result, old @orders)
-  claim if result is some(order) { board.meets(order.size) }
+  claim if result is some(order) { board.meets(order.size) and not cutting.names(order.id) }
   claim (old self).passes_over_none(board, cutting, result)
   claim @last_id == old @last_id
 
@@ -143,10 +163,18 @@ pub spec fn OrderBook.has_counted(self, counted: Order?, before: [Order]) -> Boo
   }
 }
 
-// The only change since `before` is that each order has the boards that were trimmed for it.
-pub spec fn OrderBook.has_counted_trimmed(self, trimmed: [Trimmed], before: [Order]) -> Bool {
+// The only change since `before` is that each order has the boards that were trimmed for it, and
+// that `counted`, if there is one, has one more.
+pub spec fn OrderBook.has_gained(
+  self,
+  trimmed: [Trimmed],
+  counted: Order?,
+  before: [Order],
+) -> Bool {
+  if counted is some(order) and not @orders.has(order) { return false }
   @orders.size == before.size and every i, order in @orders {
-    order.filled == before[i].filled + trimmed.count(it => it.order == order.id)
+    order.filled
+        == before[i].filled + trimmed.count(it => it.order == order.id) + Int(counted == order)
       and (order.id, order.size, order.wanted) == (before[i].id, before[i].size, before[i].wanted)
   }
 }

@@ -309,7 +309,7 @@ fn Draft.unclamp(edit self) {
 
 fn Draft.take_step(edit self, step: Step) {
   // **The planner never takes a step that the mill would refuse,** even in a draft.
-  proved require step.is_safe_on(@mill.carriage)
+  proved require @mill.would_obey(step)
 
   _ = @mill.obey(step) catch refusal { panic("the mill refused a planned step: {refusal.name}") }
   @steps.push(step)
