@@ -6,8 +6,9 @@ import ./units { Dimensions }
 // `from` is the board's first section, counted from 0.
 pub data Board { area: Area, from: Int = 0, size: Dimensions }
 
-// A board that was cut to size for an order. `left` is its first column in the piece.
-pub data Trimmed { board: Board, left: Int, order: Int }
+// A board that was cut to size for an order, with that order's number and size. `left` is its first
+// column in the piece.
+pub data Trimmed { board: Board, left: Int, order: Int, ordered: Dimensions }
 
 // The wood that came off the carriage in one go. `board` is from what any trimming left, and
 // `sawdust` is from the trimming's kerfs.

@@ -62,6 +62,12 @@ pub fn Outcome.filled(self) -> Order? {
   }
 }
 
+// The cells that were ordered, in the boards that went to orders.
+pub fn Outcome.ordered_cells(self) -> Int {
+  untrimmed = if @filled() is some(order) { order.size.cells() } else { 0 }
+  @trimmed().sum(it => it.ordered.cells()) + untrimmed
+}
+
 pub spec fn Step.is_safe_on(self, carriage: Carriage) -> Bool {
   match self {
     :unclamp | :blade(_) => true
@@ -112,15 +118,8 @@ pub spec fn Mill.has_delivered(self, outcome: Outcome, cutting: Cutting, before:
 
   if not piece.is_sound(@carriage.log) { return false }
   if @carriage.boards != before.carriage.boards + piece.all_boards() { return false }
-  if not is_trimmed_as_named(piece, cutting, before.book, @carriage) { return false }
-
-  board = outcome.board() else return outcome.filled() is none
-  if outcome.filled() is some(order)
-      and (cutting.names(order.id) or not board.size.meets(order.size)) {
-    return false
-  }
-
-  before.book.passes_over_none(board.size, cutting, outcome.filled())
+  is_trimmed_as_named(piece, cutting, before.book, @carriage)
+    and before.book.would_choose(outcome.filled(), piece.board, cutting)
 }
 
 // The trimmed boards are for named orders that they meet, and **there's no room left for a board

@@ -1,5 +1,5 @@
 // The boards that are wanted, and how many of each have been sawn.
-import ./edger { Piece, Trimmed }
+import ./edger { Board, Piece, Trimmed }
 import ./refusal { Refusal }
 import ./units { Dimensions }
 
@@ -55,16 +55,14 @@ pub fn OrderBook.cancel(edit self, id: Int) {
   _ = @orders.remove(index)
 }
 
-// The cells that were ordered, in all the boards that have gone to orders.
-pub fn OrderBook.filled_cells(self) -> Int {
-  @orders.sum(order => order.filled * order.size.cells())
-}
-
 // The orders that a piece is trimmed for, in turn. With no numbers, the most cells per board come
 // first, and then the oldest.
 pub fn OrderBook.named(self, cutting: Cutting) -> List<Order> {
   claim succeeds == @knows(cutting)
   claim if succeeds { @is_named(result, cutting) }
+  claim if succeeds and cutting is :trim(ids) and not ids.is_empty() {
+    result.size == ids.size and every i, order in result { order.id == ids[i] }
+  }
 
   match cutting {
     :whole => []
@@ -101,13 +99,25 @@ pub spec fn OrderBook.knows(self, cutting: Cutting) -> Bool {
 pub fn OrderBook.deliver(edit self, piece: Piece, cutting: Cutting) -> Order? {
   proved require @can_take(piece.trimmed, cutting)
   claim @last_id == old @last_id and @has_gained(piece.trimmed, result, old @orders)
-  claim if piece.board is some(board) { (old self).passes_over_none(board.size, cutting, result) }
-  claim if result is some(order) {
-    piece.board is some(board) and board.size.meets(order.size) and not cutting.names(order.id)
-  }
+  claim (old self).would_choose(result, piece.board, cutting)
 
   @fill_trimmed(piece.trimmed)
   @fill((try piece.board).size, cutting)
+}
+
+// An untrimmed board goes to an open order that it meets and that wasn't named, if there is one.
+pub spec fn OrderBook.would_choose(
+  self,
+  chosen: Order?,
+  untrimmed: Board?,
+  cutting: Cutting,
+) -> Bool {
+  board = untrimmed else return chosen is none
+  if chosen is some(order) and (cutting.names(order.id) or not board.size.meets(order.size)) {
+    return false
+  }
+
+  @passes_over_none(board.size, cutting, chosen)
 }
 
 // The boards are for named orders, and no more than those are missing.

@@ -9,6 +9,7 @@ import ./area { Area, Side }
 import ./carriage { Carriage, lowest_blade, lowest_clamp }
 import ./mill { Mill, Step }
 import ./orders { Order }
+import ./rehearsal { merit }
 import ./shortlist
 import ./slicer
 import ./survey { Places, Room }
@@ -20,7 +21,8 @@ data Demand { order: Int, rooms: List<Room> }
 type Search { solid: Places, demands: List<Demand> }
 
 // Some steps, and the mill as they leave it.
-data Draft { mill: Mill, steps: List<Step> = [] }
+type Draft { mill: Mill, steps: List<Step> = [] }
+  claim every step in @steps { step.cutting() is :whole }
 
 // A board that could come next, with its underside `level` cells above the bed.
 data Cut { up: Side, level: Int, thickness: Int }
@@ -29,9 +31,19 @@ data Cut { up: Side, level: Int, thickness: Int }
 data Candidate { draft: Int, cut: Cut, rest: Area, filled: Int, rank: (Int, Int, Int) }
 
 pub fn plan(mill: Mill, may_trim: Bool = false) -> List<Step> {
-  claim any orders in shortlist.all(mill.book) { result == pattern_for(mill.carriage, orders) }
+  claim any orders in shortlist.all(mill.book) {
+    result == pattern_for(mill.carriage, orders)
+      or (may_trim and result == trimmed_pattern_for(mill.carriage, orders))
+  }
+
   claim every orders in shortlist.all(mill.book) {
     merit(mill, pattern_for(mill.carriage, orders)) <= merit(mill, result)
+  }
+
+  claim if may_trim {
+    every orders in shortlist.all(mill.book) {
+      merit(mill, trimmed_pattern_for(mill.carriage, orders)) <= merit(mill, result)
+    }
   }
 
   // Each of those patterns has been found and tried.
@@ -40,68 +52,68 @@ pub fn plan(mill: Mill, may_trim: Bool = false) -> List<Step> {
       and merit(mill, pattern_for(mill.carriage, orders)) returns _
   }
 
-  lists = shortlist.all(mill.book)
-  var patterns = lists.map(orders => pattern_for(mill.carriage, orders))
-  if may_trim {
-    patterns.append(lists.map(orders => trimmed_pattern_for(mill.carriage, orders)))
+  claim if may_trim {
+    every orders in shortlist.all(mill.book) {
+      trimmed_pattern_for(mill.carriage, orders) returns _
+        and merit(mill, trimmed_pattern_for(mill.carriage, orders)) returns _
+    }
   }
+
+  lists = shortlist.all(mill.book)
+  plain = best_of(mill, lists.map(orders => pattern_for(mill.carriage, orders)))
+  if not may_trim { return plain }
+
+  trimmed = best_of(mill, lists.map(orders => trimmed_pattern_for(mill.carriage, orders)))
+  if merit(mill, trimmed) > merit(mill, plain) { trimmed } else { plain }
+}
+
+fn best_of(mill: Mill, patterns: [List<Step>]) -> List<Step> {
+  claim patterns.has(result)
+  claim every steps in patterns { merit(mill, steps) returns _ }
+  claim every steps in patterns { merit(mill, steps) <= merit(mill, result) }
 
   merits = patterns.map(steps => merit(mill, steps))
   patterns[merits.find_max_by(it => it) else panic("there's always a shortlist")]
 }
 
-// Follows some steps on a copy of the mill. Their merit is the ordered cells that they fill, then
-// the solid wood that they leave, and then how few they are.
-fn merit(mill: Mill, steps: [Step]) -> (Int, Int, Int) {
-  var sawn = copy mill
-  for step in steps {
-    _ = sawn.obey(step) catch refusal { panic("a planned step was refused: {refusal.name}") }
-  }
-
-  cells = sawn.book.filled_cells() - mill.book.filled_cells()
-  (cells, survey.solid_places(sawn.carriage.log).count_in(sawn.carriage.wood), -steps.size)
+// **Trimming never gives a worse plan.**
+pub proof fn trimming_loses_nothing(mill: Mill) {
+  require plan(mill, false) returns _, plan(mill, true) returns _
+  require merit(mill, plan(mill, false)) returns _, merit(mill, plan(mill, true)) returns _
+  claim merit(mill, plan(mill, false)) <= merit(mill, plan(mill, true))
 }
 
 // **Canceling orders never gives a better plan,** if up to five were open or just one is left open.
-pub proof fn canceling_gains_nothing(mill: Mill, fewer: Mill) {
+pub proof fn canceling_gains_nothing(mill: Mill, fewer: Mill, may_trim: Bool) {
   require fewer.carriage == mill.carriage and fewer.book.is_part_of(mill.book)
   require mill.book.open_count() <= 5 or fewer.book.open_count() <= 1
-  require plan(mill) returns _, plan(fewer) returns _
-  require merit(fewer, plan(fewer)) returns _, merit(mill, plan(mill)) returns _
-  claim merit(fewer, plan(fewer)) <= merit(mill, plan(mill))
+  require plan(mill, may_trim) returns _, plan(fewer, may_trim) returns _
+  require merit(fewer, plan(fewer, may_trim)) returns _, merit(mill, plan(mill, may_trim)) returns _
+  claim merit(fewer, plan(fewer, may_trim)) <= merit(mill, plan(mill, may_trim))
 
   prove every list in shortlist.all(fewer.book) { shortlist.all(mill.book).has(list) } by {
     shortlist.canceling_adds_none(fewer.book, mill.book, list)
   }
 
   // The plan for the fewer orders is among the patterns that were tried for the whole book.
-  prove any list in shortlist.all(mill.book) { plan(fewer) == pattern_for(mill.carriage, list) }
-
-  more_orders_fill_no_less(fewer, mill, plan(fewer))
-}
-
-proof fn more_orders_fill_no_less(fewer: Mill, mill: Mill, steps: [Step]) {
-  require fewer.carriage == mill.carriage and fewer.book.is_part_of(mill.book)
-  require merit(fewer, steps) returns _, merit(mill, steps) returns _
-  claim merit(fewer, steps) <= merit(mill, steps)
-
-  prove every n in 0..steps.size + 1 {
-    merit.given(fewer, steps).reaches(n) and merit.given(mill, steps).reaches(n)
+  prove every list in shortlist.all(fewer.book) {
+    merit(fewer, pattern_for(mill.carriage, list)) <= merit(mill, pattern_for(mill.carriage, list))
+  } by {
+    rehearsal.more_orders_fill_no_less(fewer, mill, pattern_for(mill.carriage, list), [])
   }
 
-  // The orders make no difference to the wood, so both mills saw the same boards.
-  prove every n in 0..steps.size + 1 {
-    identical(
-      merit.given(fewer, steps).after(n).sawn.carriage,
-      merit.given(mill, steps).after(n).sawn.carriage,
-    )
-  }
-
-  // An order that takes a board from another is at least as large, and leaves the other open.
-  prove every n in 0..steps.size + 1 {
-    merit.given(fewer, steps)
-      .after(n).sawn.book
-      .wants_no_more_than(merit.given(mill, steps).after(n).sawn.book)
+  if may_trim {
+    prove every list in shortlist.all(fewer.book) {
+      merit(fewer, trimmed_pattern_for(mill.carriage, list))
+        <= merit(mill, trimmed_pattern_for(mill.carriage, list))
+    } by {
+      rehearsal.more_orders_fill_no_less(
+        fewer,
+        mill,
+        trimmed_pattern_for(mill.carriage, list),
+        list,
+      )
+    }
   }
 }
 
@@ -110,6 +122,8 @@ proof fn more_orders_fill_no_less(fewer: Mill, mill: Mill, steps: [Step]) {
 // The search sees nothing of the book but these orders, so it gives the same steps for them
 // whatever else is on order.
 fn pattern_for(carriage: Carriage, orders: [Order]) -> List<Step> {
+  claim every step in result { rehearsal.trims_for_just(step, []) }
+
   var mill = Mill { carriage }
   for order in orders {
     _ = mill.book.add(order.missing(), order.size) catch _ { panic("they all came from one book") }
@@ -245,15 +259,19 @@ fn Search.stack(self, draft: Draft, served_order: Int, rest: Area, up: Side) -> 
 // Every piece is trimmed for all of these orders. So none of them can lose a board to an order that
 // isn't on the list, and they get the same boards whatever else is on order.
 fn trimmed_pattern_for(carriage: Carriage, orders: [Order]) -> List<Step> {
+  claim every step in result { rehearsal.trims_for_just(step, orders) }
+
   stack = slicer.best_stack(carriage, orders)
 
   // The orders make no difference to where the blade goes, so the draft does without them.
   var draft = Draft { mill: Mill { carriage } }, steps = List<Step>()
   for layer in stack.layers {
+    invariant every step in steps { rehearsal.trims_for_just(step, orders) }
+
     if draft.mill.carriage.is_empty() { panic("only the last slice is lifted off the bed") }
     draft.cut_out(Cut { up: stack.up, level: layer.level, thickness: layer.thickness })
-    ids = slicer.sequence(orders, layer.first, layer.thickness).map(at => orders[at].id)
-    for step in replace(edit draft.steps, []) { steps.push(step.trimming(ids)) }
+    ids = slicer.ids_for(orders, layer)
+    steps.append(replace(edit draft.steps, []).map(step => step.trimming(ids)))
   }
 
   steps
@@ -261,7 +279,9 @@ fn trimmed_pattern_for(carriage: Carriage, orders: [Order]) -> List<Step> {
 
 // ## Turning a cut into steps
 
-fn Draft.filled(self) -> Int { @mill.book.filled_cells() }
+fn Draft.filled(self) -> Int {
+  @mill.book.orders.sum(order => order.filled * order.size.cells())
+}
 
 fn Draft.cut_out(edit self, cut: Cut) {
   proved require not @mill.carriage.is_empty()
@@ -309,7 +329,7 @@ fn Draft.unclamp(edit self) {
 
 fn Draft.take_step(edit self, step: Step) {
   // **The planner never takes a step that the mill would refuse,** even in a draft.
-  proved require @mill.would_obey(step)
+  proved require step.is_safe_on(@mill.carriage) and step.cutting() is :whole
 
   _ = @mill.obey(step) catch refusal { panic("the mill refused a planned step: {refusal.name}") }
   @steps.push(step)

@@ -42,8 +42,23 @@ pub fn best_stack(carriage: Carriage, orders: [Order]) -> Stack {
     else panic("the wood has four sides")
 }
 
+// The numbers of the orders, in the sequence that a layer is trimmed for them.
+pub fn ids_for(orders: [Order], layer: Layer) -> List<Int> {
+  require 0 <= layer.first < orders.size
+  claim not result.is_empty()
+  claim every id in result {
+    any order in orders { order.id == id }
+  }
+
+  claim every order in orders { result.has(order.id) }
+
+  sequence(orders, layer.first, layer.thickness).map(at => orders[at].id)
+}
+
 // The positions of all the orders: `first`, and then those that waste the least of this thickness.
-pub fn sequence(orders: [Order], first: Int, thickness: Int) -> List<Int> {
+fn sequence(orders: [Order], first: Int, thickness: Int) -> List<Int> {
+  claim every at in 0..orders.size { result.has(at) }
+
   List.filled_by(orders.size, at => at).sorted_by(at => {
     size = orders[at].size
     board = size.trimmed_from(thickness) else return (true, 0.0, 0)

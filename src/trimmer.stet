@@ -80,7 +80,7 @@ fn Work.serve(edit self, log: Scan, area: Area, up: Side, order: Order) {
     }
 
     patch = @sheet.first_room(size.width, size.length, start) else return
-    @cut_out(log, area, up, patch, size, order.id)
+    @cut_out(log, area, up, patch, size, order)
     served += 1
     start = patch.left  // A cut makes no new room, so there's still none further left.
   }
@@ -93,7 +93,7 @@ fn Work.cut_out(
   up: Side,
   patch: Patch,
   size: Dimensions,
-  order: Int,
+  order: Order,
 ) {
   proved require @is_sound(log, area, up) and @trimmed.size < max_boards
   proved require @sheet.has_room(patch.left, patch.right, patch.from, patch.to)
@@ -104,7 +104,7 @@ fn Work.cut_out(
   claim @sheet.has_lost(old @sheet, patch.left - 1, patch.right + 1, patch.from, patch.to)
   claim @trimmed.size == old @trimmed.size + 1
     and @trimmed == old @trimmed + [@trimmed[old @trimmed.size]]
-  claim @trimmed[old @trimmed.size].order == order
+  claim @trimmed[old @trimmed.size].order == order.id
     and @trimmed[old @trimmed.size].board.size == size
 
   board = Board { area: area.columns(up, patch.left, patch.right), from: patch.from, size }
@@ -128,7 +128,7 @@ fn Work.cut_out(
   prove every it in @trimmed { board.is_apart_from(it.board) }
 
   @sawdust += @sheet.rip(patch)
-  @trimmed.push(Trimmed { board, left: patch.left, order })
+  @trimmed.push(Trimmed { board, left: patch.left, order: order.id, ordered: order.size })
 }
 
 // ## What trimming guarantees
