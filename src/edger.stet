@@ -128,12 +128,6 @@ pub fn widest_strip(log: Scan, area: Area, up: Side, trimmed: [Trimmed]) -> Run 
   })
 
   run = longest_run(solid)
-  prove every to in 0..=width, from in 0..to {
-    if is_clear_strip(log, area, up, trimmed, from, to) {
-      every at in from..to { solid[at] }
-    }
-  }
-
   proof scan.solid_layers_stack(log, area, up.turned(3), run.from, run.to)
   run
 }

@@ -193,8 +193,6 @@ proof fn named_orders_are_served(
     if cutting.names(order.id) {
       trimmer.leaves_no_room(piece, carriage.log, carriage.up, order)
     }
-  } by {
-    cases order.filled < order.wanted
   }
 
   prove every order in book.orders {

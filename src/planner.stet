@@ -266,8 +266,6 @@ fn trimmed_pattern_for(carriage: Carriage, orders: [Order]) -> List<Step> {
   // The orders make no difference to where the blade goes, so the draft does without them.
   var draft = Draft { mill: Mill { carriage } }, steps = List<Step>()
   for layer in stack.layers {
-    invariant every step in steps { rehearsal.trims_for_just(step, orders) }
-
     if draft.mill.carriage.is_empty() { panic("only the last slice is lifted off the bed") }
     draft.cut_out(Cut { up: stack.up, level: layer.level, thickness: layer.thickness })
     ids = slicer.ids_for(orders, layer)

@@ -60,10 +60,6 @@ pub proof fn more_orders_fill_no_less(fewer: Mill, mill: Mill, steps: [Step], na
   require merit(fewer, steps) returns _, merit(mill, steps) returns _
   claim merit(fewer, steps) <= merit(mill, steps)
 
-  prove every n in 0..steps.size + 1 {
-    merit.given(fewer, steps).reaches(n) and merit.given(mill, steps).reaches(n)
-  }
-
   keeps_up(fewer, mill, steps, named, steps.size)
 }
 
@@ -112,13 +108,8 @@ proof fn step_keeps_up(fewer: Rehearsal, whole: Rehearsal, step: Step, named: [O
   require fewer.after(step) returns _, whole.after(step) returns _
   claim is_no_better(fewer.after(step), whole.after(step), named)
 
-  prove obeyed(fewer.mill, step) returns _ and obeyed(whole.mill, step) returns _
-
   (one, one_outcome) = obeyed(fewer.mill, step)
   (other, other_outcome) = obeyed(whole.mill, step)
-  if step is :saw(_) | :unload(_) {
-    names_the_same(fewer.mill.book, whole.mill.book, step.cutting(), named)
-  }
 
   cuts_the_same(fewer.mill, whole.mill, step)
   if step is :saw(_) | :unload(_) {
@@ -156,23 +147,6 @@ proof fn delivery_keeps_up(
   claim wants_less(fewer_after, book_after, named)
   claim if outcome.filled() is some(order) {
     filled is some(other) and order.size.cells() <= other.size.cells()
-  }
-
-  prove every id: Int { cutting.names(id) == is_named(id, named) }
-  prove every order in fewer.orders {
-    if not cutting.names(order.id) { outcome.trimmed().count(it => it.order == order.id) == 0 }
-  }
-}
-
-proof fn names_the_same(fewer: OrderBook, book: OrderBook, cutting: Cutting, named: [Order]) {
-  require wants_less(fewer, book, named) and names_just(cutting, named)
-  claim if fewer.named(cutting) returns one and book.named(cutting) returns other { one == other }
-
-  if fewer.named(cutting) returns one and book.named(cutting) returns other {
-    prove one.size == other.size
-    prove every i in 0..one.size { is_named(one[i].id, named) and one[i].id == other[i].id }
-    prove every i in 0..one.size { book.orders.has(one[i]) and book.orders.has(other[i]) }
-    prove every i in 0..one.size { one[i] == other[i] }
   }
 }
 

@@ -30,10 +30,6 @@ pub proof fn only_wood_counts_in_full(section: Section, area: Area) {
   if area.bottom < area.top {
     y = area.top - 1
     only_wood_counts_in_full(section, Area { ..area, top: y })
-    in_row = section.rows[y][area.left..area.right].count(is_wood => is_wood)
-    prove section.cells_in(area) == section.cells_in(Area { ..area, top: y }) + in_row
-    prove (in_row == area.right - area.left)
-      == every x in area.left..area.right { section.rows[y][x] }
   }
 }
 

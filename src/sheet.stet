@@ -104,10 +104,6 @@ pub fn Sheet.first_room(self, width: Int, length: Int, start: Int) -> Patch? {
 
   var left = start
   while left + width <= @columns.size {
-    invariant left >= start and every tried in start..left, from: Int {
-      not @has_room(tried, tried + width, from, from + length)
-    }
-
     if @first_stretch(left, left + width, length) is some(from) {
       return Patch { left, right: left + width, from, to: from + length }
     }
@@ -130,7 +126,6 @@ fn Sheet.first_stretch(self, left: Int, right: Int, length: Int) -> Int? {
   for along in 0..@length {
     invariant 0 <= from <= along < from + length
     invariant every at in left..right, done in from..along { @is_whole(at, done) }
-    invariant every other in 0..from { not @has_room(left, right, other, other + length) }
 
     if not every at in left..right { @columns[at][along] == @thickness } {
       from = along + 1
@@ -192,9 +187,5 @@ fn empty(edit column: List<Int>, from: Int, to: Int) {
 
   claim column.sum() + (old column)[from..to].sum() == (old column).sum()
 
-  for along in from..to {
-    invariant column.sum() + (old column)[from..along].sum() == (old column).sum()
-
-    column[along] = 0
-  }
+  for along in from..to { column[along] = 0 }
 }

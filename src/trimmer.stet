@@ -24,6 +24,8 @@ pub fn trim(log: Scan, area: Area, up: Side, orders: [Order]) -> Piece {
   var work = Work { sheet: Sheet(log, area, up) }
   for at, order in orders {
     invariant work.is_sound(log, area, up) and is_for(work.trimmed, orders)
+
+    // Later orders only take wood away, so they make no room for an earlier one.
     invariant every done in orders[..at] { work.has_served(done) }
 
     work.serve(log, area, up, order)
@@ -52,9 +54,6 @@ fn Work.finish(take self, log: Scan, area: Area, up: Side) -> Piece {
     }
 
     prove every it in @trimmed { last.area.is_apart_from(it.board.area) }
-    prove every at in run.from..run.to, along in 0..log.sections.size {
-      is_free(log, area, up, @trimmed, at, along)
-    }
 
     @sheet.lift(Patch { left: run.from, right: run.to, from: 0, to: log.length() })
     prove @trimmed.sum(it => it.board.size.cells()) + last.size.cells() + @sawdust + @sheet.total()
@@ -245,15 +244,6 @@ proof fn no_wider_board_fits(work: Work, piece: Piece, log: Scan, up: Side, orde
       prove every left: Int, from: Int {
         any at in left..left + least.width, along in from..from + least.length {
           not work.sheet.is_whole(at, along)
-        }
-      } by {
-        prove not work.sheet.has_room(left, left + least.width, from, from + least.length)
-        prove if work.sheet.is_whole(left, from)
-            and work.sheet.is_whole(left + least.width - 1, from + least.length - 1) {
-          0 <= left
-            and left + least.width <= work.sheet.columns.size
-            and 0 <= from
-            and from + least.length <= work.sheet.length
         }
       }
     }
