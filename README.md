@@ -74,53 +74,83 @@ A command is one line, in upper or lower case. Its reply is any lines of detail,
 | `ORDER count thickness width length` | Asks for up to 10,000 boards of a size. The book holds 50 orders. |
 | `ORDERS`, `CANCEL order` | Lists the orders, or removes one. |
 | `PLAN` | Proposes a pattern for the wood that remains, and changes nothing. Each `STEP` is a command to send, and each `BOARD` is what the step before it will give. |
+| `PLAN TRIM` | Proposes a pattern whose steps may trim. |
 | `CLAMP height`, `UNCLAMP` | Closes the clamps with their tips 2 or more cells above the bed, or opens them. |
 | `TURN 90`, `180` or `270` | Turns the unclamped wood clockwise. |
 | `BLADE height` | Sets the thickness that a pass will leave on the bed. |
 | `SAW` | Makes a pass, if the wood is clamped and the blade is above the tips. One layer becomes sawdust, and what's above it comes off. `FEED` is the speed in each section, in mm/s, and `ms` is the simulated time. |
 | `UNLOAD` | Lifts off the unclamped wood, which is measured like any other piece. |
+| `SAW TRIM [order ...]`, `UNLOAD TRIM [order ...]` | Does the same as `SAW` or `UNLOAD`, and cuts up the piece for those orders, in that sequence. With no numbers, it's for every open order, with the most cells per board first, and then the oldest. |
 | `STATUS`, `TALLY` | Says how the wood lies, or where the log's cells have gone. |
-| `SHOW [section]` | Draws the wood from its first end: `#` is wood throughout, `+` is wood in some sections, and `\|` is a clamp. In a plan, a board is drawn in the last digit of its order's number. |
+| `SHOW [section]` | Draws the wood from its first end: `#` is wood throughout, `+` is wood in some sections, and `\|` is a clamp. In a plan, a board is drawn in the last digit of its order's number, and of boards that lie end to end, the nearest is seen. |
 | `HELP`, `QUIT` | Lists the commands, or closes the connection. |
 
-A piece's board keeps the piece's whole thickness and length, and is as wide as its widest strip that's wood throughout. The rest of the piece is offcuts. Sizes are written as thickness, width and length, as in `5x20x30`.
+Without `TRIM`, a piece gives one board at most. That keeps the piece's whole thickness and length, and is as wide as its widest strip that's wood throughout. The rest of the piece is offcuts. Sizes are written as thickness, width and length, as in `5x20x30`.
 
 Sections from `OVAL` and `DRAW` are taken as scanned. A mix of odd and even sizes lies half a cell out of line, which can cost a board.
+
+## Trimming
+`TRIM` rips and crosscuts a piece into several boards. This takes the same slice as the first log's, and gets four boards from it:
+
+    > TAPER 12 10 4
+    > LOAD
+    > ORDER 10 2 3 2
+    > CLAMP 2
+    > BLADE 10
+    > SAW
+    > BLADE 7
+    > SAW TRIM
+    FEED 400 400 400 400
+    BOARD size=2x3x2 cells=12 order=1 section=1 column=2
+    BOARD size=2x3x2 cells=12 order=1 section=3 column=2
+    BOARD size=2x3x2 cells=12 order=1 section=1 column=6
+    BOARD size=2x3x2 cells=12 order=1 section=3 column=6
+    OK sawdust=64 offcuts=2 ms=1000
+
+Only the last reply is shown. `section` is a board's first section, counted from 1, and `column` is its left column, counted from 0 as `SHOW` drew the wood just before.
+- Each named order in turn takes boards until it's filled or no more fit, up to 200 from a piece. A filled or repeated order is skipped, and a number that isn't in the book is refused.
+- A trimmed board has the piece's whole thickness, the order's length, and the least width that meets the order, flat or on edge. It comes from the leftmost place where it fits, and then the nearest to the first end.
+- It has a kerf one cell wide along both edges, which it may share with another board. `sawdust` includes the wood in those kerfs, but `FEED` and `ms` are for the band's pass alone. Crosscuts cost nothing.
+- What's left gives one more board in the usual way, clear of the boards and kerfs. That goes to an order that wasn't named, or is spare.
 
 ## How good a plan is
 A plan's *ordered cells* are the thickness times width times length of the order, added up over each board that the plan gives to an order. An order is *open* while it's missing a board. On a fresh log or a partly sawn one:
 - With five open orders or fewer, a plan has at least as many ordered cells as `PLAN` would give, on the same wood, if any of those orders were canceled first, whether one or several.
 - With more open orders, it has at least as many as `PLAN` would give for any one of them alone.
 
-Filled orders don't count toward the five. Among patterns with equal ordered cells, the planner prefers the most solid wood left on the carriage, and then the fewest steps. Beyond these two rules, a plan may miss the best pattern.
+Both rules hold for `PLAN TRIM` too, compared with `PLAN TRIM` for the fewer orders, and it never has fewer ordered cells than `PLAN`. It gives `PLAN`'s pattern, or else one that saws straight through from one side and trims every piece.
+
+Filled orders don't count toward the five. Among patterns with equal ordered cells, the planner prefers the most solid wood left on the carriage, and then the fewest steps. Beyond these rules, a plan may miss the best pattern.
 
 ## What's proved
 These hold for every log and every series of commands. They start from a command that has been read and, but for the first, a log that's already in cells. They stop at the numbers that go into a reply.
 - A `TAPER` is straight: wherever one of its sections has wood, so do all those toward its thicker end.
-- A pass is made exactly when there's clamped wood and the blade is above the clamps' tips. It takes nothing from the bottom layer, or from the layers that the clamps hold. `TURN` and `UNLOAD` are obeyed exactly when there's unclamped wood, `CLAMP` when there's any wood, and `UNCLAMP` and `BLADE` always.
+- A pass is made exactly when there's clamped wood and the blade is above the clamps' tips. It takes nothing from the bottom layer, or from the layers that the clamps hold. `TURN` and `UNLOAD` are obeyed exactly when there's unclamped wood, `CLAMP` when there's any wood, and `UNCLAMP` and `BLADE` always. The one exception is that a trim which names an unknown order is refused.
 - The wood lies on the bed however it's turned, and a pass doesn't raise or lower what's left.
 - A command that the mill refuses changes nothing. Only a pass or an unloading takes wood from a log or fills an order, and `PLAN` and the other questions change nothing in a session. A connection never starts a second session.
-- A pass turns just the layer at the blade's height into sawdust. All the wood above it comes off, and all the wood under it stays.
-- Boards, sawdust, offcuts and remaining wood always add up to the cells of the sections that were loaded. What a pass or an unloading reports is what the tally gains.
-- All of a board's size is wood in every section of the log, and no two boards from a log share a cell. If a piece has a strip that's wood through its whole thickness and length, it gives a board as wide as the widest such strip.
-- A step fills at most one order, and only with the board that it has just given, which meets the order's size. No order gets more boards than it asked for.
-- A board that meets an open order always fills one: the one with the most cells per board, and then the oldest. `CANCEL` removes just its own order, and no number is used twice.
-- `FEED` has the speed that NOTES.md gives for the wood that this pass turned to sawdust in each section, and those amounts add up to the pass's sawdust. A section with more wood in the cut is never fed faster than one with less, and no speed is zero.
-- The planner only takes steps that its copy of the mill would obey.
-- With up to five orders open, canceling some of them never gives a better plan. With more open, canceling all but one never does. Better means more ordered cells, then more solid wood left, and then fewer steps, as the planner counts them when it follows a plan on a copy of the mill. That counting is only tested.
+- The band turns just the layer at the blade's height into sawdust. All the wood above it comes off, and all the wood under it stays.
+- Boards, sawdust, offcuts and remaining wood always add up to the cells of the sections that were loaded, however the pieces are trimmed. What a pass or an unloading reports is what the tally gains.
+- All of a board's size is wood in each of its sections, and no two boards from a log share a cell. If a piece has a strip that's wood through its whole thickness and length, clear of any trimmed boards and their kerfs, it gives a board as wide as the widest such strip.
+- A step fills orders only with the boards that it has just given. Each fills at most one order, and meets its size. No order gets more boards than it asked for.
+- A piece gives at most 200 trimmed boards, each for a named order. Unless it has given all 200, there's no room left among them and their kerfs for a board of the piece's thickness that a named order still needs.
+- An untrimmed board never goes to a named order. If it meets any other open order, it fills one: the one with the most cells per board, and then the oldest. `CANCEL` removes just its own order, and no number is used twice.
+- `FEED` has the speed that NOTES.md gives for the wood that the band turned to sawdust in each section, and those amounts add up to the pass's sawdust, apart from any trimming's. A section with more wood in the cut is never fed faster than one with less, and no speed is zero.
+- The planner only takes steps that its copy of the carriage would obey.
+- With up to five orders open, canceling some of them never gives a better plan. With more open, canceling all but one never does. That holds for `PLAN` and for `PLAN TRIM`, and `PLAN` is never better than `PLAN TRIM`. Better means more ordered cells, then more solid wood left, and then fewer steps, as the planner counts them when it follows a plan on a copy of the mill. That counting is only tested.
 
 ## What's checked on every call
 Each plan is rehearsed on a fresh copy of the mill before it's sent, and its `BOARD` lines and totals come from that rehearsal. If a step were refused there, the connection would end with no plan.
 
 ## What's only tested
 - The wording of replies, a pass's `ms`, and that turns go clockwise. src/sessions.tests draws sessions of several logs, with cancellations and refused steps. It compares each pass and unloading with a model that moves every cell, and after each command it sets `TALLY` and `ORDERS` beside what the console has been told.
+- The sequence of the orders in a trim, the place and exact size of each trimmed board, the gap between boards, and how the waste divides into sawdust and offcuts. The same model trims each piece cell by cell.
 - That a console which follows a plan gets the boards it was promised, from the places in the picture. Those sessions follow plans for logs that have been turned and sawn, and every step's line is read back.
-- That the planner finds boards, and counts a pattern's worth rightly. src/planner.tests compares plans for drawn logs before and after canceling, and counts their ordered cells for itself.
-- The planner's speed. It takes under half a second for an everyday log, and a few seconds for the largest log with a full order book.
+- That the planner finds boards, and counts a pattern's worth rightly. src/planner.tests compares plans for drawn logs before and after canceling, and counts their ordered cells for itself. For one size and a small log, it compares `PLAN TRIM` with every way to saw from the top down.
+- The planner's speed. An everyday log takes under half a second, or about a second for five thin sizes from a large log. The largest log with a full order book takes a few seconds. `PLAN TRIM` runs `PLAN`'s search too, and takes up to about three times as long.
 - Reading commands, which cells a shape has, drawing `SHOW`, and handling connections, including that each has its own mill, and that a question sent over one leaves the log, the orders and the scanner as they were. test/run.stet runs the largest log through the built server, beside twenty other consoles.
 
 ## The code
 - **talk**, **protocol**, **console** and **view** read commands and word the replies.
 - **section** and **scan** hold the log, which never changes. The wood that remains is an **area** of it.
-- **carriage**, **edger**, **feed** and **orders** have the rules, and **mill** joins the carriage to the orders.
-- **planner** searches for a pattern for each **shortlist** of the open orders, using the tables in **survey**, and picks the best for the whole book.
+- **carriage**, **edger**, **trimmer**, **feed** and **orders** have the rules, and **mill** joins the carriage to the orders. A **sheet** is a piece that's being trimmed.
+- **planner** searches for a pattern for each **shortlist** of the open orders, using the tables in **survey**, and picks the one whose **rehearsal** does best for the whole book. **slicer** finds the patterns that trim, using the quick counts in **grain**.

@@ -4,7 +4,8 @@
 // on a copy of the mill, so the estimates here can make a plan worse, but can't make it wrong.
 //
 // One more order can lead that search astray, so it's run for each shortlist of the open orders,
-// and the plan is the pattern that does the most for the whole book.
+// and the plan is the pattern that does the most for the whole book. If the plan may trim, the
+// slicer adds a second pattern for each shortlist.
 import ./area { Area, Side }
 import ./carriage { Carriage, lowest_blade, lowest_clamp }
 import ./mill { Mill, Step }
