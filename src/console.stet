@@ -16,7 +16,8 @@ import ./view
 
 pub type Session {
   mill: Mill = Mill {},
-  scanner: Scan = Scan(),  // The sections so far of the log that will be loaded next.
+  scanner: Scan = Scan(),    // The sections so far of the log that will be loaded next.
+  before_cut: Mill? = none,  // The mill just before the latest cut, while that can be taken back.
 }
 
 pub fn Session.new() -> Session { Session {} }
@@ -54,11 +55,18 @@ pub fn Session.run(edit self, command: Command) -> Text {
     :load => {
       @mill.carriage.load(@scanner)
       @scanner = Scan()
+      @before_cut = none
       status_line(@mill.carriage)
     }
     :step(step) => {
+      before: Mill? = if step.is_cut() { @mill } else { none }
       outcome = @mill.obey(step)
+      if before is not none { @before_cut = before }
       outcome_lines(@mill.carriage, outcome)
+    }
+    :undo => {
+      @mill.take_back(@before_cut.take() else fail Refusal.nothing_to_undo)
+      status_line(@mill.carriage)
     }
     :tally => tally_line(@mill.carriage.tally())
     :status => status_line(@mill.carriage)
@@ -86,7 +94,7 @@ spec fn Session.has_changed_for(self, command: Command, before: Session) -> Bool
     :load => @mill.carriage.has_loaded(before.scanner, before.mill.carriage)
       and has_same_book
       and @scanner.sections.is_empty()
-    :step(_) => @mill.book.last_id == before.mill.book.last_id and has_same_scan
+    :step(_) | :undo => @mill.book.last_id == before.mill.book.last_id and has_same_scan
     :orders | :tally | :status | :show(_) | :plan(_) | :help | :quit => self == before
   }
 }

@@ -307,6 +307,83 @@ test "the 200 boards are shared among the orders" {
   expect (reply.count("order=2 "), reply.count("order=1 ")) == (150, 50)
 }
 
+const slabbed = "TAPER 12 10 4; LOAD; CLAMP 2; BLADE 10; SAW; BLADE 7"
+const slabbed_tally = "OK log=390 boards=0 sawdust=22 offcuts=4 remaining=364"
+
+test "UNDO takes back a cut, and the next can be taken back in its turn" {
+  var session = Session()
+  expect session.ask("{slabbed}; SAW").lines()[1] == "BOARD size=2x8x4 cells=64 order=none"
+  expect session.ask("UNDO") == "OK height=10 width=12 turned=0 clamp=2 blade=7"
+  expect session.ask("TALLY") == slabbed_tally
+  expect session.ask("BLADE 6; SAW").lines()[1] == "BOARD size=3x8x4 cells=96 order=none"
+  expect session.ask("TALLY") == "OK log=390 boards=96 sawdust=66 offcuts=22 remaining=206"
+  expect session.ask("UNDO") == "OK height=10 width=12 turned=0 clamp=2 blade=6"
+}
+
+test "UNDO goes back past adjustments, refusals and questions, but only once" {
+  var session = Session()
+  expect session.ask("{slabbed}; SAW; UNCLAMP; TURN 90; CLAMP 4; BLADE 3; SAW") == "ERR hits_clamp"
+  expect session.ask("PLAN; UNDO") == "OK height=10 width=12 turned=0 clamp=2 blade=7"
+  expect session.ask("UNDO") == "ERR nothing_to_undo"
+  expect session.ask("TALLY") == slabbed_tally
+}
+
+test "UNDO puts unloaded wood back and leaves the scanner alone, until the next log is loaded" {
+  var session = Session()
+  _ = session.ask("DRAW ######/######; DRAW ######/######; LOAD; TURN 90; UNLOAD; TAPER 12 10 4")
+  expect session.ask("UNDO") == "OK height=6 width=2 turned=90 clamp=open blade=180"
+  expect session.ask("TALLY") == "OK log=24 boards=0 sawdust=0 offcuts=0 remaining=24"
+  expect session.ask("LOAD") == "ERR loaded"
+  expect session.ask("UNLOAD; LOAD") == "OK height=12 width=12 turned=0 clamp=open blade=180"
+  expect session.ask("UNDO") == "ERR nothing_to_undo"
+}
+
+test "a LOAD that's refused leaves the cut to be taken back" {
+  (cut, reason) = each(("SAW; OVAL 1 1", "loaded"), ("UNCLAMP; UNLOAD", "not_scanned"))
+  var session = Session()
+  expect session.ask("{slabbed}; {cut}; LOAD") == "ERR {reason}"
+  expect session.ask("UNDO; TALLY") == slabbed_tally
+}
+
+test "UNDO needs a cut and takes no more words, and a pass through the air is a cut" {
+  var session = Session()
+  expect session.ask("UNDO") == "ERR nothing_to_undo"
+  expect session.ask("TAPER 12 10 4; LOAD; CLAMP 2; UNDO") == "ERR nothing_to_undo"
+  expect session.ask("BLADE 10; SAW; UNDO 1") == "ERR arguments"
+  expect session.ask("BLADE 20; SAW") == "FEED 400 400 400 400\nOK sawdust=0 offcuts=0 ms=1000"
+  expect session.ask("UNDO") == "OK height=10 width=12 turned=0 clamp=2 blade=20"
+  expect session.ask("TALLY") == slabbed_tally
+}
+
+test "orders that were placed or canceled since the cut stay so" {
+  var session = Session()
+  expect session.ask("ORDER 1 20 20 4; {slabbed}; SAW TRIM").lines()[1]
+    == "BOARD size=2x8x4 cells=64 order=none"
+  expect session.ask("CANCEL 1; ORDER 3 30 30 2; UNDO; ORDERS")
+    == "ORDER 2 size=30x30x2 filled=0/3\nOK"
+  expect session.ask("ORDER 1 9 9 9") == "OK order=3"
+}
+
+test "an order loses the board from a cut that's taken back, and keeps its earlier ones" {
+  var session = Session()
+  expect session.ask("ORDER 2 2 6 4; {slabbed}; SAW; BLADE 4; SAW; ORDERS")
+    == "ORDER 1 size=2x6x4 filled=2/2\nOK"
+  expect session.ask("UNDO; ORDERS") == "ORDER 1 size=2x6x4 filled=1/2\nOK"
+  expect session.ask("SAW").lines()[1] == "BOARD size=2x10x4 cells=80 order=1"
+}
+
+test "a trim's boards are taken back from each order that's still in the book" {
+  (change, orders) = each(
+    ("STATUS", "ORDER 1 size=2x3x2 filled=0/3\nORDER 2 size=2x4x3 filled=0/1"),
+    ("CANCEL 1; ORDER 3 2 3 2", "ORDER 2 size=2x4x3 filled=0/1\nORDER 3 size=2x3x2 filled=0/3"),
+    ("CANCEL 2", "ORDER 1 size=2x3x2 filled=0/3"),
+  )
+  var session = Session()
+  expect session.ask("{plank_and_two_orders()}; UNLOAD {each("TRIM", "TRIM 1")}; ORDERS")
+    == "ORDER 1 size=2x3x2 filled=3/3\nORDER 2 size=2x4x3 filled=1/1\nOK"
+  expect session.ask("{change}; UNDO; ORDERS") == "{orders}\nOK"
+}
+
 test "SHOW draws the wood as it lies, with the clamps and the blade" {
   var session = Session()
   expect session.ask("SHOW") == "ERR empty"

@@ -57,6 +57,13 @@ test "a command with the wrong words is enough to show that it's a console" with
   })
 }
 
+test "UNDO as the first line is refused, and the connection stays open" with scenarios {
+  with_server(() => {
+    expect send("a", "UNDO\n") == "ERR nothing_to_undo there is no cut to take back\n"
+    expect send("a", "ORDERS\n") == "OK\n"
+  })
+}
+
 test "a refusal or a mistake leaves the log and the orders as they were" with scenarios {
   with_server(() => {
     _ = send(

@@ -17,6 +17,8 @@ pub type Step =
   | saw(Cutting)
   | unload(Cutting)
 
+pub fn Step.is_cut(self) -> Bool { self is :saw(_) | :unload(_) }
+
 pub spec fn Step.cutting(self) -> Cutting {
   match self {
     :saw(cutting) | :unload(cutting) => cutting
@@ -175,6 +177,13 @@ pub fn Mill.obey(edit self, step: Step) -> Outcome {
   }
 
   :adjusted
+}
+
+// Takes back a cut, given the mill as it was just before it. The cut's boards are part of the log
+// again, so they no longer count toward any order.
+pub fn Mill.take_back(edit self, take before_cut: Mill) {
+  @book.restore_fills(before_cut.book)
+  @carriage = before_cut.carriage
 }
 
 proof fn named_orders_are_served(

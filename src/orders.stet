@@ -55,6 +55,14 @@ pub fn OrderBook.cancel(edit self, id: Int) {
   _ = @orders.remove(index)
 }
 
+// Puts each order back as it stood in an earlier book. Those that were placed or canceled since
+// then stay so.
+pub fn OrderBook.restore_fills(edit self, earlier: OrderBook) {
+  for edit order in @orders {
+    if earlier.orders.first_where(it => it.id == order.id) is some(same) { order = same }
+  }
+}
+
 // The orders that a piece is trimmed for, in turn. With no numbers, the most cells per board come
 // first, and then the oldest.
 pub fn OrderBook.named(self, cutting: Cutting) -> List<Order> {

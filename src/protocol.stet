@@ -16,6 +16,7 @@ pub type Command =
   | rescan
   | load
   | step(Step)
+  | undo
   | status
   | tally
   | show(section: Length?)
@@ -39,6 +40,7 @@ pub table Verb | forms: [Str] {
   status       | ["STATUS"]
   saw          | ["SAW", "SAW TRIM [order ...]"]
   unload       | ["UNLOAD", "UNLOAD TRIM [order ...]"]
+  undo         | ["UNDO"]
   tally        | ["TALLY"]
   show         | ["SHOW [section]"]
   plan         | ["PLAN", "PLAN TRIM"]
@@ -69,6 +71,7 @@ pub fn parse(line: [u8]) -> Command {
     (:status, []) => :status
     (:saw, _) => :step(:saw(cutting(words[1..])))
     (:unload, _) => :step(:unload(cutting(words[1..])))
+    (:undo, []) => :undo
     (:tally, []) => :tally
     (:show, []) => :show(none)
     (:show, [section]) => :show(sections(section))

@@ -15,6 +15,7 @@ pub table Refusal   | advice: Str {
   unclamped         | "CLAMP the log before sawing it"
   hits_bed          | "the blade would hit the bed"
   hits_clamp        | "the blade would hit a clamp"
+  nothing_to_undo   | "there is no cut to take back"
   no_such_section   | "the log has no section with that number"
   interrupted       | "the planner was stopped"
   too_long          | "the line is too long"
