@@ -10,6 +10,7 @@ pub type Ledger {
   offcuts: Int = 0,
   orders: List<Entry> = [],
   pub readonly last_id: Int = 0,
+  last_cut: Text = "",  // The reply to the latest cut.
 }
 
 data Entry { id: Int, size: List<Int>, wanted: Int, filled: Int = 0 }
@@ -74,8 +75,22 @@ pub fn Ledger.enter(edit self, command: Str, reply: Str) {
       @sawdust += number(field(reply, "sawdust"))
       @offcuts += number(field(reply, "offcuts"))
       if command.starts_with("UNLOAD") { expect @remaining() == 0 }
+      @last_cut = reply
     }
+    ["UNDO"] => @strike_out(replace(edit @last_cut, ""))
     else => {}
+  }
+}
+
+// Subtracts all that a cut's reply added.
+fn Ledger.strike_out(edit self, reply: Str) {
+  @sawdust -= number(field(reply, "sawdust"))
+  @offcuts -= number(field(reply, "offcuts"))
+  for line in reply.lines().filter(line => line.starts_with("BOARD")) {
+    @boards -= number(field(line, "cells"))
+    if edit @orders.first_where(it => "{it.id}" == field(line, "order")) is some(order) {
+      order.filled -= 1
+    }
   }
 }
 

@@ -122,6 +122,7 @@ test "consoles that work at once each have their own mill" with scenarios {
 fn saw_a_log(connection: Str, diameter: Int) -> List<Text> {
   commands =
     "ORDER 2 2 6 2; TAPER {diameter} 10 2; LOAD; CLAMP 2; BLADE 9; SAW; BLADE 6; SAW; TALLY; ORDERS"
+      + "; UNDO; TALLY; ORDERS"
   commands.split_text("; ").map(command => send(connection, "{command}\n"))
 }
 
@@ -129,6 +130,7 @@ test "consoles that saw at once are told what they would be alone" with scenario
   with_server(() => {
     alone = List.filled_by(3, i => saw_a_log("alone-{i}", 10 + i))
     expect alone.all(replies => replies[9].contains("filled=1/2"))
+    expect alone.all(replies => replies[12].contains("filled=0/2"))
     expect simulate(only: [], () => tasks.map_index(3, i => saw_a_log("console-{i}", 10 + i)))
       == alone
   })

@@ -10,7 +10,11 @@ type Sawyer {
   ledger: Ledger = Ledger(),
   model: Model = Model { cells: [], length: 0 },
   blade: Int = 180,
+  before_cut: Memory? = none,
 }
+
+// How things stood just before a cut, and what the console saw then.
+data Memory { model: Model, blade: Int, answers: List<Text> }
 
 // A refusal is shortened to its name.
 fn Sawyer.ask(edit self, command: Str) -> Text {
@@ -29,18 +33,43 @@ fn Sawyer.send(edit self, command: Str) -> Text {
 
 // Takes a step on both the mill and the model, and compares what they give.
 fn Sawyer.step(edit self, command: Str) -> Text {
+  is_cut = command.cut(' ').0 is "SAW" | "UNLOAD"
+  before: Memory? = if is_cut { @remember() } else { none }
   wants = @ledger.wants(command)
   reply = @send(command)
   expect (reply == "ERR no_such_order") == (wants is none)
   expected = @step_model(command, wants else return reply)
   expect reply.starts_with("ERR") == (expected is none)
-  if expected is some(given) and command.cut(' ').0 is "SAW" | "UNLOAD" {
+  if expected is some(given) and is_cut {
     expect reply.lines().map(line => copy without_usual_order(line)) == lines_for(given)
+    @before_cut = before
   }
 
   expect @ledger.remaining() == @model.cells.size
   expect @ask("STATUS").starts_with("OK height={@model.height()} width={@model.width()} ")
   reply
+}
+
+fn Sawyer.look(edit self) -> List<Text> {
+  ["SHOW", "SHOW 1", "STATUS", "TALLY"].map(question => @ask(question))
+}
+
+fn Sawyer.remember(edit self) -> Memory {
+  answers = @look()
+  Memory { model: @model, blade: @blade, answers }
+}
+
+fn Sawyer.undo(edit self) {
+  reply = @send("UNDO")
+  before = @before_cut.take() else {
+    expect reply == "ERR nothing_to_undo"
+    return
+  }
+
+  expect reply == @ask("STATUS")
+  expect @look() == before.answers
+  @model = before.model
+  @blade = before.blade
 }
 
 fn without_usual_order(line: Str) -> Str {
@@ -187,6 +216,7 @@ fn Sawyer.load(edit self, log: Log) {
 
   @model.settle()
   @blade = 180
+  @before_cut = none
   expect @send("LOAD")
     == "OK height={@model.height()} width={@model.width()} turned=0 clamp=open blade=180"
 }
@@ -208,6 +238,7 @@ type Action =
   | turn(Few)
   | saw(Inset, Small)
   | unload
+  | undo
 
 fn Sawyer.slice(edit self, quarters: Int, depth: Int, saw: Str) {
   _ = @step("UNCLAMP")
@@ -235,6 +266,7 @@ fn Sawyer.act(edit self, action: Action) {
       _ = @step(command)
     }
     :unload => _ = @step("UNLOAD")
+    :undo => @undo()
   }
 }
 
@@ -317,4 +349,28 @@ test "trimmed pieces match the model, however the wood is turned and whichever o
   sawyer.load(log)
   for (quarters, depth, naming) in slices { sawyer.act(:trim(quarters, depth, naming)) }
   for command in ["UNCLAMP", "UNLOAD {last.words()}"] { _ = sawyer.step(command) }
+}
+
+test "a cut that's taken back leaves no trace, whatever was done in between" (
+  log: Log,
+  wanted: [(Dozens, Few, Small, Few); 3],
+  rounds: [(Quarters, Small, Naming, [Action; 2]); 3],
+  last: Naming,
+) {
+  var sawyer = Sawyer {}
+  for (count, thickness, width, length) in wanted {
+    _ = sawyer.send("ORDER {count} {thickness} {width} {length}")
+  }
+
+  sawyer.load(log)
+  for (quarters, depth, naming, between) in rounds {
+    sawyer.act(:trim(quarters, depth, naming))
+    for action in between { sawyer.act(action) }
+    sawyer.undo()
+    sawyer.act(:slice(0, depth))
+  }
+
+  for command in ["UNCLAMP", "UNLOAD {last.words()}"] { _ = sawyer.step(command) }
+  for _ in 0..2 { sawyer.undo() }
+  sawyer.follow_plan(true)
 }
