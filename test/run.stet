@@ -108,6 +108,34 @@ fn trim_smallest_boards(edit console: listener.Connection) {
   if fills < 5_000 or time > 10s { panic("the smallest order got {fills} boards in {time}") }
 }
 
+// Sends a cut, takes it back and sends it again.
+fn cut_twice(edit console: listener.Connection, cut: Str) {
+  questions = ["SHOW", "STATUS", "TALLY", "ORDERS"]
+  before = questions.map(question => ask(edit console, question))
+  first = ask(edit console, cut)
+  _ = ask(edit console, "UNDO")
+  if questions.map(question => ask(edit console, question)) != before {
+    panic("{cut} wasn't taken back")
+  }
+
+  if ask(edit console, cut) != first { panic("{cut} gave something else the second time") }
+}
+
+// The thinnest slices of a full frame, with 200 boards from each, leave the most to be remembered.
+fn take_back_every_cut(edit console: listener.Connection) {
+  drawing = "DRAW {List.filled(180, "#".repeat(180)).join("/")}"
+  for _ in 0..64 { _ = ask(edit console, drawing) }
+  for command in ["LOAD", "CLAMP 2"] { _ = ask(edit console, command) }
+  for _ in 0..50 { _ = ask(edit console, "ORDER 10000 1 1 1") }
+  for slice in 1..=88 {
+    _ = ask(edit console, "BLADE {180 - 2 * slice}")
+    cut_twice(edit console, "SAW TRIM")
+  }
+
+  _ = ask(edit console, "UNCLAMP")
+  cut_twice(edit console, "UNLOAD TRIM")
+}
+
 fn main() {
   program = Env.get("PROGRAM") else panic("PROGRAM isn't set")
   port = settings.port("PORT") else panic("PORT isn't set")
@@ -119,6 +147,7 @@ fn main() {
   with_console(port, console => saw_for_full_book(edit console, "PLAN"))
   with_console(port, console => saw_for_full_book(edit console, "PLAN TRIM"))
   with_console(port, console => trim_smallest_boards(edit console))
+  with_console(port, console => take_back_every_cut(edit console))
   _ = tasks.map_index(21, i => with_console(port, console => {
     if i == 0 { saw_largest_log(edit console) } else { saw_everyday_log(edit console, 40 + i) }
   }))
