@@ -19,8 +19,16 @@ pub type Session {
   scanner: Scan = Scan(),    // The sections so far of the log that will be loaded next.
   before_cut: Mill? = none,  // The mill just before the latest cut, while that can be taken back.
 }
+  // What UNDO would bring back is from this log, and from an earlier state of this book.
+  claim if @before_cut is some(before) {
+    before.carriage.log == @mill.carriage.log and @mill.book.follows(before.book)
+  }
 
-pub fn Session.new() -> Session { Session {} }
+pub fn Session.new() -> Session {
+  claim result.before_cut is none
+
+  Session {}
+}
 
 pub fn Session.run(edit self, command: Command) -> Text {
   claim if fails { self == old self }
@@ -34,6 +42,11 @@ pub fn Session.run(edit self, command: Command) -> Text {
         and result == outcome_lines(@mill.carriage, outcome)
     }
   }
+
+  // UNDO is obeyed whenever there's a cut to take back, and its reply is the one that STATUS gives.
+  claim if command is :undo { succeeds == (old @before_cut is not none) }
+  claim if succeeds and command is :undo | :status { result == status_line(@mill.carriage) }
+  claim if succeeds { @remembers_latest_cut(command, old self) }
 
   // No other command fills an order or cuts wood, and each changes only what it's about.
   claim if succeeds { @has_changed_for(command, old self) }
@@ -94,8 +107,20 @@ spec fn Session.has_changed_for(self, command: Command, before: Session) -> Bool
     :load => @mill.carriage.has_loaded(before.scanner, before.mill.carriage)
       and has_same_book
       and @scanner.sections.is_empty()
-    :step(_) | :undo => @mill.book.last_id == before.mill.book.last_id and has_same_scan
+    :step(_) => @mill.book.last_id == before.mill.book.last_id and has_same_scan
+    :undo => before.before_cut is some(before_cut)
+      and @mill.has_taken_back(before_cut, before.mill)
+      and has_same_scan
     :orders | :tally | :status | :show(_) | :plan(_) | :help | :quit => self == before
+  }
+}
+
+// **Only the latest cut can be taken back, only once, and not after a LOAD.**
+spec fn Session.remembers_latest_cut(self, command: Command, before: Session) -> Bool {
+  match command {
+    :step(:saw(_) | :unload(_)) => @before_cut is some(kept) and identical(kept, before.mill)
+    :load | :undo => @before_cut is none
+    else => identical(@before_cut, before.before_cut)
   }
 }
 

@@ -179,9 +179,20 @@ pub fn Mill.obey(edit self, step: Step) -> Outcome {
   :adjusted
 }
 
+// **The carriage is just as it was before the cut, and no order keeps a board from that cut.** No
+// order is removed or brought back.
+pub spec fn Mill.has_taken_back(self, before_cut: Mill, before_undo: Mill) -> Bool {
+  identical(@carriage, before_cut.carriage)
+    and @book.has_fills_of(before_cut.book)
+    and @book.has_same_orders(before_undo.book)
+}
+
 // Takes back a cut, given the mill as it was just before it. The cut's boards are part of the log
 // again, so they no longer count toward any order.
 pub fn Mill.take_back(edit self, take before_cut: Mill) {
+  proved require @book.follows(before_cut.book)
+  claim @has_taken_back(old before_cut, old self)
+
   @book.restore_fills(before_cut.book)
   @carriage = before_cut.carriage
 }

@@ -58,6 +58,10 @@ pub fn OrderBook.cancel(edit self, id: Int) {
 // Puts each order back as it stood in an earlier book. Those that were placed or canceled since
 // then stay so.
 pub fn OrderBook.restore_fills(edit self, earlier: OrderBook) {
+  proved require @follows(earlier)
+  claim @has_same_orders(old self) and @has_fills_of(earlier)
+  claim every i, order in @orders { order.filled <= (old @orders)[i].filled }
+
   for edit order in @orders {
     if earlier.orders.first_where(it => it.id == order.id) is some(same) { order = same }
   }
@@ -230,6 +234,37 @@ pub spec fn OrderBook.has_added(
 pub spec fn OrderBook.has_canceled(self, id: Int, before: OrderBook) -> Bool {
   @last_id == before.last_id
     and any i, order in before.orders { order.id == id and @orders == before.orders.without(i) }
+}
+
+// The same orders are in both books, however many boards they have.
+pub spec fn OrderBook.has_same_orders(self, other: OrderBook) -> Bool {
+  @last_id == other.last_id and @orders.size == other.orders.size and every i, order in @orders {
+    (order.id, order.size, order.wanted)
+      == (other.orders[i].id, other.orders[i].size, other.orders[i].wanted)
+  }
+}
+
+// Each order was in the earlier book and has lost no boards, or was placed since then and has none.
+pub spec fn OrderBook.follows(self, earlier: OrderBook) -> Bool {
+  @last_id >= earlier.last_id and every order in @orders {
+    if order.id > earlier.last_id {
+      order.filled == 0
+    } else {
+      any same in earlier.orders {
+        same.id == order.id
+          and same.size == order.size
+          and same.wanted == order.wanted
+          and same.filled <= order.filled
+      }
+    }
+  }
+}
+
+// Each order has just the boards that it had in the earlier book, or none if it's newer.
+pub spec fn OrderBook.has_fills_of(self, earlier: OrderBook) -> Bool {
+  every order in @orders {
+    if order.id > earlier.last_id { order.filled == 0 } else { earlier.orders.has(order) }
+  }
 }
 
 // This book is what the other would be if some of its orders, or none, were canceled.
