@@ -81,6 +81,7 @@ A command is one line, in upper or lower case. Its reply is any lines of detail,
 | `SAW` | Makes a pass, if the wood is clamped and the blade is above the tips. One layer becomes sawdust, and what's above it comes off. `FEED` is the speed in each section, in mm/s, and `ms` is the simulated time. |
 | `UNLOAD` | Lifts off the unclamped wood, which is measured like any other piece. |
 | `SAW TRIM [order ...]`, `UNLOAD TRIM [order ...]` | Does the same as `SAW` or `UNLOAD`, and cuts up the piece for those orders, in that sequence. With no numbers, it's for every open order, with the most cells per board first, and then the oldest. |
+| `UNDO` | Takes back the latest cut, and replies as `STATUS` would. |
 | `STATUS`, `TALLY` | Says how the wood lies, or where the log's cells have gone. |
 | `SHOW [section]` | Draws the wood from its first end: `#` is wood throughout, `+` is wood in some sections, and `\|` is a clamp. In a plan, a board is drawn in the last digit of its order's number, and of boards that lie end to end, the nearest is seen. |
 | `HELP`, `QUIT` | Lists the commands, or closes the connection. |
@@ -113,6 +114,24 @@ Only the last reply is shown. `section` is a board's first section, counted from
 - It has a kerf one cell wide along both edges, which it may share with another board. `sawdust` includes the wood in those kerfs, but `FEED` and `ms` are for the band's pass alone. Crosscuts cost nothing.
 - What's left gives one more board in the usual way, clear of the boards and kerfs. That goes to an order that wasn't named, or is spare.
 
+## Taking back a cut
+A cut is a `SAW` or `UNLOAD` that was obeyed, with or without `TRIM`, even a pass through the air. `UNDO` takes back the latest one. After the first log above:
+
+    > UNDO
+    OK height=10 width=12 turned=0 clamp=2 blade=7
+    > TALLY
+    OK log=390 boards=0 sawdust=22 offcuts=4 remaining=364
+    > ORDERS
+    ORDER 1 size=2x6x4 filled=0/2
+    OK
+    > UNDO
+    ERR nothing_to_undo there is no cut to take back
+
+- The wood, the turn, the clamps and the blade are as they were just before the cut, whatever has been done with them since.
+- The cut's boards are part of the log again, so they no longer count toward any order.
+- Orders that were placed or canceled since the cut stay so, and the scanner keeps what it has.
+- Only the latest cut can be taken back, only once, and not after the next log is loaded. Refused commands and questions make no difference.
+
 ## How good a plan is
 A plan's *ordered cells* are the thickness times width times length of the order, added up over each board that the plan gives to an order. An order is *open* while it's missing a board. On a fresh log or a partly sawn one:
 - With five open orders or fewer, a plan has at least as many ordered cells as `PLAN` would give, on the same wood, if any of those orders were canceled first, whether one or several.
@@ -130,11 +149,13 @@ These hold for every log and every series of commands. They start from a command
 - A command that the mill refuses changes nothing. Only a pass or an unloading takes wood from a log or fills an order, and `PLAN` and the other questions change nothing in a session. A connection never starts a second session.
 - The band turns just the layer at the blade's height into sawdust. All the wood above it comes off, and all the wood under it stays.
 - Boards, sawdust, offcuts and remaining wood always add up to the cells of the sections that were loaded, however the pieces are trimmed. What a pass or an unloading reports is what the tally gains.
-- All of a board's size is wood in each of its sections, and no two boards from a log share a cell. If a piece has a strip that's wood through its whole thickness and length, clear of any trimmed boards and their kerfs, it gives a board as wide as the widest such strip.
+- All of a board's size is wood in each of its sections, and no two boards from a log share a cell, leaving out any that were taken back. If a piece has a strip that's wood through its whole thickness and length, clear of any trimmed boards and their kerfs, it gives a board as wide as the widest such strip.
 - A step fills orders only with the boards that it has just given. Each fills at most one order, and meets its size. No order gets more boards than it asked for.
 - A piece gives at most 200 trimmed boards, each for a named order. Unless it has given all 200, there's no room left among them and their kerfs for a board of the piece's thickness that a named order still needs.
 - An untrimmed board never goes to a named order. If it meets any other open order, it fills one: the one with the most cells per board, and then the oldest. `CANCEL` removes just its own order, and no number is used twice.
 - `FEED` has the speed that NOTES.md gives for the wood that the band turned to sawdust in each section, and those amounts add up to the pass's sawdust, apart from any trimming's. A section with more wood in the cut is never fed faster than one with less, and no speed is zero.
+- `UNDO` is obeyed exactly when there's been a cut since the session began, the last `LOAD` and the last `UNDO`. It leaves the carriage just as it was before that cut, with its wood, tally, turn, clamps and blade, and its reply is the one that `STATUS` would give.
+- `UNDO` removes no order, brings none back, and changes neither the next order's number nor the scanner. Each order then has just the boards that it had before the cut, or none if it's newer.
 - The planner only takes steps that its copy of the carriage would obey.
 - With up to five orders open, canceling some of them never gives a better plan. With more open, canceling all but one never does. That holds for `PLAN` and for `PLAN TRIM`, and `PLAN` is never better than `PLAN TRIM`. Better means more ordered cells, then more solid wood left, and then fewer steps, as the planner counts them when it follows a plan on a copy of the mill. That counting is only tested.
 
@@ -142,15 +163,16 @@ These hold for every log and every series of commands. They start from a command
 Each plan is rehearsed on a fresh copy of the mill before it's sent, and its `BOARD` lines and totals come from that rehearsal. If a step were refused there, the connection would end with no plan.
 
 ## What's only tested
-- The wording of replies, a pass's `ms`, and that turns go clockwise. src/sessions.tests draws sessions of several logs, with cancellations and refused steps. It compares each pass and unloading with a model that moves every cell, and after each command it sets `TALLY` and `ORDERS` beside what the console has been told.
+- The wording of replies, a pass's `ms`, and that turns go clockwise. src/sessions.tests draws sessions of several logs, with cancellations, refused steps and cuts that are taken back. It compares each pass and unloading with a model that moves every cell, and after each command it sets `TALLY` and `ORDERS` beside what the console has been told.
 - The sequence of the orders in a trim, the place and exact size of each trimmed board, the gap between boards, and how the waste divides into sawdust and offcuts. The same model trims each piece cell by cell.
+- That the text of `SHOW`, `STATUS` and `TALLY` after an `UNDO` is what it was before the cut. Those sessions compare them, and test/run.stet takes back every cut of the largest log.
 - That a console which follows a plan gets the boards it was promised, from the places in the picture. Those sessions follow plans for logs that have been turned and sawn, and every step's line is read back.
 - That the planner finds boards, and counts a pattern's worth rightly. src/planner.tests compares plans for drawn logs before and after canceling, and counts their ordered cells for itself. For one size and a small log, it compares `PLAN TRIM` with every way to saw from the top down.
 - The planner's speed. An everyday log takes under half a second, or about a second for five thin sizes from a large log. The largest log with a full order book takes a few seconds. `PLAN TRIM` runs `PLAN`'s search too, and adds up to about half a second for an everyday log, or four for the largest.
 - Reading commands, which cells a shape has, drawing `SHOW`, and handling connections, including that each has its own mill, and that a question sent over one leaves the log, the orders and the scanner as they were. test/run.stet runs the largest log through the built server, beside twenty other consoles.
 
 ## The code
-- **talk**, **protocol**, **console** and **view** read commands and word the replies.
+- **talk**, **protocol**, **console** and **view** read commands and word the replies. For `UNDO`, **console** keeps a copy of the mill from before the latest cut.
 - **section** and **scan** hold the log, which never changes. The wood that remains is an **area** of it.
 - **carriage**, **edger**, **trimmer**, **feed** and **orders** have the rules, and **mill** joins the carriage to the orders. A **sheet** is a piece that's being trimmed.
 - **planner** searches for a pattern for each **shortlist** of the open orders, using the tables in **survey**, and picks the one whose **rehearsal** does best for the whole book. **slicer** finds the patterns that trim, using the quick counts in **grain**.
