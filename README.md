@@ -142,11 +142,11 @@ Both rules hold for `PLAN TRIM` too, compared with `PLAN TRIM` for the fewer ord
 Filled orders don't count toward the five. Among patterns with equal ordered cells, the planner prefers the most solid wood left on the carriage, and then the fewest steps. Beyond these rules, a plan may miss the best pattern.
 
 ## What's proved
-These hold for every log and every series of commands. They start from a command that has been read and, but for the first, a log that's already in cells. They stop at the numbers that go into a reply.
+These hold for every log and every series of commands, with two gaps. Reading a command, turning a shape into cells and writing out the reply are only tested. And it isn't proved that a command finishes within its connection's memory and time. If it doesn't, the connection ends, and the log and the orders are lost. `PLAN` and `PLAN TRIM` can do that today, once about 4,000 boards have been trimmed from one log (see REVIEWS.md).
 - A `TAPER` is straight: wherever one of its sections has wood, so do all those toward its thicker end.
-- A pass is made exactly when there's clamped wood and the blade is above the clamps' tips. It takes nothing from the bottom layer, or from the layers that the clamps hold. `TURN` and `UNLOAD` are obeyed exactly when there's unclamped wood, `CLAMP` when there's any wood, and `UNCLAMP` and `BLADE` always. The one exception is that a trim which names an unknown order is refused.
+- A pass is made exactly when there's clamped wood and the blade is above the clamps' tips. It takes nothing from the bottom layer, or from the layers that the clamps hold. `TURN` and `UNLOAD` are obeyed exactly when there's unclamped wood, `CLAMP` when there's any wood, and `UNCLAMP` and `BLADE` always. The one exception is that a `SAW TRIM` or `UNLOAD TRIM` which names an unknown order is refused.
 - The wood lies on the bed however it's turned, and a pass doesn't raise or lower what's left.
-- A command that the mill refuses changes nothing. Only a pass or an unloading takes wood from a log or fills an order, and `PLAN` and the other questions change nothing in a session. A connection never starts a second session.
+- A command that the mill refuses changes nothing. Only a pass or an unloading takes wood from a log or fills an order. When `PLAN` or another question is answered, it changes nothing. A connection is never given a second mill.
 - The band turns just the layer at the blade's height into sawdust. All the wood above it comes off, and all the wood under it stays.
 - Boards, sawdust, offcuts and remaining wood always add up to the cells of the sections that were loaded, however the pieces are trimmed. What a pass or an unloading reports is what the tally gains.
 - All of a board's size is wood in each of its sections, and no two boards from a log share a cell, leaving out any that were taken back. If a piece has a strip that's wood through its whole thickness and length, clear of any trimmed boards and their kerfs, it gives a board as wide as the widest such strip.
@@ -154,10 +154,10 @@ These hold for every log and every series of commands. They start from a command
 - A piece gives at most 200 trimmed boards, each for a named order. Unless it has given all 200, there's no room left among them and their kerfs for a board of the piece's thickness that a named order still needs.
 - An untrimmed board never goes to a named order. If it meets any other open order, it fills one: the one with the most cells per board, and then the oldest. `CANCEL` removes just its own order, and no number is used twice.
 - `FEED` has the speed that NOTES.md gives for the wood that the band turned to sawdust in each section, and those amounts add up to the pass's sawdust, apart from any trimming's. A section with more wood in the cut is never fed faster than one with less, and no speed is zero.
-- `UNDO` is obeyed exactly when there's been a cut since the session began, the last `LOAD` and the last `UNDO`. It leaves the carriage just as it was before that cut, with its wood, tally, turn, clamps and blade, and its reply is the one that `STATUS` would give.
+- `UNDO` is obeyed exactly when there's been a cut since the connection began, and no `LOAD` or `UNDO` has been obeyed after it. It leaves the carriage just as it was before that cut, with its wood, tally, turn, clamps and blade, and its reply is the one that `STATUS` would give.
 - `UNDO` removes no order, brings none back, and changes neither the next order's number nor the scanner. Each order then has just the boards that it had before the cut, or none if it's newer.
-- The planner only takes steps that its copy of the carriage would obey.
-- With up to five orders open, canceling some of them never gives a better plan. With more open, canceling all but one never does. That holds for `PLAN` and for `PLAN TRIM`, and `PLAN` is never better than `PLAN TRIM`. Better means more ordered cells, then more solid wood left, and then fewer steps, as the planner counts them when it follows a plan on a copy of the mill. That counting is only tested.
+- The planner never picks a step that the carriage would refuse. That the finished plan can be followed is checked on every call, as below.
+- With up to five orders open, canceling some of them never gives a better plan. With more open, canceling all but one never does. That holds for `PLAN` and for `PLAN TRIM`, and `PLAN` is never better than `PLAN TRIM`. Better means more ordered cells, then more solid wood left, and then fewer steps. The proof takes the planner's own count of those. That it counts them rightly, and finds any boards at all, is only tested.
 
 ## What's checked on every call
 Each plan is rehearsed on a fresh copy of the mill before it's sent, and its `BOARD` lines and totals come from that rehearsal. If a step were refused there, the connection would end with no plan.
