@@ -33,3 +33,23 @@ README.md or NOTES.md allows each of these, so they aren't counted as bugs. They
 - The largest logs, fresh, with 5 and 50 thin orders, which were planned within 6 s. The slowest of 150 everyday jobs took 0.7 s for `PLAN` and 0.8 s for `PLAN TRIM`.
 - Eight of the largest plans at once, while another console's `STATUS` took 0.06 s at most. One connection with 300 of the largest logs in turn, which stayed under 12 MB.
 - Numbers at and past their limits, the frame's corners, bad drawings, a trim that names an order 16,000 times, CRLF, bytes that aren't text, overlong lines, an HTTP caller, and a console that sends everything and closes its side before reading.
+
+## 2027-01-08, at 822aafa
+No new bug was found. The code hasn't changed since the review above, so its bug is still open. This review looked at plans for misshapen logs, at how a plan responds to one change, and at connections under load.
+
+### For the owner to decide
+README.md lets a plan miss the best pattern, so the first three aren't counted as bugs. It doesn't mention the last two.
+- **A sixth order spoils a plan even if it's longer than the log.** It did in 46 of 119 everyday jobs, by up to 17%. On `TAPER 95 81 35`, the orders `6 20 20 12`, `4 4 20 12`, `20 5 10 24`, `10 5 20 24` and `10 15 15 18` get 43,800 ordered cells from `PLAN`. Adding `1 5 20 60` brings that down to 36,450. Orders carry over, so one that's waiting for a long log can cost boards from each short one.
+- **A plan can stop while an ordered board is still on the carriage.** Follow `PLAN` on `TAPER 104 95 26` with the orders `10 5 10 12`, `10 4 20 18` and `6 20 20 24`. Just `UNCLAMP` and `UNLOAD` would then give order 2 another board, and a second `PLAN` says so. Asking again found more in 6 of 500 everyday jobs, by up to 3%, and after 47 of 3,218 plans for mostly misshapen logs, by up to 15%.
+- **`PLAN TRIM` can go on after the orders are filled.** Load `DRAW #.###.#####/#.#########/..###.#####/#..########/#.##.####.#/#..###.####/#.###.#####/#.######.##/#.########./#.#####.###/#.#####.###`, and send `ORDER 5 3 2 1`. The plan fills the order, and then unloads the last 26 cells as a spare board and offcuts. That was seen once in 20,000 tiny logs, and never in one of a real size.
+- **A last line with no line ending is dropped, with no `ERR`.** A console that sends `STATUS\nTALLY` and closes its side gets one reply. A file of commands could end that way.
+- **A flood of slow trims holds up other consoles.** While one sent 2,500 pairs of `SAW TRIM` and `UNDO` without waiting, on the largest log with 50 orders that didn't fit, another's `STATUS` took up to 5 s. Every command was answered.
+
+### What was tried, and found right
+- Those 3,218 plans were for hollow, knotty, bowed, forked, split and tapered logs, with any side up and up to 12 orders. Each gave the boards that it promised, and its picture had every trimmed board in the right place.
+- In about 750 jobs of one size, a smaller board never got fewer fills. Turning the log, swapping thickness and width, ordering just enough, or planning again after a pass lost nothing. In 500 jobs of several sizes, doubling an order or planning again after each cut made 9 plans worse, by 3% at most.
+- In those 20,000 tiny logs, 14 plans found nothing though the wood held the board. A search of every series of steps could reach only one of those boards, in a log of separate parts.
+- The largest square, round, conical and worm-eaten logs, with a full scanner and seven books of 5 to 50 thin orders. None dropped the connection. On a busy machine, the slowest `PLAN` took 6.5 s, and the slowest `PLAN TRIM` 12 s, a little over the "about ten" in NOTES.md.
+- A plan of 17,288 trimmed boards was followed, with each cut taken back and made again.
+- Each command as a first line, whole and a byte at a time, 5,000 `SHOW`s at once, lines after `QUIT`, and a pause of 150 s before the first line or within a later one.
+- With 512 MB of memory, the server took 16 consoles and told the next `ERR busy`. All 16 then got `PLAN TRIM` for the largest log and a full book at once.
