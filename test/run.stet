@@ -136,6 +136,58 @@ fn take_back_every_cut(edit console: listener.Connection) {
   cut_twice(edit console, "UNLOAD TRIM")
 }
 
+// Asks for a plan, which mustn't change the mill, and returns its last line.
+fn plan_totals(edit console: listener.Connection, command: Str) -> Text {
+  questions = ["TALLY", "ORDERS"]
+  before = questions.map(question => ask(edit console, question))
+  plan = ask(edit console, command)
+  if questions.map(question => ask(edit console, question)) != before {
+    panic("{command} changed the mill")
+  }
+
+  plan[plan.size - 1]
+}
+
+fn plan_after_many_boards(edit console: listener.Connection) {
+  for command in ["TAPER 130 118 48", "LOAD", "ORDER 4000 1 2 2"] { _ = ask(edit console, command) }
+  _ = follow_plan(edit console, "PLAN TRIM")
+  _ = ask(edit console, "ORDER 20 4 20 24")
+  for command in ["PLAN", "PLAN TRIM"] {
+    totals = plan_totals(edit console, command)
+    if totals != "OK fills=20 missing=0" { panic("{command} ended in {totals}") }
+  }
+}
+
+// The thinnest slices from two sides of a full frame give 34,400 trimmed boards.
+fn plan_after_most_boards(edit console: listener.Connection) {
+  drawing = "DRAW {List.filled(180, "#".repeat(180)).join("/")}"
+  for _ in 0..64 { _ = ask(edit console, drawing) }
+  _ = ask(edit console, "LOAD")
+  for _ in 0..4 { _ = ask(edit console, "ORDER 10000 1 1 1") }
+  for side in 1..=2 {
+    if side == 2 {
+      for command in ["UNCLAMP", "TURN 90"] { _ = ask(edit console, command) }
+    }
+
+    _ = ask(edit console, "CLAMP 2")
+    for slice in 1..=86 {
+      for command in ["BLADE {180 - 2 * slice}", "SAW TRIM"] { _ = ask(edit console, command) }
+    }
+  }
+
+  tally = ask(edit console, "TALLY")[0]
+  if tally != "OK log=2073600 boards=981088 sawdust=1069152 offcuts=19264 remaining=4096" {
+    panic("the slices left {tally}")
+  }
+
+  order = ask(edit console, "ORDERS")[3]
+  if order != "ORDER 4 size=1x1x1 filled=4400/10000" { panic("the slices left {order}") }
+  for (command, least) in [("PLAN", 5), ("PLAN TRIM", 600)] {
+    totals = plan_totals(edit console, command)
+    if field(totals, "fills") < least { panic("{command} ended in {totals}") }
+  }
+}
+
 fn main() {
   program = Env.get("PROGRAM") else panic("PROGRAM isn't set")
   port = settings.port("PORT") else panic("PORT isn't set")
@@ -148,6 +200,8 @@ fn main() {
   with_console(port, console => saw_for_full_book(edit console, "PLAN TRIM"))
   with_console(port, console => trim_smallest_boards(edit console))
   with_console(port, console => take_back_every_cut(edit console))
+  with_console(port, console => plan_after_many_boards(edit console))
+  with_console(port, console => plan_after_most_boards(edit console))
   _ = tasks.map_index(21, i => with_console(port, console => {
     if i == 0 { saw_largest_log(edit console) } else { saw_everyday_log(edit console, 40 + i) }
   }))
