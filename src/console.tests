@@ -1,3 +1,5 @@
+import tasks
+
 // Sends commands that are separated by "; ", and returns the reply to the last, which alone may be
 // refused. A refusal is shortened to its name.
 fn Session.ask(edit self, commands: Str) -> Text {
@@ -596,6 +598,24 @@ test "PLAN TRIM mixes sizes, and does no better with some of them canceled" {
     for id in ids.words() { _ = fewer.ask("CANCEL {id}") }
     expect fewer.follow_plan("PLAN TRIM") <= cells
   }
+}
+
+type Passes = Int where 1 <= it <= 20
+
+test "a plan needs just a few megabytes, however many boards the log has given" (
+  passes: Passes,
+  wanted: (Small, Small, Small),
+  may_trim: Bool,
+) {
+  var session = Session()
+  _ = session.ask("TAPER 60 60 64; LOAD; ORDER 10000 1 1 1; CLAMP 2")
+  for pass in 1..=passes { _ = session.ask("BLADE {60 - 2 * pass}; SAW TRIM") }
+  _ = session.ask("CANCEL 1; ORDER {wanted.0} {wanted.1} {wanted.2} 1")
+  plan = tasks.isolated(limits: tasks.Limits { memory: 4 << 20 }, () => {
+    plan_lines(session.mill, may_trim)
+  })
+
+  expect plan.contains("OK fills=")
 }
 
 type Word = number(Int) | small(Small) | other(Text)
