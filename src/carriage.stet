@@ -22,13 +22,15 @@ pub type Carriage {
   pub readonly clamp: ClampHeight? = none,
   // The height of the blade's underside, which is the thickness that a pass leaves on the bed.
   pub readonly blade: BladeHeight = frame_size,
-  pub readonly boards: List<Board> = [],
+  // Only the proofs list the log's boards, which can be tens of thousands. The code counts cells.
+  pub readonly boards: ProofOnly<List<Board>> = proof_only([]),
+  board_cells: Int = 0,
   sawdust: Int = 0,
   offcuts: Int = 0,
 }
   // **No wood is made or lost.**
-  claim @boards.sum(board => board.size.cells()) + @sawdust + @offcuts + @log.cells_in(@wood)
-    == @log.cells_in(frame)
+  claim @board_cells + @sawdust + @offcuts + @log.cells_in(@wood) == @log.cells_in(frame)
+  claim @board_cells == @boards.sum(board => board.size.cells())
   claim @sawdust >= 0 and @offcuts >= 0
   // However it's turned, the wood lies on the bed, so heights in the wood are heights above the
   // bed.
@@ -64,7 +66,7 @@ pub fn Carriage.tally(self) -> Tally {
   proof scan.only_air_counts_zero(@log, @wood)
   Tally {
     log: @log.cells(),
-    boards: @boards.sum(board => board.size.cells()),
+    boards: @board_cells,
     sawdust: @sawdust,
     offcuts: @offcuts,
     remaining: @log.cells_in(@wood),
@@ -149,7 +151,8 @@ pub fn Carriage.saw(edit self, named: [Order] = []) -> Pass {
   @wood = @log.bounds(@wood.layers(@up, 0, kerf_bottom))
   @sawdust += sawdust + piece.sawdust
   @offcuts += piece.offcuts
-  @boards.append(piece.boards())
+  @board_cells += piece.board_cells()
+  @boards = proof_only(@boards + piece.all_boards())
   Pass { kerf, sawdust, piece }
 }
 
@@ -165,7 +168,8 @@ pub fn Carriage.unload(edit self, named: [Order] = []) -> Piece {
   @wood = nowhere
   @sawdust += piece.sawdust
   @offcuts += piece.offcuts
-  @boards.append(piece.boards())
+  @board_cells += piece.board_cells()
+  @boards = proof_only(@boards + piece.all_boards())
   piece
 }
 

@@ -1,4 +1,5 @@
 import tasks
+import ./area { Area }
 
 // Sends commands that are separated by "; ", and returns the reply to the last, which alone may be
 // refused. A refusal is shortened to its name.
@@ -15,6 +16,18 @@ fn Session.ask(edit self, commands: Str) -> Text {
 fn ask(commands: Str) -> Text {
   var session = Session()
   session.ask(commands)
+}
+
+// A carriage has no `==`, since it has a field that only proofs can read. This compares the others.
+fn Session.is_same_as(self, other: Session) -> Bool {
+  @scanner == other.scanner
+    and state_of(@mill) == state_of(other.mill)
+    and @before_cut.map(state_of) == other.before_cut.map(state_of)
+}
+
+fn state_of(mill: Mill) -> (Frozen<Scan>, Area, Text, Tally, OrderBook) {
+  carriage = mill.carriage
+  (carriage.log, carriage.wood, status_line(carriage), carriage.tally(), mill.book)
 }
 
 test "an order keeps its number when others are canceled" {
@@ -246,7 +259,7 @@ test "a trim that's refused changes nothing" {
   var session = Session()
   _ = session.ask(ready_to_trim)
   before = copy session
-  expect session.ask(command) == "ERR {reason}" and session == before
+  expect session.ask(command) == "ERR {reason}" and session.is_same_as(before)
 }
 
 test "an unknown order is refused ahead of an empty carriage" {
@@ -446,7 +459,7 @@ test "PLAN draws a pattern and lists its steps, and changes nothing" {
     BOARD size=4x4x1 cells=16 order=1
     OK fills=1 missing=1
     """
-  expect session == before
+  expect session.is_same_as(before)
 }
 
 test "a log that's thicker at one end gives the boards that its thin end would" {
@@ -558,7 +571,7 @@ test "where boards lie end to end, a plan's picture shows the one nearest the fi
     BOARD size=1x4x2 cells=8 order=2 section=2 column=0
     OK fills=2 missing=0
     """
-  expect session == before
+  expect session.is_same_as(before)
 }
 
 // It's 10 cells higher in the middle than at its ends.
@@ -634,7 +647,7 @@ test "any words get one reply, or a refusal that changes nothing" (lines: [(Verb
         .join("")
     before = copy session
     reply = session.run(protocol.parse(line)) catch _ {
-      expect session == before
+      expect session.is_same_as(before)
       continue
     }
 

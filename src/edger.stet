@@ -20,15 +20,14 @@ pub data Piece {
   offcuts: Int,
 }
 
-// All of the piece's boards, in the sequence that they were taken.
-pub fn Piece.boards(self) -> List<Board> {
-  claim result == @all_boards()
+pub fn Piece.board_cells(self) -> Int {
+  claim result == @all_boards().sum(board => board.size.cells())
 
-  var boards = @trimmed.map(it => it.board)
-  if @board is some(board) { boards.push(board) }
-  boards
+  untrimmed = if @board is some(board) { board.size.cells() } else { 0 }
+  @trimmed.map(it => it.board).sum(board => board.size.cells()) + untrimmed
 }
 
+// All of the piece's boards, in the sequence that they were taken.
 pub spec fn Piece.all_boards(self) -> [Board] {
   trimmed = @trimmed.map(it => it.board)
   if @board is some(board) { trimmed + [board] } else { trimmed }
