@@ -12,7 +12,7 @@ None.
 6. Wider wood is never fed faster than narrower wood, and the feed never stops.
 7. If I follow a plan, none of its steps is refused, and I get the boards that it promised. `PLAN TRIM` gives at least as many ordered cells as `PLAN`.
 8. With up to five orders open, canceling some of them never gives me a plan with more ordered cells. With more open, no one of them alone does. Filled orders don't count toward the five. That holds for `PLAN`, and for `PLAN TRIM`.
-9. Asking a question changes nothing.
+9. Asking a question changes nothing. Asking for a plan never costs me the log or the orders, however much of the log I've sawn.
 10. Unless a piece has given its 200 trimmed boards, trimming never leaves room in it for a board that a named order still needs.
 11. After `UNDO`, `SHOW`, `STATUS` and `TALLY` answer just as they did before the cut.
 12. `UNDO` never removes an order that I placed, or brings back one that I canceled.
@@ -36,4 +36,5 @@ None.
 - The tally is for the last log that was loaded. Loading opens the clamps and raises the blade to 180.
 - A plan aims to fill the most ordered cells, then to leave the most solid wood on the carriage, and then to take the fewest steps. It need be no nearer to the best than rule 8 says.
 - An everyday log is planned within about half a second, or two seconds by `PLAN TRIM`, and the largest log with a full book within about ten.
+- If the planner is stopped, as when the whole server is short of memory, the plan is refused as `interrupted`, and the connection stays open.
 - A connection is closed if its first line isn't a command or is over 32 KiB, after two hours of silence, or if replies back up unread for a minute. Later mistakes only get an `ERR`, and blank lines get no reply.

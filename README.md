@@ -142,7 +142,7 @@ Both rules hold for `PLAN TRIM` too, compared with `PLAN TRIM` for the fewer ord
 Filled orders don't count toward the five. Among patterns with equal ordered cells, the planner prefers the most solid wood left on the carriage, and then the fewest steps. Beyond these rules, a plan may miss the best pattern.
 
 ## What's proved
-These hold for every log and every series of commands, with two gaps. Reading a command, turning a shape into cells and writing out the reply are only tested. And it isn't proved that a command finishes within its connection's memory and time. If it doesn't, the connection ends, and the log and the orders are lost.
+These hold for every log and every series of commands, with two gaps. Reading a command, turning a shape into cells and writing out the reply are only tested. And it isn't proved that a command finishes within its connection's memory and time. If a plan doesn't, it's refused as `interrupted`. If any other command doesn't, the connection ends, and the log and the orders are lost.
 - A `TAPER` is straight: wherever one of its sections has wood, so do all those toward its thicker end.
 - A pass is made exactly when there's clamped wood and the blade is above the clamps' tips. It takes nothing from the bottom layer, or from the layers that the clamps hold. `TURN` and `UNLOAD` are obeyed exactly when there's unclamped wood, `CLAMP` when there's any wood, and `UNCLAMP` and `BLADE` always. The one exception is that a `SAW TRIM` or `UNLOAD TRIM` which names an unknown order is refused.
 - The wood lies on the bed however it's turned, and a pass doesn't raise or lower what's left.
@@ -160,7 +160,7 @@ These hold for every log and every series of commands, with two gaps. Reading a 
 - With up to five orders open, canceling some of them never gives a better plan. With more open, canceling all but one never does. That holds for `PLAN` and for `PLAN TRIM`, and `PLAN` is never better than `PLAN TRIM`. Better means more ordered cells, then more solid wood left, and then fewer steps. The proof takes the planner's own count of those. That it counts them rightly, and finds any boards at all, is only tested.
 
 ## What's checked on every call
-Each plan is rehearsed on a fresh copy of the mill before it's sent, and its `BOARD` lines and totals come from that rehearsal. If a step were refused there, the connection would end with no plan.
+Each plan is rehearsed on a fresh copy of the mill before it's sent, and its `BOARD` lines and totals come from that rehearsal. If a step were refused there, the reply would be `ERR interrupted`, and no plan.
 
 ## What's only tested
 - The wording of replies, a pass's `ms`, and that turns go clockwise. src/sessions.tests draws sessions of several logs, with cancellations, refused steps and cuts that are taken back. It compares each pass and unloading with a model that moves every cell, and after each command it sets `TALLY` and `ORDERS` beside what the console has been told.
@@ -168,7 +168,7 @@ Each plan is rehearsed on a fresh copy of the mill before it's sent, and its `BO
 - That the text of `SHOW`, `STATUS` and `TALLY` after an `UNDO` is what it was before the cut. Those sessions compare them, and test/run.stet takes back every cut of the largest log.
 - That a console which follows a plan gets the boards it was promised, from the places in the picture. Those sessions follow plans for logs that have been turned and sawn, and every step's line is read back.
 - That the planner finds boards, and counts a pattern's worth rightly. src/planner.tests compares plans for drawn logs before and after canceling, and counts their ordered cells for itself. For one size and a small log, it compares `PLAN TRIM` with every way to saw from the top down.
-- That a plan takes no more memory as a log is sawn. src/console.tests plans within a small limit after drawn numbers of boards, and test/run.stet plans after 34,400 from one log.
+- That a plan takes no more memory as a log is sawn. src/console.tests plans within a small limit after drawn numbers of boards, and test/run.stet plans after 34,400 from one log. Another test leaves the planner too little memory, and finds the log and the orders unharmed.
 - The planner's speed. An everyday log takes under half a second, or about a second for five thin sizes from a large log. The largest log with a full order book takes a few seconds. `PLAN TRIM` runs `PLAN`'s search too, and adds up to about half a second for an everyday log, or four for the largest.
 - Reading commands, which cells a shape has, drawing `SHOW`, and handling connections, including that each has its own mill, and that a question sent over one leaves the log, the orders and the scanner as they were. test/run.stet runs the largest log through the built server, beside twenty other consoles.
 

@@ -1,6 +1,7 @@
 // Carries out one console's commands, and words the replies. A reply is any number of lines of
 // detail, and then one line that begins with OK or ERR.
 import cores
+import tasks
 import ./area { Side }
 import ./carriage { Carriage, Tally }
 import ./edger { Board, Trimmed }
@@ -85,9 +86,7 @@ pub fn Session.run(edit self, command: Command) -> Text {
     :status => status_line(@mill.carriage)
     :show(none) => view.whole_log(@mill.carriage) + status_line(@mill.carriage)
     :show(some(number)) => view.one_section(@mill.carriage, number) + status_line(@mill.carriage)
-    // A plan can take a few seconds, and other consoles mustn't have to wait for it.
-    :plan(may_trim) =>
-      cores.compute(() => plan_lines(@mill, may_trim)) else fail Refusal.interrupted
+    :plan(may_trim) => plan_apart(@mill, may_trim) else fail Refusal.interrupted
     :help =>
       Verb.all.map(verb => verb.forms.map(form => "HELP {form}\n").join("")).join("") + "OK\n"
     :quit => "OK\n"
@@ -181,6 +180,14 @@ fn board_lines(outcome: Outcome, up: Side) -> Text {
 }
 
 fn board_words(board: Board) -> Text { "BOARD size={board.size} cells={board.size.cells()}" }
+
+// A plan can take a few seconds, and other consoles mustn't have to wait for it. If the planner is
+// stopped, as it is when the server is short of memory, the console keeps its log and its orders.
+fn plan_apart(mill: Mill, may_trim: Bool) -> Text? {
+  tasks.isolated(() => cores.compute(() => plan_lines(mill, may_trim))) catch tasks.StopReport(_) {
+    none
+  }
+}
 
 // The plan is rehearsed on a copy of the mill, so it promises just what the mill will do.
 fn plan_lines(mill: Mill, may_trim: Bool) -> Text {

@@ -1,3 +1,4 @@
+import sim
 import tasks
 import ./area { Area }
 
@@ -629,6 +630,21 @@ test "a plan needs just a few megabytes, however many boards the log has given" 
   })
 
   expect plan.contains("OK fills=")
+}
+
+test "a planner that's stopped costs only the plan" {
+  command = each("PLAN", "PLAN TRIM")
+  var session = Session()
+  _ = session.ask("ORDER 2 2 6 4; {slabbed}")
+
+  // This has room for a session, but not for the planner's tables.
+  sim.allow_panics(1)
+  (reply, is_unchanged) = tasks.isolated(limits: tasks.Limits { memory: 300 << 10 }, () => {
+    var cramped = copy session
+    (cramped.ask(command), cramped.is_same_as(session))
+  })
+
+  expect reply == "ERR interrupted" and is_unchanged
 }
 
 type Word = number(Int) | small(Small) | other(Text)
