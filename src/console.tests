@@ -554,6 +554,35 @@ test "orders that are filled don't count toward the five" {
   expect session.follow_plan() >= 84_330
 }
 
+// Loads a log, and follows a plan for some orders. Returns its ordered cells, and the boards that
+// are still missing.
+fn planned(command: Str, taper: Str, orders: Str) -> (Int, Int) {
+  var session = Session()
+  _ = session.ask("TAPER {taper}; LOAD; {ordering(orders)}")
+  cells = session.follow_plan(command)
+  (cells, session.mill.book.orders.sum(order => order.missing()))
+}
+
+test "an order that's longer than the log is only missing from a plan" {
+  command = each("PLAN", "PLAN TRIM")
+  five = "6 20 20 12, 4 4 20 12, 20 5 10 24, 10 5 20 24, 10 15 15 18"
+  (cells, missing) = planned(command, "95 81 35", five)
+  expect cells >= 43_800
+  for orders in ["1 5 20 60, {five}", "{five}, 1 5 20 60"] {
+    expect planned(command, "95 81 35", orders) == (cells, missing + 1)
+  }
+}
+
+test "a sixth order doesn't spoil the plan for the five oldest" {
+  six = "4 5 30 24, 50 8 40 12, 10 8 40 24, 2 5 30 24, 4 15 40 18, 4 8 20 24"
+  expect planned("PLAN", "104 92 36", each(six, "1 5 20 60, {six}")).0 >= 102_240
+}
+
+test "a sixth order doesn't spoil a plan that trims" {
+  six = "50 4 20 30, 10 20 20 24, 6 8 40 30, 6 10 20 36, 4 5 10 24, 6 10 40 24"
+  expect planned("PLAN TRIM", "107 99 37", six).0 >= 182_400
+}
+
 test "PLAN TRIM takes no more words, needs wood, and saws nothing if there are no orders" {
   expect ask("PLAN TRIM") == "ERR empty"
   expect ask("{diamond}; LOAD; {each("PLAN TRIM 1", "PLAN 1")}") == "ERR arguments"
