@@ -145,6 +145,13 @@ spec fn is_trimmed_as_named(
     }
 }
 
+// The orders that count for a plan, oldest first. They're open, and aren't longer than the log.
+pub spec fn Mill.live_orders(self) -> [Order] {
+  @book.orders.filter(order => {
+    order.filled < order.wanted and order.size.length <= @carriage.log.sections.size
+  })
+}
+
 pub spec fn Mill.would_obey(self, step: Step) -> Bool {
   step.is_safe_on(@carriage) and @book.knows(step.cutting())
 }

@@ -84,10 +84,21 @@ pub proof fn trimming_loses_nothing(mill: Mill) {
   claim merit(mill, plan(mill, false)) <= merit(mill, plan(mill, true))
 }
 
-// **Canceling orders never gives a better plan,** if up to five were open or just one is left open.
+// **An order that's longer than the log makes no difference to a plan's worth.**
+pub proof fn long_orders_change_nothing(one: Mill, other: Mill, may_trim: Bool) {
+  require one.carriage == other.carriage and one.live_orders() == other.live_orders()
+  require plan(one, may_trim) returns _, plan(other, may_trim) returns _
+  require merit(one, plan(one, may_trim)) returns _, merit(other, plan(other, may_trim)) returns _
+  claim merit(one, plan(one, may_trim)) == merit(other, plan(other, may_trim))
+}
+
+// **Canceling orders never gives a better plan,** if the live ones that are left were all among the
+// five oldest, or just one is left.
 pub proof fn canceling_gains_nothing(mill: Mill, fewer: Mill, may_trim: Bool) {
   require fewer.carriage == mill.carriage and fewer.book.is_part_of(mill.book)
-  require mill.book.open_count() <= 5 or fewer.book.open_count() <= 1
+  require fewer.live_orders().size <= 1
+    or every order in fewer.live_orders() { mill.live_orders().first_items(5).has(order) }
+
   require plan(mill, may_trim) returns _, plan(fewer, may_trim) returns _
   require merit(fewer, plan(fewer, may_trim)) returns _, merit(mill, plan(mill, may_trim)) returns _
   claim merit(fewer, plan(fewer, may_trim)) <= merit(mill, plan(mill, may_trim))

@@ -221,6 +221,32 @@ test "with more orders open, a plan that trims is as good as a plain one, or one
   }
 }
 
+test "with more orders open, the five oldest alone give no better plan" (job: Job, may_trim: Bool) {
+  mill = job.with_open_orders(7)
+  oldest = keeping(mill, id => id <= 6)  // The first order is filled.
+  expect worth_of_plan(mill, may_trim) >= worth_of_plan(oldest, may_trim)
+}
+
+type UpToSeven = Int where 4 <= it <= 7
+
+test "orders that are longer than the log make no difference, wherever they are in the book" (
+  job: Job,
+  open: UpToSeven,
+  extras: [(Small, Few, Width)?; 7],
+  may_trim: Bool,
+) {
+  var mill = job.with_open_orders(0)
+  for at, (boards, thickness, width, length) in job.wanted[..open] {
+    if extras[at] is some(extra) {
+      _ = mill.book.add(extra.0, Dimensions { thickness: extra.1, width: extra.2, length: 4 })
+    }
+
+    _ = mill.book.add(boards, Dimensions { thickness, width, length })
+  }
+
+  expect worth_of_plan(mill, may_trim) == worth_of_plan(job.with_open_orders(open), may_trim)
+}
+
 // The most boards that trimming gives, over every way to saw from the top down and then unload.
 fn most_by_sawing_through(mill: Mill) -> Int {
   var lifted = copy mill
