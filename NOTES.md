@@ -11,7 +11,7 @@ None.
 5. No wood is handed out or counted twice. So the boards from a cut that's taken back no longer count, in the tally or toward any order.
 6. Wider wood is never fed faster than narrower wood, and the feed never stops.
 7. If I follow a plan, none of its steps is refused, and I get the boards that it promised. `PLAN TRIM` gives at least as many ordered cells as `PLAN`.
-8. With up to five orders open, canceling some of them never gives me a plan with more ordered cells. With more open, no one of them alone does. Filled orders don't count toward the five. That holds for `PLAN`, and for `PLAN TRIM`.
+8. With up to five orders open, canceling some of them never gives me a plan with more ordered cells. With more open, no one of them alone does. A plan never has fewer ordered cells than my five oldest open orders would get alone. Orders that are filled or longer than the log don't count toward the five, and make no difference to a plan's ordered cells. That holds for `PLAN`, and for `PLAN TRIM`.
 9. Asking a question changes nothing. Asking for a plan never costs me the log or the orders, however much of the log I've sawn.
 10. Unless a piece has given its 200 trimmed boards, trimming never leaves room in it for a board that a named order still needs.
 11. After `UNDO`, `SHOW`, `STATUS` and `TALLY` answer just as they did before the cut.

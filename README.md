@@ -134,10 +134,11 @@ A cut is a `SAW` or `UNLOAD` that was obeyed, with or without `TRIM`, even a pas
 
 ## How good a plan is
 A plan's *ordered cells* are the thickness times width times length of the order, added up over each board that the plan gives to an order. An order is *open* while it's missing a board. On a fresh log or a partly sawn one:
+- An order that's longer than the log makes no difference to a plan's ordered cells, and is left out of the next two rules. It stays in the book, and `missing` still counts it.
 - With five open orders or fewer, a plan has at least as many ordered cells as `PLAN` would give, on the same wood, if any of those orders were canceled first, whether one or several.
-- With more open orders, it has at least as many as `PLAN` would give for any one of them alone.
+- With more open orders, it has at least as many as `PLAN` would give for the five oldest, for any choice among those five, or for any one order alone. That's the limit: some other choice of the orders could still get more.
 
-Both rules hold for `PLAN TRIM` too, compared with `PLAN TRIM` for the fewer orders, and it never has fewer ordered cells than `PLAN`. It gives `PLAN`'s pattern, or else one that saws straight through from one side and trims every piece.
+These rules hold for `PLAN TRIM` too, compared with `PLAN TRIM` for the fewer orders, and it never has fewer ordered cells than `PLAN`. It gives `PLAN`'s pattern, or else one that saws straight through from one side and trims every piece.
 
 Filled orders don't count toward the five. Among patterns with equal ordered cells, the planner prefers the most solid wood left on the carriage, and then the fewest steps. Beyond these rules, a plan may miss the best pattern.
 
@@ -157,7 +158,7 @@ These hold for every log and every series of commands, with two gaps. Reading a 
 - `UNDO` is obeyed exactly when there's been a cut since the connection began, and no `LOAD` or `UNDO` has been obeyed after it. It leaves the carriage just as it was before that cut, with its wood, tally, turn, clamps and blade, and its reply is the one that `STATUS` would give.
 - `UNDO` removes no order, brings none back, and changes neither the next order's number nor the scanner. Each order then has just the boards that it had before the cut, or none if it's newer.
 - The planner never picks a step that the carriage would refuse. That the finished plan can be followed is checked on every call, as below.
-- With up to five orders open, canceling some of them never gives a better plan. With more open, canceling all but one never does. That holds for `PLAN` and for `PLAN TRIM`, and `PLAN` is never better than `PLAN TRIM`. Better means more ordered cells, then more solid wood left, and then fewer steps. The proof takes the planner's own count of those. That it counts them rightly, and finds any boards at all, is only tested.
+- Canceling orders that are longer than the log makes a plan neither better nor worse. Of the other open orders, canceling some never gives a better plan, if those that are left were all among the five oldest, or just one is left. That holds for `PLAN` and for `PLAN TRIM`, and `PLAN` is never better than `PLAN TRIM`. Better means more ordered cells, then more solid wood left, and then fewer steps. The proof takes the planner's own count of those. That it counts them rightly, and finds any boards at all, is only tested.
 
 ## What's checked on every call
 Each plan is rehearsed on a fresh copy of the mill before it's sent, and its `BOARD` lines and totals come from that rehearsal. If a step were refused there, the reply would be `ERR interrupted`, and no plan.
@@ -167,13 +168,13 @@ Each plan is rehearsed on a fresh copy of the mill before it's sent, and its `BO
 - The sequence of the orders in a trim, the place and exact size of each trimmed board, the gap between boards, and how the waste divides into sawdust and offcuts. The same model trims each piece cell by cell.
 - That the text of `SHOW`, `STATUS` and `TALLY` after an `UNDO` is what it was before the cut. Those sessions compare them, and test/run.stet takes back every cut of the largest log.
 - That a console which follows a plan gets the boards it was promised, from the places in the picture. Those sessions follow plans for logs that have been turned and sawn, and every step's line is read back.
-- That the planner finds boards, and counts a pattern's worth rightly. src/planner.tests compares plans for drawn logs before and after canceling, and counts their ordered cells for itself. For one size and a small log, it compares `PLAN TRIM` with every way to saw from the top down.
+- That the planner finds boards, and counts a pattern's worth rightly. src/planner.tests compares plans for drawn logs before and after canceling, and with orders that are too long placed anywhere in the book, and counts their ordered cells for itself. For one size and a small log, it compares `PLAN TRIM` with every way to saw from the top down.
 - That a plan takes no more memory as a log is sawn. src/console.tests plans within a small limit after drawn numbers of boards, and test/run.stet plans after 34,400 from one log. Another test leaves the planner too little memory, and finds the log and the orders unharmed.
-- The planner's speed. An everyday log takes under half a second, or about a second for five thin sizes from a large log. The largest log with a full order book takes a few seconds. `PLAN TRIM` runs `PLAN`'s search too, and adds up to about half a second for an everyday log, or four for the largest.
+- The planner's speed. An everyday log takes under half a second, or about a second for five thin sizes from a large log. The largest log with a full order book takes a few seconds, which include the time that its five oldest orders would take alone. `PLAN TRIM` runs `PLAN`'s search too, and adds up to about half a second for an everyday log, or four for the largest.
 - Reading commands, which cells a shape has, drawing `SHOW`, and handling connections, including that each has its own mill, and that a question sent over one leaves the log, the orders and the scanner as they were. test/run.stet runs the largest log through the built server, beside twenty other consoles.
 
 ## The code
 - **talk**, **protocol**, **console** and **view** read commands and word the replies. For `UNDO`, **console** keeps a copy of the mill from before the latest cut.
 - **section** and **scan** hold the log, which never changes. The wood that remains is an **area** of it.
 - **carriage**, **edger**, **trimmer**, **feed** and **orders** have the rules, and **mill** joins the carriage to the orders. A **sheet** is a piece that's being trimmed.
-- **planner** searches for a pattern for each **shortlist** of the open orders, using the tables in **survey**, and picks the one whose **rehearsal** does best for the whole book. **slicer** finds the patterns that trim, using the quick counts in **grain**.
+- **planner** searches for a pattern for each **shortlist** of the *live* orders, which are open and no longer than the log, using the tables in **survey**, and picks the one whose **rehearsal** does best for the whole book. **slicer** finds the patterns that trim, using the quick counts in **grain**.

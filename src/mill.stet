@@ -146,10 +146,8 @@ spec fn is_trimmed_as_named(
 }
 
 // The orders that count for a plan, oldest first. They're open, and aren't longer than the log.
-pub spec fn Mill.live_orders(self) -> [Order] {
-  @book.orders.filter(order => {
-    order.filled < order.wanted and order.size.length <= @carriage.log.sections.size
-  })
+pub fn Mill.live_orders(self) -> List<Order> {
+  @book.orders.filter(order => order.missing() > 0 and order.size.length <= @carriage.log.length())
 }
 
 pub spec fn Mill.would_obey(self, step: Step) -> Bool {

@@ -272,17 +272,16 @@ pub spec fn OrderBook.is_part_of(self, whole: OrderBook) -> Bool {
   every order in @orders { whole.orders.has(order) }
 }
 
-// Each of these orders is in the other book too, and is missing at least as many boards there.
-pub spec fn OrderBook.wants_no_more_than(self, other: OrderBook) -> Bool {
+// Each of these orders that's open, and no longer than `length`, is in the other book too, and is
+// missing at least as many boards there.
+pub spec fn OrderBook.wants_no_more_than(self, other: OrderBook, length: Int) -> Bool {
   every order in @orders {
-    any same in other.orders {
-      same.id == order.id
-        and same.size == order.size
-        and same.wanted - same.filled >= order.wanted - order.filled
+    if order.filled < order.wanted and order.size.length <= length {
+      any same in other.orders {
+        same.id == order.id
+          and same.size == order.size
+          and same.wanted - same.filled >= order.wanted - order.filled
+      }
     }
   }
-}
-
-pub spec fn OrderBook.open_count(self) -> Int {
-  @orders.count(order => order.filled < order.wanted)
 }

@@ -3,7 +3,7 @@
 // It's a beam search that takes one board at a time from any side of the wood. Each draft is sawn
 // on a copy of the mill, so the estimates here can make a plan worse, but can't make it wrong.
 //
-// One more order can lead that search astray, so it's run for each shortlist of the open orders,
+// One more order can lead that search astray, so it's run for each shortlist of the live orders,
 // and the plan is the pattern that does the most for the whole book. If the plan may trim, the
 // slicer adds a second pattern for each shortlist.
 import ./area { Area, Side }
@@ -32,35 +32,35 @@ data Cut { up: Side, level: Int, thickness: Int }
 data Candidate { draft: Int, cut: Cut, rest: Area, filled: Int, rank: (Int, Int, Int) }
 
 pub fn plan(mill: Mill, may_trim: Bool = false) -> List<Step> {
-  claim any orders in shortlist.all(mill.book) {
+  claim any orders in shortlist.all(mill.live_orders()) {
     result == pattern_for(mill.carriage, orders)
       or (may_trim and result == trimmed_pattern_for(mill.carriage, orders))
   }
 
-  claim every orders in shortlist.all(mill.book) {
+  claim every orders in shortlist.all(mill.live_orders()) {
     merit(mill, pattern_for(mill.carriage, orders)) <= merit(mill, result)
   }
 
   claim if may_trim {
-    every orders in shortlist.all(mill.book) {
+    every orders in shortlist.all(mill.live_orders()) {
       merit(mill, trimmed_pattern_for(mill.carriage, orders)) <= merit(mill, result)
     }
   }
 
   // Each of those patterns has been found and tried.
-  claim every orders in shortlist.all(mill.book) {
+  claim every orders in shortlist.all(mill.live_orders()) {
     pattern_for(mill.carriage, orders) returns _
       and merit(mill, pattern_for(mill.carriage, orders)) returns _
   }
 
   claim if may_trim {
-    every orders in shortlist.all(mill.book) {
+    every orders in shortlist.all(mill.live_orders()) {
       trimmed_pattern_for(mill.carriage, orders) returns _
         and merit(mill, trimmed_pattern_for(mill.carriage, orders)) returns _
     }
   }
 
-  lists = shortlist.all(mill.book)
+  lists = shortlist.all(mill.live_orders())
   plain = best_of(mill, lists.map(orders => pattern_for(mill.carriage, orders)))
   if not may_trim { return plain }
 
@@ -90,6 +90,9 @@ pub proof fn long_orders_change_nothing(one: Mill, other: Mill, may_trim: Bool) 
   require plan(one, may_trim) returns _, plan(other, may_trim) returns _
   require merit(one, plan(one, may_trim)) returns _, merit(other, plan(other, may_trim)) returns _
   claim merit(one, plan(one, may_trim)) == merit(other, plan(other, may_trim))
+
+  more_shortlists_lose_nothing(one, other, may_trim)
+  more_shortlists_lose_nothing(other, one, may_trim)
 }
 
 // **Canceling orders never gives a better plan,** if the live ones that are left were all among the
@@ -103,19 +106,38 @@ pub proof fn canceling_gains_nothing(mill: Mill, fewer: Mill, may_trim: Bool) {
   require merit(fewer, plan(fewer, may_trim)) returns _, merit(mill, plan(mill, may_trim)) returns _
   claim merit(fewer, plan(fewer, may_trim)) <= merit(mill, plan(mill, may_trim))
 
-  prove every list in shortlist.all(fewer.book) { shortlist.all(mill.book).has(list) } by {
-    shortlist.canceling_adds_none(fewer.book, mill.book, list)
+  prove shortlist.is_oldest_first(mill.live_orders())
+  prove shortlist.is_oldest_first(fewer.live_orders())
+  prove every order in fewer.live_orders() { mill.live_orders().has(order) }
+  prove every list in shortlist.all(fewer.live_orders()) {
+    shortlist.all(mill.live_orders()).has(list)
+  } by {
+    shortlist.canceling_adds_none(fewer.live_orders(), mill.live_orders(), list)
   }
 
+  more_shortlists_lose_nothing(mill, fewer, may_trim)
+}
+
+proof fn more_shortlists_lose_nothing(mill: Mill, fewer: Mill, may_trim: Bool) {
+  require fewer.carriage == mill.carriage
+  require every order in fewer.live_orders() { mill.book.orders.has(order) }
+  require plan(mill, may_trim) returns _, plan(fewer, may_trim) returns _
+  require merit(fewer, plan(fewer, may_trim)) returns _, merit(mill, plan(mill, may_trim)) returns _
+  require every list in shortlist.all(fewer.live_orders()) {
+    shortlist.all(mill.live_orders()).has(list)
+  }
+
+  claim merit(fewer, plan(fewer, may_trim)) <= merit(mill, plan(mill, may_trim))
+
   // The plan for the fewer orders is among the patterns that were tried for the whole book.
-  prove every list in shortlist.all(fewer.book) {
+  prove every list in shortlist.all(fewer.live_orders()) {
     merit(fewer, pattern_for(mill.carriage, list)) <= merit(mill, pattern_for(mill.carriage, list))
   } by {
     rehearsal.more_orders_fill_no_less(fewer, mill, pattern_for(mill.carriage, list), [])
   }
 
   if may_trim {
-    prove every list in shortlist.all(fewer.book) {
+    prove every list in shortlist.all(fewer.live_orders()) {
       merit(fewer, trimmed_pattern_for(mill.carriage, list))
         <= merit(mill, trimmed_pattern_for(mill.carriage, list))
     } by {
@@ -158,7 +180,6 @@ fn Search.new(mill: Mill) -> Search {
   var demands = List<Demand>()
   for index, order in mill.book.orders {
     size = order.size
-    if size.length > mill.carriage.log.length() { continue }
     var rooms: List<Room> = [Room(solid, size.width, size.thickness)]
     if size.width != size.thickness { rooms.push(Room(solid, size.thickness, size.width)) }
     demands.push(Demand { order: index, rooms })

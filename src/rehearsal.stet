@@ -25,6 +25,11 @@ fn obeyed(take mill: Mill, step: Step) -> (Mill, Outcome) {
   claim result.0.book.has_gained(result.1.trimmed(), result.1.filled(), (old mill).book.orders)
   claim (old mill).book.would_choose(result.1.filled(), result.1.board(), step.cutting())
   claim every it in result.1.trimmed() { step.cutting().names(it.order) }
+  claim result.0.carriage.log == (old mill).carriage.log
+  claim if result.1.board() is some(board) {
+    board.size.length <= result.0.carriage.log.sections.size
+  }
+
   claim if step is not :saw(_) | :unload(_) {
     result.0.book == (old mill).book and result.1 is :adjusted
   }
@@ -52,19 +57,24 @@ spec fn is_named(id: Int, named: [Order]) -> Bool {
   any order in named { order.id == id }
 }
 
-// A pattern is worth at least as much to a book that has more orders, so long as it trims every
-// piece for the same ones.
+// A pattern is worth at least as much to a book that has more live orders, so long as it trims
+// every piece for the same ones.
 pub proof fn more_orders_fill_no_less(fewer: Mill, mill: Mill, steps: [Step], named: [Order]) {
-  require fewer.carriage == mill.carriage and fewer.book.is_part_of(mill.book)
+  require fewer.carriage == mill.carriage
+  require every order in fewer.live_orders() { mill.book.orders.has(order) }
+  require every order in named { fewer.live_orders().has(order) }
   require every step in steps { trims_for_just(step, named) }
   require merit(fewer, steps) returns _, merit(mill, steps) returns _
   claim merit(fewer, steps) <= merit(mill, steps)
+
+  prove wants_less(fewer.book, mill.book, named, mill.carriage.log.sections.size)
 
   keeps_up(fewer, mill, steps, named, steps.size)
 }
 
 proof fn keeps_up(fewer: Mill, mill: Mill, steps: [Step], named: [Order], n: Int) {
-  require fewer.carriage == mill.carriage and fewer.book.is_part_of(mill.book)
+  require fewer.carriage == mill.carriage
+  require wants_less(fewer.book, mill.book, named, mill.carriage.log.sections.size)
   require every step in steps { trims_for_just(step, named) }
   require 0 <= n <= steps.size
   require every done in 0..n + 1 {
@@ -93,12 +103,12 @@ proof fn keeps_up(fewer: Mill, mill: Mill, steps: [Step], named: [Order], n: Int
 spec fn is_no_better(fewer: Rehearsal, whole: Rehearsal, named: [Order]) -> Bool {
   identical(fewer.mill.carriage, whole.mill.carriage)
     and fewer.cells <= whole.cells
-    and wants_less(fewer.mill.book, whole.mill.book, named)
+    and wants_less(fewer.mill.book, whole.mill.book, named, whole.mill.carriage.log.sections.size)
 }
 
-spec fn wants_less(fewer: OrderBook, book: OrderBook, named: [Order]) -> Bool {
+spec fn wants_less(fewer: OrderBook, book: OrderBook, named: [Order], length: Int) -> Bool {
   opaque
-  fewer.wants_no_more_than(book) and every order in fewer.orders {
+  fewer.wants_no_more_than(book, length) and every order in fewer.orders {
     if is_named(order.id, named) { book.orders.has(order) }
   }
 }
@@ -122,6 +132,7 @@ proof fn step_keeps_up(fewer: Rehearsal, whole: Rehearsal, step: Step, named: [O
       other_outcome.filled(),
       step.cutting(),
       named,
+      whole.mill.carriage.log.sections.size,
     )
   }
 }
@@ -137,14 +148,16 @@ proof fn delivery_keeps_up(
   filled: Order?,
   cutting: Cutting,
   named: [Order],
+  length: Int,
 ) {
-  require wants_less(fewer, book, named) and names_just(cutting, named)
+  require wants_less(fewer, book, named, length) and names_just(cutting, named)
+  require if outcome.board() is some(board) { board.size.length <= length }
   require fewer_after.has_gained(outcome.trimmed(), outcome.filled(), fewer.orders)
   require book_after.has_gained(outcome.trimmed(), filled, book.orders)
   require fewer.would_choose(outcome.filled(), outcome.board(), cutting)
   require book.would_choose(filled, outcome.board(), cutting)
   require every it in outcome.trimmed() { cutting.names(it.order) }
-  claim wants_less(fewer_after, book_after, named)
+  claim wants_less(fewer_after, book_after, named, length)
   claim if outcome.filled() is some(order) {
     filled is some(other) and order.size.cells() <= other.size.cells()
   }

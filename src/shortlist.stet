@@ -1,26 +1,27 @@
-// Chooses the sets of open orders that the planner searches a pattern for.
-import ./orders { Order, OrderBook }
+// Chooses the sets of live orders that the planner searches a pattern for.
+import ./orders { Order }
 
 // Each order doubles the ways to choose among them.
 const max_combined = 5
 
-// Every choice of the open orders if there are few. Otherwise it's all of them, each one alone, and
-// none. The whole list is first, so that its pattern wins a tie.
-pub fn all(book: OrderBook) -> List<List<Order>> {
-  claim every list in result { is_open_in(list, book) }
+// Every choice of the five oldest orders. If there are more, it's also all of them, and each one
+// alone. The whole list is first, so that its pattern wins a tie.
+pub fn all(orders: [Order]) -> List<List<Order>> {
+  proved require is_oldest_first(orders)
+  claim every list in result { is_choice(list, orders) }
   claim every list: List<Order> {
-    if is_open_in(list, book) and (book.open_count() <= max_combined or list.size <= 1) {
+    if is_choice(list, orders.first_items(5)) or (is_choice(list, orders) and list.size <= 1) {
       result.has(list)
     }
   }
 
-  open = book.orders.filter(order => order.missing() > 0)
   prove every list: List<Order> {
-    if is_open_in(list, book) and list.size == 1 { list == [list[0]] and open.has(list[0]) }
+    if is_choice(list, orders) and list.size == 1 { list == [list[0]] and orders.has(list[0]) }
   }
 
-  if open.size <= max_combined { return choices(open) }
-  [open] + open.map(order => [order]) + [[]]
+  oldest = choices(orders.first_items(max_combined))
+  if orders.size <= max_combined { return oldest }
+  [copy orders] + orders.map(order => [order]) + oldest.filter(list => list.size != 1)
 }
 
 fn choices(orders: [Order]) -> List<List<Order>> {
@@ -54,28 +55,25 @@ fn choices(orders: [Order]) -> List<List<Order>> {
   lists
 }
 
-spec fn is_open_in(list: [Order], book: OrderBook) -> Bool {
-  is_choice(list, book.orders) and every order in list { order.filled < order.wanted }
-}
-
 spec fn is_choice(list: [Order], orders: [Order]) -> Bool {
   is_oldest_first(list) and every order in list { orders.has(order) }
 }
 
-spec fn is_oldest_first(orders: [Order]) -> Bool {
+pub spec fn is_oldest_first(orders: [Order]) -> Bool {
   every i in 0..orders.size, j in 0..i { orders[j].id < orders[i].id }
 }
 
-// Canceling orders brings up no shortlist that the book didn't have before.
-pub proof fn canceling_adds_none(fewer: OrderBook, book: OrderBook, list: List<Order>) {
-  require fewer.is_part_of(book)
-  require book.open_count() <= 5 or fewer.open_count() <= 1
-  require all(fewer) returns _, all(book) returns _, all(fewer).has(list)
-  claim all(book).has(list)
+// Canceling orders brings up no new shortlist, if those that are left were all among the five
+// oldest, or just one is left.
+pub proof fn canceling_adds_none(fewer: [Order], orders: [Order], list: List<Order>) {
+  require is_oldest_first(orders) and is_choice(fewer, orders)
+  require fewer.size <= 1 or is_choice(fewer, orders.first_items(5))
+  require all(fewer) returns _, all(orders) returns _, all(fewer).has(list)
+  claim all(orders).has(list)
 
-  prove is_open_in(list, fewer)
-  prove is_open_in(list, book)
+  prove is_choice(list, fewer)
+  prove is_choice(list, orders)
   prove if list.size > 1 {
-    list[0].id < list[1].id and fewer.orders.has(list[0]) and fewer.orders.has(list[1])
+    list[0].id < list[1].id and fewer.has(list[0]) and fewer.has(list[1])
   }
 }

@@ -69,7 +69,6 @@ fn sequence(orders: [Order], first: Int, thickness: Int) -> List<Int> {
 fn Search.new(carriage: Carriage, orders: [Order]) -> Search {
   var recipes = List<Recipe>(), favorites = List<Int>()
   for at, order in orders {
-    if order.size.length > carriage.log.length() { continue }
     favorites.push(at)
     for thickness in Set.of([order.size.thickness, order.size.width]) {
       recipes.push(Recipe { thickness, sequence: sequence(orders, at, thickness) })
