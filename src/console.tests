@@ -361,14 +361,37 @@ test "a LOAD that's refused leaves the cut to be taken back" {
   expect session.ask("UNDO; TALLY") == slabbed_tally
 }
 
-test "UNDO needs a cut and takes no more words, and a pass through the air is a cut" {
+test "UNDO needs a cut and takes no more words" {
   var session = Session()
   expect session.ask("UNDO") == "ERR nothing_to_undo"
   expect session.ask("TAPER 12 10 4; LOAD; CLAMP 2; UNDO") == "ERR nothing_to_undo"
   expect session.ask("BLADE 10; SAW; UNDO 1") == "ERR arguments"
-  expect session.ask("BLADE 20; SAW") == "FEED 400 400 400 400\nOK sawdust=0 offcuts=0 ms=1000"
-  expect session.ask("UNDO") == "OK height=10 width=12 turned=0 clamp=2 blade=20"
+}
+
+test "UNDO goes past passes through the air to the latest cut" {
+  var session = Session()
+  expect session.ask("ORDER 2 2 6 4; {slabbed}; SAW").contains("order=1")
+  for pass in ["SAW", "BLADE 20; SAW TRIM"] {
+    expect session.ask(pass) == "FEED 400 400 400 400\nOK sawdust=0 offcuts=0 ms=1000"
+  }
+
+  expect session.ask("UNDO") == "OK height=10 width=12 turned=0 clamp=2 blade=7"
   expect session.ask("TALLY") == slabbed_tally
+  expect session.ask("ORDERS") == "ORDER 1 size=2x6x4 filled=0/2\nOK"
+  expect session.ask("UNDO") == "ERR nothing_to_undo"
+}
+
+test "a pass through the air isn't a cut, but one that makes only sawdust is" {
+  var session = Session()
+  expect session.ask("TAPER 12 10 4; LOAD; CLAMP 2; SAW; UNDO") == "ERR nothing_to_undo"
+  expect session.ask("BLADE 10; SAW; BLADE 9; SAW").ends_with("\nOK sawdust=34 offcuts=0 ms=1000")
+  expect session.ask("UNDO") == "OK height=10 width=12 turned=0 clamp=2 blade=9"
+}
+
+test "a pass between two parts of the wood makes no sawdust, but is a cut" {
+  var session = Session()
+  expect session.ask("DRAW ##/../##/##/##; LOAD; CLAMP 2; BLADE 3; SAW").contains("sawdust=0")
+  expect session.ask("UNDO") == "OK height=5 width=2 turned=0 clamp=2 blade=3"
 }
 
 test "orders that were placed or canceled since the cut stay so" {
