@@ -54,6 +54,7 @@ fn Carriage.holding(take log: Scan) -> Carriage {
 pub fn Carriage.height(self) -> Int { @wood.height(@up) }
 pub fn Carriage.width(self) -> Int { @wood.width(@up) }
 pub fn Carriage.is_empty(self) -> Bool { @height() == 0 }
+pub fn Carriage.remaining(self) -> Int { @log.cells_in(@wood) }
 
 pub fn Carriage.tally(self) -> Tally {
   claim result.boards + result.sawdust + result.offcuts + result.remaining == result.log
@@ -69,7 +70,7 @@ pub fn Carriage.tally(self) -> Tally {
     boards: @board_cells,
     sawdust: @sawdust,
     offcuts: @offcuts,
-    remaining: @log.cells_in(@wood),
+    remaining: @remaining(),
   }
 }
 

@@ -24,6 +24,8 @@ pub type Session {
   claim if @before_cut is some(before) {
     before.carriage.log == @mill.carriage.log and @mill.book.follows(before.book)
   }
+  // **UNDO is never spent on a step that left the wood as it was.**
+  claim if @before_cut is some(before) { before.carriage.remaining() > @mill.carriage.remaining() }
 
 pub fn Session.new() -> Session {
   claim result.before_cut is none
@@ -114,12 +116,14 @@ spec fn Session.has_changed_for(self, command: Command, before: Session) -> Bool
   }
 }
 
-// **Only the latest cut can be taken back, only once, and not after a LOAD.**
+// **Only the latest cut can be taken back, only once, and not after a LOAD.** A cut is any command
+// that takes wood from the log.
 spec fn Session.remembers_latest_cut(self, command: Command, before: Session) -> Bool {
-  match command {
-    :step(:saw(_) | :unload(_)) => @before_cut is some(kept) and identical(kept, before.mill)
-    :load | :undo => @before_cut is none
-    else => identical(@before_cut, before.before_cut)
+  if command is :load | :undo { return @before_cut is none }
+  if @mill.carriage.remaining() < before.mill.carriage.remaining() {
+    @before_cut is some(kept) and identical(kept, before.mill)
+  } else {
+    identical(@before_cut, before.before_cut)
   }
 }
 

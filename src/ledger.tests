@@ -68,6 +68,7 @@ pub fn Ledger.enter(edit self, command: Str, reply: Str) {
     }
     ["SAW" | "UNLOAD", ..] => {
       named = (@wants(command) else panic("{command} names an unknown order")).map(it => it.id)
+      before = @remaining()
       for line in reply.lines() {
         if line.starts_with("BOARD") { @enter_board(line, named) }
       }
@@ -75,7 +76,7 @@ pub fn Ledger.enter(edit self, command: Str, reply: Str) {
       @sawdust += number(field(reply, "sawdust"))
       @offcuts += number(field(reply, "offcuts"))
       if command.starts_with("UNLOAD") { expect @remaining() == 0 }
-      @last_cut = reply
+      if @remaining() < before { @last_cut = reply }
     }
     ["UNDO"] => @strike_out(replace(edit @last_cut, ""))
     else => {}

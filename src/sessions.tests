@@ -33,17 +33,18 @@ fn Sawyer.send(edit self, command: Str) -> Text {
 
 // Takes a step on both the mill and the model, and compares what they give.
 fn Sawyer.step(edit self, command: Str) -> Text {
-  is_cut = command.cut(' ').0 is "SAW" | "UNLOAD"
-  before: Memory? = if is_cut { @remember() } else { none }
+  may_cut = command.cut(' ').0 is "SAW" | "UNLOAD"
+  before: Memory? = if may_cut { @remember() } else { none }
   wants = @ledger.wants(command)
   reply = @send(command)
   expect (reply == "ERR no_such_order") == (wants is none)
   expected = @step_model(command, wants else return reply)
   expect reply.starts_with("ERR") == (expected is none)
-  if expected is some(given) and is_cut {
+  if expected is some(given) and may_cut {
     expect reply.lines().map(line => copy without_usual_order(line)) == lines_for(given)
-    @before_cut = before
   }
+
+  if before is some(memory) and @model.cells.size < memory.model.cells.size { @before_cut = memory }
 
   expect @ledger.remaining() == @model.cells.size
   expect @ask("STATUS").starts_with("OK height={@model.height()} width={@model.width()} ")
@@ -237,6 +238,7 @@ type Action =
   | clamp(Small)
   | turn(Few)
   | saw(Inset, Small)
+  | saw_again(Naming?)
   | unload
   | undo
 
@@ -265,6 +267,7 @@ fn Sawyer.act(edit self, action: Action) {
     :saw(tens, ones) => for command in ["BLADE {10 * tens + ones - 1}", "SAW"] {
       _ = @step(command)
     }
+    :saw_again(naming) => _ = @step(if naming is some(it) { "SAW {it.words()}" } else { "SAW" })
     :unload => _ = @step("UNLOAD")
     :undo => @undo()
   }
