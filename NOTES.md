@@ -14,12 +14,12 @@ None.
 8. With up to five orders open, canceling some of them never gives me a plan with more ordered cells. With more open, no one of them alone does. A plan never has fewer ordered cells than my five oldest open orders would get alone. Orders that are filled or longer than the log don't count toward the five, and make no difference to a plan's ordered cells. That holds for `PLAN`, and for `PLAN TRIM`.
 9. Asking a question changes nothing. Asking for a plan never costs me the log or the orders, however much of the log I've sawn.
 10. Unless a piece has given its 200 trimmed boards, trimming never leaves room in it for a board that a named order still needs.
-11. After `UNDO`, `SHOW`, `STATUS` and `TALLY` answer just as they did before the cut.
+11. After `UNDO`, `SHOW`, `STATUS` and `TALLY` answer just as they did before the latest cut that removed wood.
 12. `UNDO` never removes an order that I placed, or brings back one that I canceled.
 
 ## Other rules
 - Each console has its own mill. It lasts as long as the connection, and nothing is saved.
-- `UNDO` takes back the latest `SAW` or `UNLOAD` that was obeyed, even a pass through the air, but only once, and not after a `LOAD`. It leaves the scanner as it is.
+- `UNDO` takes back the latest `SAW` or `UNLOAD` that removed wood, even if only as sawdust, past any passes through the air. It does so only once, and not after a `LOAD`. It leaves the scanner as it is.
 - A piece goes back on the carriage only by `UNDO`. Without `TRIM` it gives at most one board, with the piece's whole thickness and length. So a piece that's wide enough only at the butt then fills no order, even a short one, and half of a tapered log is all offcuts.
 - With `TRIM`, each named order in turn takes boards until it's filled or no more fit, up to 200 from a piece. Each has the piece's whole thickness, the order's length and the least width that meets it, and comes from the leftmost place, then the nearest to the first end. The wood in a one-cell kerf along both its edges is sawdust.
 - A piece is as thick as its thickest place, so a slab from a tapered log can only be trimmed where it's that thick.

@@ -115,7 +115,7 @@ Only the last reply is shown. `section` is a board's first section, counted from
 - What's left gives one more board in the usual way, clear of the boards and kerfs. That goes to an order that wasn't named, or is spare.
 
 ## Taking back a cut
-A cut is a `SAW` or `UNLOAD` that was obeyed, with or without `TRIM`, even a pass through the air. `UNDO` takes back the latest one. After the first log above:
+A cut is a `SAW` or `UNLOAD` that removed wood, with or without `TRIM`, even if it made only sawdust. A pass through the air is obeyed, but isn't a cut. `UNDO` takes back the latest one. After the first log above:
 
     > UNDO
     OK height=10 width=12 turned=0 clamp=2 blade=7
@@ -130,7 +130,7 @@ A cut is a `SAW` or `UNLOAD` that was obeyed, with or without `TRIM`, even a pas
 - The wood, the turn, the clamps and the blade are as they were just before the cut, whatever has been done with them since.
 - The cut's boards are part of the log again, so they no longer count toward any order.
 - Orders that were placed or canceled since the cut stay so, and the scanner keeps what it has.
-- Only the latest cut can be taken back, only once, and not after the next log is loaded. Refused commands and questions make no difference.
+- Only the latest cut can be taken back, only once, and not after the next log is loaded. Refused commands, questions and passes through the air make no difference.
 
 ## How good a plan is
 A plan's *ordered cells* are the thickness times width times length of the order, added up over each board that the plan gives to an order. An order is *open* while it's missing a board. On a fresh log or a partly sawn one:
@@ -155,7 +155,7 @@ These hold for every log and every series of commands, with two gaps. Reading a 
 - A piece gives at most 200 trimmed boards, each for a named order. Unless it has given all 200, there's no room left among them and their kerfs for a board of the piece's thickness that a named order still needs.
 - An untrimmed board never goes to a named order. If it meets any other open order, it fills one: the one with the most cells per board, and then the oldest. `CANCEL` removes just its own order, and no number is used twice.
 - `FEED` has the speed that NOTES.md gives for the wood that the band turned to sawdust in each section, and those amounts add up to the pass's sawdust, apart from any trimming's. A section with more wood in the cut is never fed faster than one with less, and no speed is zero.
-- `UNDO` is obeyed exactly when there's been a cut since the connection began, and no `LOAD` or `UNDO` has been obeyed after it. It leaves the carriage just as it was before that cut, with its wood, tally, turn, clamps and blade, and its reply is the one that `STATUS` would give.
+- `UNDO` is obeyed exactly when there's been a cut since the connection began, and no `LOAD` or `UNDO` has been obeyed after it. A cut is a step after which less wood remains, so `UNDO` always puts some back. It leaves the carriage just as it was before that cut, with its wood, tally, turn, clamps and blade, and its reply is the one that `STATUS` would give.
 - `UNDO` removes no order, brings none back, and changes neither the next order's number nor the scanner. Each order then has just the boards that it had before the cut, or none if it's newer.
 - The planner never picks a step that the carriage would refuse. That the finished plan can be followed is checked on every call, as below.
 - Canceling orders that are longer than the log makes a plan neither better nor worse. Of the other open orders, canceling some never gives a better plan, if those that are left were all among the five oldest, or just one is left. That holds for `PLAN` and for `PLAN TRIM`, and `PLAN` is never better than `PLAN TRIM`. Better means more ordered cells, then more solid wood left, and then fewer steps. The proof takes the planner's own count of those. That it counts them rightly, and finds any boards at all, is only tested.

@@ -75,9 +75,12 @@ pub fn Session.run(edit self, command: Command) -> Text {
       status_line(@mill.carriage)
     }
     :step(step) => {
-      before: Mill? = if step.is_cut() { @mill } else { none }
+      before: Mill? = if step.may_cut() { @mill } else { none }
       outcome = @mill.obey(step)
-      if before is not none { @before_cut = before }
+      if before is some(mill) and @mill.carriage.remaining() < mill.carriage.remaining() {
+        @before_cut = before
+      }
+
       outcome_lines(@mill.carriage, outcome)
     }
     :undo => {

@@ -17,7 +17,7 @@ pub type Step =
   | saw(Cutting)
   | unload(Cutting)
 
-pub fn Step.is_cut(self) -> Bool { self is :saw(_) | :unload(_) }
+pub fn Step.may_cut(self) -> Bool { self is :saw(_) | :unload(_) }
 
 pub spec fn Step.cutting(self) -> Cutting {
   match self {
