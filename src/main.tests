@@ -1,4 +1,5 @@
 // These tests run the real main on a simulated network and clock.
+import net
 import tasks
 import server/scenarios { checkpoint, send_sigterm, wait, write_bytes }
 
@@ -9,6 +10,17 @@ fn with_server(scenario: fn()) {
 // Sends text on the named connection, which stays open, and returns what arrives within a second.
 fn send(connection: Str, text: Str) -> Text {
   write_bytes(connection, text, 1s).bytes().utf8_lossy()
+}
+
+// Sends text on a new connection and closes its sending side. Returns all that arrives until the
+// server closes its own.
+fn send_last(text: Str) -> Text {
+  socket = net.connect("127.0.0.1", 8090)
+  expect Net.write(socket, text) is :sent
+  Net.shutdown(socket)
+  var replies = List<u8>()
+  while Net.read(socket, edit replies, 4096) is :ok(_) {}
+  replies.utf8_lossy()
 }
 
 test "a console lists the boards that it needs, and quits" with scenarios {
@@ -48,6 +60,21 @@ test "a line may be 32 KiB and no more" with scenarios {
   with_server(() => {
     line = "ORDERS".pad_end(32 * 1024)
     expect send("a", "{line}\n{line} \n") == "OK\nERR too_long the line is too long\n"
+  })
+}
+
+test "a last line with no ending is answered once the console closes its sending side"
+    with scenarios {
+  status = "OK height=0 width=0 turned=0 clamp=open blade=180\n"
+  tally = "OK log=0 boards=0 sawdust=0 offcuts=0 remaining=0\n"
+  with_server(() => {
+    expect send_last("STATUS\nTALLY") == status + tally
+    expect send_last("STATUS\nBLADE").starts_with("{status}ERR arguments ")
+    expect send_last("STATUS\n  ") == status
+    expect send_last("STATUS") == status
+    expect send("a", "TAL") == ""
+    wait(1m)
+    expect send("a", "LY\n") == tally
   })
 }
 
