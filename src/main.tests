@@ -78,6 +78,25 @@ test "a last line with no ending is answered once the console closes its sending
   })
 }
 
+test "whatever the last line is, closing the sending side is as good as ending it" with scenarios {
+  before = each("", "ORDER 1 5 20 3\r\n", "\n", "QUIT\n", "ORDERS\n{"#".repeat(40_000)}\n")
+  words = each("", "ORDERS", "CANCEL 1", "QUIT", "PLAN", "BLADE", "ODRERS", "é")
+  with_server(() => {
+    for size in [0, 9, 32 * 1024 - 1, 32 * 1024, 32 * 1024 + 1, 32 * 1024 + 2, 100_000] {
+      line = words + " ".repeat(max(size - words.size, 0))
+      for text in [before + line, "{before}{line}\r"] {
+        expect send_last(text) == send_last("{text}\n")
+      }
+    }
+  })
+}
+
+test "a web page's request is no command, even as a last line" with scenarios {
+  with_server(() => {
+    expect send_last("POST / HTTP/1.1\r\nHost: mill\r\n\r\nORDERS") == ""
+  })
+}
+
 test "a command with the wrong words is enough to show that it's a console" with scenarios {
   with_server(() => {
     expect send("a", "ORDER 1\nODRER\nORDERS\n").ends_with("no such command\nOK\n")
