@@ -42,8 +42,18 @@ pub fn handle_connection(edit connection: listener.Connection) {
 fn read_command(edit connection: listener.Connection) -> protocol.Command {
   loop {
     connection.mark_idle()  // A shutdown doesn't wait for a connection that is between requests.
-    line = connection.read_line(max_line_size) catch :too_long { fail Refusal.too_long }
+    line = read_line(edit connection) catch :too_long { fail Refusal.too_long }
     if not line.trim().is_empty() { return protocol.parse(line) }
+  }
+}
+
+// Closing the sending side ends a line too.
+fn read_line(edit connection: listener.Connection) -> List<u8> {
+  connection.read_line(max_line_size) catch :closed {
+    rest = connection.read_some(max_line_size + 2)  // This fails as :closed if nothing is left.
+    line = rest.strip_suffix("\r") else rest
+    if line.size > max_line_size { fail listener.EndReason.too_long }
+    copy line
   }
 }
 
