@@ -612,6 +612,17 @@ test "PLAN TRIM takes no more words, needs wood, and saws nothing if there are n
   expect ask("{diamond}; LOAD; PLAN TRIM").ends_with("..##..\nOK fills=0 missing=0")
 }
 
+test "PLAN TRIM stops once the order is filled, and leaves the rest of the wood" {
+  rows = "#.###.#####/#.#########/..###.#####/#..########/#.##.####.#/#..###.####/#.###.#####"
+    + "/#.######.##/#.########./#.#####.###/#.#####.###"
+  var session = Session()
+  plan = session.ask("DRAW {rows}; LOAD; ORDER 5 3 2 1; PLAN TRIM")
+  expect plan.ends_with("OK fills=5 missing=0")
+  expect (plan.split_text("STEP ").last() else "").contains("order=1")
+  _ = session.follow_plan("PLAN TRIM")
+  expect session.mill.carriage.tally().remaining >= 26
+}
+
 test "where boards lie end to end, a plan's picture shows the one nearest the first end" {
   // Only the short board fits in the first section.
   var session = Session()
