@@ -32,6 +32,9 @@ data Cut { up: Side, level: Int, thickness: Int }
 data Candidate { draft: Int, cut: Cut, rest: Area, filled: Int, rank: (Int, Int, Int) }
 
 pub fn plan(mill: Mill, may_trim: Bool = false) -> List<Step> {
+  // **A plan's last step gives an order a board.**
+  claim result.is_empty() or merit(mill, result[..result.size - 1]).0 < merit(mill, result).0
+
   claim any orders in shortlist.all(mill.live_orders()) {
     result == pattern_for(mill.carriage, orders)
       or (may_trim and result == trimmed_pattern_for(mill.carriage, orders))

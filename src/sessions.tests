@@ -144,6 +144,11 @@ fn Sawyer.follow_plan(edit self, may_trim: Bool) {
     }
   }
 
+  // A plan ends with a cut that gives an order a board.
+  if lines.find_last_where(line => line.starts_with("STEP")) is some(last) {
+    expect lines[last + 1..].any(board => field(board, "order") != "none")
+  }
+
   lines.push("OK fills={fills} missing={@ledger.missing()}")
   expect plan == (picture(start, blade, digits) + lines).join("\n")
 }
