@@ -140,6 +140,8 @@ A plan's *ordered cells* are the thickness times width times length of the order
 
 These rules hold for `PLAN TRIM` too, compared with `PLAN TRIM` for the fewer orders, and it never has fewer ordered cells than `PLAN`. It gives `PLAN`'s pattern, or else one that saws straight through from one side and trims every piece.
 
+A plan ends with the last cut that gives an order a board, and has no steps if there's no such cut.
+
 Filled orders don't count toward the five. Among patterns with equal ordered cells, the planner prefers the most solid wood left on the carriage, and then the fewest steps. Beyond these rules, a plan may miss the best pattern.
 
 ## What's proved
@@ -158,6 +160,7 @@ These hold for every log and every series of commands, with two gaps. Reading a 
 - `UNDO` is obeyed exactly when there's been a cut since the connection began, and no `LOAD` or `UNDO` has been obeyed after it. A cut is a step after which less wood remains, so `UNDO` always puts some back. It leaves the carriage just as it was before that cut, with its wood, tally, turn, clamps and blade, and its reply is the one that `STATUS` would give.
 - `UNDO` removes no order, brings none back, and changes neither the next order's number nor the scanner. Each order then has just the boards that it had before the cut, or none if it's newer.
 - The planner never picks a step that the carriage would refuse. That the finished plan can be followed is checked on every call, as below.
+- If a plan has any steps, its last one gives an order a board.
 - Canceling orders that are longer than the log makes a plan neither better nor worse. Of the other open orders, canceling some never gives a better plan, if those that are left were all among the five oldest, or just one is left. That holds for `PLAN` and for `PLAN TRIM`, and `PLAN` is never better than `PLAN TRIM`. Better means more ordered cells, then more solid wood left, and then fewer steps. The proof takes the planner's own count of those. That it counts them rightly, and finds any boards at all, is only tested.
 
 ## What's checked on every call
@@ -177,4 +180,4 @@ Each plan is rehearsed on a fresh copy of the mill before it's sent, and its `BO
 - **talk**, **protocol**, **console** and **view** read commands and word the replies. For `UNDO`, **console** keeps a copy of the mill from before the latest cut.
 - **section** and **scan** hold the log, which never changes. The wood that remains is an **area** of it.
 - **carriage**, **edger**, **trimmer**, **feed** and **orders** have the rules, and **mill** joins the carriage to the orders. A **sheet** is a piece that's being trimmed.
-- **planner** searches for a pattern for each **shortlist** of the *live* orders, which are open and no longer than the log, using the tables in **survey**, and picks the one whose **rehearsal** does best for the whole book. **slicer** finds the patterns that trim, using the quick counts in **grain**.
+- **planner** searches for a pattern for each **shortlist** of the *live* orders, which are open and no longer than the log, using the tables in **survey**, and picks the one whose **rehearsal** does best for the whole book, as far as its last useful cut. **slicer** finds the patterns that trim, using the quick counts in **grain**.

@@ -10,7 +10,7 @@ import ./area { Area, Side }
 import ./carriage { Carriage, lowest_blade, lowest_clamp }
 import ./mill { Mill, Step }
 import ./orders { Order }
-import ./rehearsal { merit }
+import ./rehearsal { merit, useful_part }
 import ./shortlist
 import ./slicer
 import ./survey { Places, Room }
@@ -33,11 +33,11 @@ data Candidate { draft: Int, cut: Cut, rest: Area, filled: Int, rank: (Int, Int,
 
 pub fn plan(mill: Mill, may_trim: Bool = false) -> List<Step> {
   // **A plan's last step gives an order a board.**
-  claim result.is_empty() or merit(mill, result[..result.size - 1]).0 < merit(mill, result).0
+  claim result.is_empty() or rehearsal.ends_with_a_board(mill, result)
 
   claim any orders in shortlist.all(mill.live_orders()) {
-    result == pattern_for(mill.carriage, orders)
-      or (may_trim and result == trimmed_pattern_for(mill.carriage, orders))
+    result == useful_part(mill, pattern_for(mill.carriage, orders))
+      or (may_trim and result == useful_part(mill, trimmed_pattern_for(mill.carriage, orders)))
   }
 
   claim every orders in shortlist.all(mill.live_orders()) {
@@ -65,10 +65,10 @@ pub fn plan(mill: Mill, may_trim: Bool = false) -> List<Step> {
 
   lists = shortlist.all(mill.live_orders())
   plain = best_of(mill, lists.map(orders => pattern_for(mill.carriage, orders)))
-  if not may_trim { return plain }
+  if not may_trim { return useful_part(mill, plain) }
 
   trimmed = best_of(mill, lists.map(orders => trimmed_pattern_for(mill.carriage, orders)))
-  if merit(mill, trimmed) > merit(mill, plain) { trimmed } else { plain }
+  useful_part(mill, if merit(mill, trimmed) > merit(mill, plain) { trimmed } else { plain })
 }
 
 fn best_of(mill: Mill, patterns: [List<Step>]) -> List<Step> {

@@ -1,24 +1,53 @@
 // Follows a pattern on a copy of the mill, to find what it's worth to the whole order book.
+import ./area { Area }
 import ./mill { Mill, Outcome, Step }
 import ./orders { Cutting, Order, OrderBook }
 import ./survey
 
-// The mill as some steps leave it, and the ordered cells that they filled.
-data Rehearsal { mill: Mill, cells: Int = 0 }
+// The mill as some steps leave it, and where they could have stopped with the same boards.
+data Rehearsal { mill: Mill, steps: Int = 0, stop: Stop }
 
-// The ordered cells that some steps fill, then the solid wood that they leave, and then how few
-// they are.
+// How things stood after the last cut that gave an order a board, or at the start if none did.
+data Stop { steps: Int = 0, cells: Int = 0, wood: Area }
+
+// The ordered cells that a pattern's useful part fills, then the solid wood that it leaves, and
+// then how few its steps are.
 pub fn merit(mill: Mill, steps: [Step]) -> (Int, Int, Int) {
-  var sawn = Rehearsal { mill }
-  for step in steps { sawn = sawn.after(step) }
+  stop = rehearse(mill, steps)
+  (stop.cells, survey.solid_places(mill.carriage.log).count_in(stop.wood), -stop.steps)
+}
 
-  carriage = sawn.mill.carriage
-  (sawn.cells, survey.solid_places(carriage.log).count_in(carriage.wood), -steps.size)
+// A pattern as far as its last cut that gives an order a board. A search can go further than that,
+// since a pass that's only meant to clear the way may fill an order early.
+pub fn useful_part(mill: Mill, steps: [Step]) -> List<Step> {
+  claim steps.starts_with(result)
+  claim if merit(mill, steps) returns _ {
+    merit(mill, result) returns _ and merit(mill, result) == merit(mill, steps)
+  }
+
+  claim if not result.is_empty() { ends_with_a_board(mill, result) }
+
+  count = rehearse(mill, steps).steps
+  proof stop_was_reached(mill, steps, steps.size)
+  proof prefix_stops_alike(mill, steps, count)
+  if count > 0 {
+    proof prefix_stops_alike(mill, steps, count - 1)
+  }
+
+  copy steps[..count]
+}
+
+fn rehearse(mill: Mill, steps: [Step]) -> Stop {
+  var sawn = Rehearsal { mill, stop: Stop { wood: mill.carriage.wood } }
+  for step in steps { sawn = sawn.after(step) }
+  sawn.stop
 }
 
 fn Rehearsal.after(take self, step: Step) -> Rehearsal {
   (mill, outcome) = obeyed(take @mill, step)
-  Rehearsal { mill, cells: @cells + outcome.ordered_cells() }
+  (steps, cells) = (@steps + 1, @stop.cells + outcome.ordered_cells())
+  stop = if cells > @stop.cells { Stop { steps, cells, wood: mill.carriage.wood } } else { @stop }
+  Rehearsal { mill, steps, stop }
 }
 
 fn obeyed(take mill: Mill, step: Step) -> (Mill, Outcome) {
@@ -36,6 +65,45 @@ fn obeyed(take mill: Mill, step: Step) -> (Mill, Outcome) {
 
   outcome = mill.obey(step) catch refusal { panic("a planned step was refused: {refusal.name}") }
   (mill, outcome)
+}
+
+// The stop after `n` steps was first reached at its own last step, which gained cells.
+proof fn stop_was_reached(mill: Mill, steps: [Step], n: Int) {
+  require 0 <= n <= steps.size
+  require every done in 0..n + 1 { rehearse.given(mill, steps).reaches(done) }
+
+  spec stop = rehearse.given(mill, steps).after(n).sawn.stop
+  claim rehearse.given(mill, steps).after(n).sawn.steps == n
+  claim 0 <= stop.steps <= n and rehearse.given(mill, steps).after(stop.steps).sawn.stop == stop
+  claim stop.steps == 0
+    or rehearse.given(mill, steps).after(stop.steps - 1).sawn.stop.cells < stop.cells
+
+  decreases n
+
+  if n > 0 { stop_was_reached(mill, steps, n - 1) }
+}
+
+proof fn prefix_stops_alike(mill: Mill, steps: [Step], n: Int) {
+  require 0 <= n <= steps.size
+  require every done in 0..n + 1 { rehearse.given(mill, steps).reaches(done) }
+  claim rehearse(mill, steps[..n]) returns _
+  claim rehearse(mill, steps[..n]) == rehearse.given(mill, steps).after(n).sawn.stop
+
+  prove every done in 0..n + 1 {
+    rehearse.given(mill, steps[..n]).reaches(done)
+      and identical(
+        rehearse.given(mill, steps[..n]).after(done).sawn,
+        rehearse.given(mill, steps).after(done).sawn,
+      )
+  }
+}
+
+// Without the last step, the orders would get fewer cells.
+pub spec fn ends_with_a_board(mill: Mill, steps: [Step]) -> Bool {
+  not steps.is_empty()
+    and rehearse(mill, steps[..steps.size - 1]) returns _
+    and rehearse(mill, steps) returns _
+    and rehearse(mill, steps[..steps.size - 1]).cells < rehearse(mill, steps).cells
 }
 
 // If the step gives a piece, it names all of these orders by their numbers, and no others.
@@ -78,12 +146,12 @@ proof fn keeps_up(fewer: Mill, mill: Mill, steps: [Step], named: [Order], n: Int
   require every step in steps { trims_for_just(step, named) }
   require 0 <= n <= steps.size
   require every done in 0..n + 1 {
-    merit.given(fewer, steps).reaches(done) and merit.given(mill, steps).reaches(done)
+    rehearse.given(fewer, steps).reaches(done) and rehearse.given(mill, steps).reaches(done)
   }
 
   claim is_no_better(
-    merit.given(fewer, steps).after(n).sawn,
-    merit.given(mill, steps).after(n).sawn,
+    rehearse.given(fewer, steps).after(n).sawn,
+    rehearse.given(mill, steps).after(n).sawn,
     named,
   )
   decreases n
@@ -91,18 +159,20 @@ proof fn keeps_up(fewer: Mill, mill: Mill, steps: [Step], named: [Order], n: Int
   if n > 0 {
     keeps_up(fewer, mill, steps, named, n - 1)
     step_keeps_up(
-      merit.given(fewer, steps).after(n - 1).sawn,
-      merit.given(mill, steps).after(n - 1).sawn,
+      rehearse.given(fewer, steps).after(n - 1).sawn,
+      rehearse.given(mill, steps).after(n - 1).sawn,
       steps[n - 1],
       named,
     )
   }
 }
 
-// Both have the same wood, and the named orders have had the same boards.
+// Both have the same wood, and the named orders have had the same boards. The whole book stops in
+// the same place, unless it has gained more cells.
 spec fn is_no_better(fewer: Rehearsal, whole: Rehearsal, named: [Order]) -> Bool {
   identical(fewer.mill.carriage, whole.mill.carriage)
-    and fewer.cells <= whole.cells
+    and fewer.steps == whole.steps
+    and (fewer.stop == whole.stop or fewer.stop.cells < whole.stop.cells)
     and wants_less(fewer.mill.book, whole.mill.book, named, whole.mill.carriage.log.sections.size)
 }
 
