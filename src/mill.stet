@@ -219,9 +219,4 @@ proof fn named_orders_are_served(
       trimmer.leaves_no_room(piece, carriage.log, carriage.up, order)
     }
   }
-
-  prove every order in book.orders {
-    trimmer.boards_for(piece.trimmed, order.id)
-      <= if cutting.names(order.id) { order.wanted - order.filled } else { 0 }
-  }
 }

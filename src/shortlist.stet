@@ -71,8 +71,6 @@ pub proof fn canceling_adds_none(fewer: [Order], orders: [Order], list: List<Ord
   require all(fewer) returns _, all(orders) returns _, all(fewer).has(list)
   claim all(orders).has(list)
 
-  prove is_choice(list, fewer)
-  prove is_choice(list, orders)
   prove if list.size > 1 {
     list[0].id < list[1].id and fewer.has(list[0]) and fewer.has(list[1])
   }

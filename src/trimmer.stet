@@ -23,6 +23,7 @@ pub fn trim(log: Scan, area: Area, up: Side, orders: [Order]) -> Piece {
 
   var work = Work { sheet: Sheet(log, area, up) }
   for at, order in orders {
+    // The sheet has just the wood that's left, and each board so far is for one of the orders.
     invariant work.is_sound(log, area, up) and is_for(work.trimmed, orders)
 
     // Later orders only take wood away, so they make no room for an earlier one.
@@ -52,8 +53,6 @@ fn Work.finish(take self, log: Scan, area: Area, up: Side) -> Piece {
     prove every it in @trimmed {
       not it.reaches(max(run.from, it.left)) or max(run.from, it.left) >= run.to
     }
-
-    prove every it in @trimmed { last.area.is_apart_from(it.board.area) }
 
     @sheet.lift(Patch { left: run.from, right: run.to, from: 0, to: log.length() })
     prove @trimmed.sum(it => it.board.size.cells()) + last.size.cells() + @sawdust + @sheet.total()
