@@ -147,6 +147,11 @@ spec fn is_trimmed_as_named(
 
 // The orders that count for a plan, oldest first. They're open, and aren't longer than the log.
 pub fn Mill.live_orders(self) -> List<Order> {
+  claim every order in @book.orders {
+    result.has(order)
+      == (order.filled < order.wanted and order.size.length <= @carriage.log.sections.size)
+  }
+
   @book.orders.filter(order => order.missing() > 0 and order.size.length <= @carriage.log.length())
 }
 
