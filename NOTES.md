@@ -35,6 +35,6 @@ None.
 - Orders carry over from log to log, and filled ones stay in the book until they're canceled. One that a cut filled is open again if that cut is taken back. An order's number isn't used again.
 - The tally is for the last log that was loaded. Loading opens the clamps and raises the blade to 180.
 - A plan aims to fill the most ordered cells, then to leave the most solid wood on the carriage, and then to take the fewest steps. It need be no nearer to the best than rule 8 says. It ends with the last cut that gives an order a board, and has no steps if there's none.
-- An everyday log is planned within about half a second, or two seconds by `PLAN TRIM`, and the largest log with a full book within about ten.
+- An everyday log is planned within about half a second, or two seconds by `PLAN TRIM`, and the largest log with a full book within about ten. More than five orders may add the time that the five oldest would take alone.
 - If the planner is stopped, as when the whole server is short of memory, the plan is refused as `interrupted`, and the connection stays open.
 - A connection is closed if its first line isn't a command or is over 32 KiB, after two hours of silence, or if replies back up unread for a minute. Later mistakes only get an `ERR`, and blank lines get no reply.

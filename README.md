@@ -62,7 +62,7 @@ Everything is measured in cells, which are 5 mm wide, 5 mm high and one 10 cm se
     OK log=390 boards=64 sawdust=66 offcuts=10 remaining=250
 
 ## Commands
-A command is one line, in upper or lower case. A last line needs no line ending if the console then closes its sending side. Its reply is any lines of detail, and then one line that begins with `OK`, or with `ERR`, a reason and some advice. src/refusal.stet lists the reasons.
+A command is one line, in upper or lower case. Its reply is any lines of detail, and then one line that begins with `OK`, or with `ERR`, a reason and some advice. src/refusal.stet lists the reasons. A last line needs no line ending if the console then closes its sending side.
 
 | Command | What it does |
 |-|-|
@@ -173,7 +173,7 @@ Each plan is rehearsed on a fresh copy of the mill before it's sent, and its `BO
 - That a console which follows a plan gets the boards it was promised, from the places in the picture. Those sessions follow plans for logs that have been turned and sawn, and every step's line is read back.
 - That the planner finds boards, and counts a pattern's worth rightly. src/planner.tests compares plans for drawn logs before and after canceling, and with orders that are too long placed anywhere in the book, and counts their ordered cells for itself. For one size and a small log, it compares `PLAN TRIM` with every way to saw from the top down.
 - That a plan takes no more memory as a log is sawn. src/console.tests plans within a small limit after drawn numbers of boards, and test/run.stet plans after 34,400 from one log. Another test leaves the planner too little memory, and finds the log and the orders unharmed.
-- The planner's speed. An everyday log takes under half a second, or about a second for five thin sizes from a large log. The largest log with a full order book takes a few seconds, which include the time that its five oldest orders would take alone. `PLAN TRIM` runs `PLAN`'s search too, and adds up to about half a second for an everyday log, or four for the largest.
+- The planner's speed. An everyday log takes under half a second, or about a second for five thin sizes from a large log. More than five orders add the time that the five oldest would take alone, and the largest log with a full order book takes a few seconds. `PLAN TRIM` runs `PLAN`'s search too, and adds up to about half a second for an everyday log, or four for the largest.
 - Reading commands, which cells a shape has, drawing `SHOW`, and handling connections, including that each has its own mill, that a last line is read with or without its ending, and that a question sent over one leaves the log, the orders and the scanner as they were. test/run.stet runs the largest log through the built server, beside twenty other consoles.
 
 ## The code
