@@ -31,6 +31,8 @@ fn state_of(mill: Mill) -> (Frozen<Scan>, Area, Text, Tally, OrderBook) {
   (carriage.log, carriage.wood, status_line(carriage), carriage.tally(), mill.book)
 }
 
+const plank = "DRAW ######/######"
+
 test "an order keeps its number when others are canceled" {
   expect ask("ORDER 1 5 20 3; ORDER 2 8 8 4; CANCEL 1; ORDER 3 180 180 64; ORDERS") == """
     ORDER 2 size=8x8x4 filled=0/2
@@ -96,6 +98,22 @@ test "a loaded log takes the room of all its sections, and empties the scanner" 
     == "OK height=6 width=13 turned=0 clamp=open blade=180"
   expect session.ask("OVAL 1 1") == "OK sections=1 cells=1"
   expect session.ask("LOAD") == "ERR loaded"
+}
+
+test "the blade moves with no log, and RESCAN leaves the carriage alone" {
+  var session = Session()
+  expect session.ask("BLADE 7") == "OK height=0 width=0 turned=0 clamp=open blade=7"
+  expect session.ask("{plank}; LOAD") == "OK height=2 width=6 turned=0 clamp=open blade=180"
+  expect session.ask("OVAL 1 1; RESCAN; TALLY")
+    == "OK log=12 boards=0 sawdust=0 offcuts=0 remaining=12"
+  expect session.ask("UNLOAD; LOAD") == "ERR not_scanned"
+}
+
+test "odd and even ovals lie out of line" {
+  var session = Session()
+  expect session.ask("OVAL 20 20; OVAL 20 20; LOAD; UNLOAD")
+    == "BOARD size=20x6x2 cells=240 order=none\nOK sawdust=0 offcuts=392"
+  expect session.ask("OVAL 20 20; OVAL 21 21; LOAD; UNLOAD") == "OK sawdust=0 offcuts=665"
 }
 
 test "a log turns only while the clamps are open" {
@@ -199,7 +217,6 @@ test "a slab that tapers away is all offcuts" {
 
 // Loads and unloads a plank that's 2 by 6 in each of 3 sections, and says which order it filled.
 fn Session.deliver_plank(edit self) -> Text {
-  plank = "DRAW ######/######"
   @ask("{plank}; {plank}; {plank}; LOAD; UNLOAD").lines()[0].cut_text("order=").1 else ""
 }
 
@@ -323,6 +340,20 @@ test "the 200 boards are shared among the orders" {
   expect (reply.count("order=2 "), reply.count("order=1 ")) == (150, 50)
 }
 
+test "half of a tapered log gives no board, even with TRIM" {
+  var session = Session()
+  reply = session.ask("TAPER 70 46 48; LOAD; ORDER 100 4 20 18; CLAMP 2; BLADE 35; SAW TRIM")
+  expect not reply.contains("BOARD") and reply.ends_with("\nOK sawdust=2784 offcuts=61110 ms=23278")
+  expect session.ask("ORDERS") == "ORDER 1 size=4x20x18 filled=0/100\nOK"
+}
+
+test "naming only a filled order trims nothing" {
+  var session = Session()
+  expect session.ask("ORDER 1 2 2 1; {plank}; LOAD; UNLOAD; ORDERS").contains("filled=1/1")
+  expect session.ask("{plank}; LOAD; ORDER 1 2 3 1; UNLOAD TRIM 1")
+    == "BOARD size=2x6x1 cells=12 order=2\nOK sawdust=0 offcuts=0"
+}
+
 const slabbed = "TAPER 12 10 4; LOAD; CLAMP 2; BLADE 10; SAW; BLADE 7"
 const slabbed_tally = "OK log=390 boards=0 sawdust=22 offcuts=4 remaining=364"
 
@@ -409,6 +440,15 @@ test "an order loses the board from a cut that's taken back, and keeps its earli
     == "ORDER 1 size=2x6x4 filled=2/2\nOK"
   expect session.ask("UNDO; ORDERS") == "ORDER 1 size=2x6x4 filled=1/2\nOK"
   expect session.ask("SAW").lines()[1] == "BOARD size=2x10x4 cells=80 order=1"
+}
+
+test "a spare board counts toward a later order only if it's cut again" {
+  var session = Session()
+  expect session.ask("{plank}; LOAD; UNLOAD; ORDER 1 2 6 1; ORDERS")
+    == "ORDER 1 size=2x6x1 filled=0/1\nOK"
+  expect session.ask("UNDO") == "OK height=2 width=6 turned=0 clamp=open blade=180"
+  expect session.ask("UNLOAD").lines()[0] == "BOARD size=2x6x1 cells=12 order=1"
+  expect session.ask("ORDERS") == "ORDER 1 size=2x6x1 filled=1/1\nOK"
 }
 
 test "a trim's boards are taken back from each order that's still in the book" {
@@ -594,6 +634,35 @@ test "an order that's longer than the log is only missing from a plan" {
   for orders in ["1 5 20 60, {five}", "{five}, 1 5 20 60"] {
     expect planned(command, "95 81 35", orders) == (cells, missing + 1)
   }
+}
+
+fn without_picture(plan: Str) -> Text {
+  plan.lines().filter(line => not line.starts_with("ROW")).join("\n")
+}
+
+test "an order that's too long waits for a longer log" {
+  var session = Session()
+  _ = session.ask("ORDER 1 2 6 2; {plank}; LOAD")
+  for command in ["PLAN", "PLAN TRIM"] {
+    expect without_picture(session.ask(command)) == "OK fills=0 missing=1"
+  }
+
+  expect session.ask("UNLOAD").lines()[0] == "BOARD size=2x6x1 cells=12 order=none"
+  expect without_picture(session.ask("{plank}; {plank}; LOAD; PLAN"))
+    == "STEP UNLOAD\nBOARD size=2x6x2 cells=24 order=1\nOK fills=1 missing=0"
+}
+
+test "asking again after following a plan can find another board" {
+  var session = Session()
+  orders = ordering("10 5 10 12, 10 4 20 18, 6 20 20 24")
+  expect session.ask("TAPER 104 95 26; LOAD; {orders}; PLAN").ends_with("OK fills=12 missing=14")
+  _ = session.follow_plan()
+  expect without_picture(session.ask("PLAN")) == """
+    STEP UNCLAMP
+    STEP UNLOAD
+    BOARD size=4x23x26 cells=2392 order=2
+    OK fills=1 missing=13
+    """
 }
 
 test "a sixth order doesn't spoil the plan for the five oldest" {
