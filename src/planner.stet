@@ -7,7 +7,8 @@
 // and the plan is the pattern that does the most for the whole book. If the plan may trim, the
 // slicer adds a second pattern for each shortlist.
 import ./area { Area, Side }
-import ./carriage { Carriage, lowest_blade, lowest_clamp }
+import ./carriage { Carriage, lowest_blade }
+import ./cut { Cut }
 import ./mill { Mill, Step }
 import ./orders { Order }
 import ./rehearsal { merit, useful_part }
@@ -24,9 +25,6 @@ type Search { solid: Places, demands: List<Demand> }
 // Some steps, and the mill as they leave it.
 type Draft { mill: Mill, steps: List<Step> = [] }
   claim every step in @steps { step.cutting() is :whole }
-
-// A board that could come next, with its underside `level` cells above the bed.
-data Cut { up: Side, level: Int, thickness: Int }
 
 // A cut in one of the beam's drafts, with estimates of what it would leave.
 data Candidate { draft: Int, cut: Cut, rest: Area, filled: Int, rank: (Int, Int, Int) }
@@ -228,6 +226,16 @@ fn Search.advance(self, beam: [Draft]) -> List<Draft> {
   next
 }
 
+fn Draft.filled(self) -> Int {
+  @mill.book.orders.sum(order => order.filled * order.size.cells())
+}
+
+fn Draft.cut_out(edit self, cut: Cut) {
+  proved require not @mill.carriage.is_empty()
+
+  @steps.append(cut.make(edit @mill))
+}
+
 spec fn Candidate.has_wood_in(self, beam: [Draft]) -> Bool {
   0 <= @draft < beam.size and not beam[@draft].mill.carriage.is_empty()
 }
@@ -299,72 +307,14 @@ fn trimmed_pattern_for(carriage: Carriage, orders: [Order]) -> List<Step> {
 
   stack = slicer.best_stack(carriage, orders)
 
-  // The orders make no difference to where the blade goes, so the draft does without them.
-  var draft = Draft { mill: Mill { carriage } }, steps = List<Step>()
+  // The orders make no difference to where the blade goes, so this mill does without them.
+  var mill = Mill { carriage }, steps = List<Step>()
   for layer in stack.layers {
-    if draft.mill.carriage.is_empty() { panic("only the last slice is lifted off the bed") }
-    draft.cut_out(Cut { up: stack.up, level: layer.level, thickness: layer.thickness })
+    if mill.carriage.is_empty() { panic("only the last slice is lifted off the bed") }
+    cut = Cut { up: stack.up, level: layer.level, thickness: layer.thickness }
     ids = slicer.ids_for(orders, layer)
-    steps.append(replace(edit draft.steps, []).map(step => step.trimming(ids)))
+    steps.append(cut.make(edit mill).map(step => step.trimming(ids)))
   }
 
   steps
-}
-
-// ## Turning a cut into steps
-
-fn Draft.filled(self) -> Int {
-  @mill.book.orders.sum(order => order.filled * order.size.cells())
-}
-
-fn Draft.cut_out(edit self, cut: Cut) {
-  proved require not @mill.carriage.is_empty()
-
-  @turn_up(cut.up)
-  @saw_down_to(cut.level + cut.thickness)
-  if cut.level > lowest_blade { return @saw_down_to(cut.level - 1) }
-
-  // The blade can't get under this board, so it's the last one, and is lifted off the bed.
-  if cut.level > 0 {
-    @turn_up(cut.up.turned(2))
-    @saw_down_to(cut.thickness)
-  }
-
-  @unclamp()
-  @take_step(:unload(:whole))
-}
-
-fn Draft.turn_up(edit self, side: Side) {
-  proved require not @mill.carriage.is_empty()
-  claim not @mill.carriage.is_empty()
-
-  if @mill.carriage.up == side { return }
-  @unclamp()
-  @take_step(:turn((Int(side) - Int(@mill.carriage.up)).floor_mod(4)))
-}
-
-// Saws as near to a height as the clamps allow, if there's any wood above that.
-fn Draft.saw_down_to(edit self, height: Int) {
-  claim @mill.carriage.is_empty() == (old @mill.carriage).is_empty()
-
-  blade = max(height, lowest_blade)
-  if blade >= @mill.carriage.height() { return }
-  if not (@mill.carriage.clamp is some(tips) and tips < blade) { @take_step(:clamp(lowest_clamp)) }
-  if @mill.carriage.blade != blade { @take_step(:blade(blade)) }
-  @take_step(:saw(:whole))
-}
-
-fn Draft.unclamp(edit self) {
-  claim @mill.carriage.clamp is none
-  claim @mill.carriage.is_empty() == (old @mill.carriage).is_empty()
-
-  if @mill.carriage.clamp is not none { @take_step(:unclamp) }
-}
-
-fn Draft.take_step(edit self, step: Step) {
-  // **The planner never takes a step that the mill would refuse,** even in a draft.
-  proved require step.is_safe_on(@mill.carriage) and step.cutting() is :whole
-
-  _ = @mill.obey(step) catch refusal { panic("the mill refused a planned step: {refusal.name}") }
-  @steps.push(step)
 }
