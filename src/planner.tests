@@ -1,5 +1,7 @@
+import ./area { Area, Side }
 import ./scan { Scan }
 import ./section { Section }
+import ./survey
 import ./units { Dimensions }
 
 // Each order is a count, a thickness and a width.

@@ -4,17 +4,20 @@
 // planner tries the pattern on a copy of the mill, so a slip here can't make a plan wrong.
 import ./area { Area, Side }
 import ./carriage { Carriage, lowest_blade }
+import ./cut { Cut }
 import ./grain { Grain, Slice }
+import ./mill { Mill, Step }
 import ./orders { Order }
+import ./rehearsal
 import ./survey { Places }
 import ./trimmer
 
 // A slice with its underside `level` cells above the bed. It's trimmed for every order, and the one
 // at position `first` goes first.
-pub data Layer { level: Int, thickness: Int, first: Int }
+data Layer { level: Int, thickness: Int, first: Int }
 
 // Some slices from the top down, and the boards that they give to each order.
-pub data Stack {
+data Stack {
   up: Side,
   layers: List<Layer> = [],
   boards: List<Int>,
@@ -26,7 +29,7 @@ pub data Stack {
 // A thickness that suits the first order in the sequence, whether flat or on edge.
 data Recipe { thickness: Int, sequence: List<Int> }
 
-type Search {
+type StackSearch {
   orders: [Order],
   wood: Area,
   grain: Grain,
@@ -35,15 +38,34 @@ type Search {
   favorites: List<Int>,
 }
 
-pub fn best_stack(carriage: Carriage, orders: [Order]) -> Stack {
-  search = Search(carriage, orders)
+// Every piece is trimmed for all of these orders. So none of them can lose a board to an order that
+// isn't on the list, and they get the same boards whatever else is on order.
+pub fn pattern_for(carriage: Carriage, orders: [Order]) -> List<Step> {
+  claim every step in result { rehearsal.trims_for_just(step, orders) }
+
+  stack = best_stack(carriage, orders)
+
+  // The orders make no difference to where the blade goes, so this mill does without them.
+  var mill = Mill { carriage }, steps = List<Step>()
+  for layer in stack.layers {
+    if mill.carriage.is_empty() { panic("only the last slice is lifted off the bed") }
+    cut = Cut { up: stack.up, level: layer.level, thickness: layer.thickness }
+    ids = ids_for(orders, layer)
+    steps.append(cut.make(edit mill).map(step => step.trimming(ids)))
+  }
+
+  steps
+}
+
+fn best_stack(carriage: Carriage, orders: [Order]) -> Stack {
+  search = StackSearch(carriage, orders)
   stacks = Side.all.map(up => search.saw_through(up))
   stacks.max_by(stack => search.merit(stack, if stack.up == carriage.up { 0 } else { 1 }))
     else panic("the wood has four sides")
 }
 
 // The numbers of the orders, in the sequence that a layer is trimmed for them.
-pub fn ids_for(orders: [Order], layer: Layer) -> List<Int> {
+fn ids_for(orders: [Order], layer: Layer) -> List<Int> {
   require 0 <= layer.first < orders.size
   claim not result.is_empty()
   claim every id in result {
@@ -66,7 +88,7 @@ fn sequence(orders: [Order], first: Int, thickness: Int) -> List<Int> {
   })
 }
 
-fn Search.new(carriage: Carriage, orders: [Order]) -> Search {
+fn StackSearch.new(carriage: Carriage, orders: [Order]) -> StackSearch {
   var recipes = List<Recipe>(), favorites = List<Int>()
   for at, order in orders {
     favorites.push(at)
@@ -84,16 +106,16 @@ fn Search.new(carriage: Carriage, orders: [Order]) -> Search {
   favorites.truncate(25 / max(orders.size, 1))
 
   solid = survey.solid_places(carriage.log)
-  Search { orders, wood: carriage.wood, grain: Grain(carriage.log), solid, recipes, favorites }
+  StackSearch { orders, wood: carriage.wood, grain: Grain(carriage.log), solid, recipes, favorites }
 }
 
 // Turning the wood is about as much work as a pass.
-fn Search.merit(self, stack: Stack, turns: Int = 0) -> (Int, Int, Int) {
+fn StackSearch.merit(self, stack: Stack, turns: Int = 0) -> (Int, Int, Int) {
   rest = @wood.layers(stack.up, 0, stack.height)
   (stack.cells, @solid.count_in(rest), -stack.passes - turns)
 }
 
-fn Search.saw_through(self, up: Side) -> Stack {
+fn StackSearch.saw_through(self, up: Side) -> Stack {
   layers = @grain.layers(@wood, up)
   var best = Stack { up, boards: List.filled(@orders.size, 0), height: layers.size }
 
@@ -138,7 +160,13 @@ fn Search.saw_through(self, up: Side) -> Stack {
 }
 
 // The stack with one more slice, unless that has no board for the order that it's meant for.
-fn Search.with_slice(self, stack: Stack, slice: Slice, layer: Layer, sequence: [Int]) -> Stack? {
+fn StackSearch.with_slice(
+  self,
+  stack: Stack,
+  slice: Slice,
+  layer: Layer,
+  sequence: [Int],
+) -> Stack? {
   if stack.boards[layer.first] == @orders[layer.first].missing() { return none }
 
   // The last slice is turned over if there's wood under it to saw off.
@@ -170,7 +198,7 @@ fn Search.with_slice(self, stack: Stack, slice: Slice, layer: Layer, sequence: [
 fn Stack.passes_down_to(self, height: Int) -> Int { @passes + Int(@height > height) }
 
 // Keeps the stack with the most boards for each favorite, and then the one with the most cells.
-fn Search.keep(self, edit kept: List<Stack>, stack: Stack, height: Int) {
+fn StackSearch.keep(self, edit kept: List<Stack>, stack: Stack, height: Int) {
   for at, edit rival in kept {
     lead = if @favorites.get(at) is some(order) {
       stack.boards[order] - rival.boards[order]
