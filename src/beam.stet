@@ -8,7 +8,10 @@ import ./cut { Cut }
 import ./mill { Mill, Step }
 import ./orders { Order }
 import ./rehearsal
+import ./score { Score }
 import ./survey { Places, Room }
+
+const steps_to_turn = 3  // UNCLAMP, TURN, and CLAMP again.
 
 // An open order, with the room for its board when it's flat and when it's on edge.
 data Demand { order: Int, rooms: List<Room> }
@@ -20,8 +23,9 @@ type BeamSearch { solid: Places, demands: List<Demand> }
 type Draft { mill: Mill, steps: List<Step> = [] }
   claim every step in @steps { step.cutting() is :whole }
 
-// A cut in one of the beam's drafts, with estimates of what it would leave.
-data Candidate { draft: Int, cut: Cut, rest: Area, filled: Int, rank: (Int, Int, Int) }
+// A cut in one of the beam's drafts, with estimates of how the draft would stand after it. Its
+// prospect also counts the boards that the rest of the wood might give.
+data Candidate { draft: Int, cut: Cut, rest: Area, ordered_cells: Int, prospect: Score }
 
 // The search sees nothing of the book but these orders, so it gives the same steps for them
 // whatever else is on order.
@@ -38,7 +42,7 @@ pub fn pattern_for(carriage: Carriage, orders: [Order]) -> List<Step> {
   while not beam.is_empty() {
     beam = search.advance(beam)
     for draft in beam {
-      if search.merit(draft) > search.merit(best) { best = draft }
+      if search.score_so_far(draft) > search.score_so_far(best) { best = draft }
     }
   }
 
@@ -64,8 +68,9 @@ fn BeamSearch.beam_width(self) -> Int {
   if @demands.size <= 10 { 64 } else { 640 / @demands.size }
 }
 
-fn BeamSearch.merit(self, draft: Draft) -> (Int, Int, Int) {
-  (draft.filled(), @solid.count_in(draft.mill.carriage.wood), -draft.steps.size)
+fn BeamSearch.score_so_far(self, draft: Draft) -> Score {
+  solid_left = @solid.count_in(draft.mill.carriage.wood)
+  Score(draft.ordered_cells(), solid_left, effort: draft.steps.size)
 }
 
 // The most promising drafts that fill more than one of these does.
@@ -77,17 +82,17 @@ fn BeamSearch.advance(self, beam: [Draft]) -> List<Draft> {
     candidates.append(@candidates(index, draft))
   }
 
-  candidates.sort_by(candidate => candidate.rank)
+  candidates.sort_with((one, other) => one.prospect > other.prospect)
 
   // The same boards can be taken in many orders, which would otherwise crowd out everything else.
   var next = List<Draft>(), seen = Set<(Area, Int)>()
   for candidate in candidates {
     if next.size == @beam_width() { break }
-    if seen.has((candidate.rest, candidate.filled)) { continue }
+    if seen.has((candidate.rest, candidate.ordered_cells)) { continue }
     var draft = beam[candidate.draft]
     draft.cut_out(candidate.cut)
-    if draft.filled() > beam[candidate.draft].filled() {
-      seen.add((candidate.rest, candidate.filled))
+    if draft.ordered_cells() > beam[candidate.draft].ordered_cells() {
+      seen.add((candidate.rest, candidate.ordered_cells))
       next.push(draft)
     }
   }
@@ -95,7 +100,7 @@ fn BeamSearch.advance(self, beam: [Draft]) -> List<Draft> {
   next
 }
 
-fn Draft.filled(self) -> Int {
+fn Draft.ordered_cells(self) -> Int {
   @mill.book.orders.sum(order => order.filled * order.size.cells())
 }
 
@@ -116,7 +121,7 @@ fn BeamSearch.candidates(self, index: Int, draft: Draft) -> List<Candidate> {
   }
 
   wood = draft.mill.carriage.wood
-  filled_before = draft.filled()
+  cells_before = draft.ordered_cells()
   var candidates = List<Candidate>()
   for demand in @demands {
     order = draft.mill.book.orders[demand.order]
@@ -125,19 +130,13 @@ fn BeamSearch.candidates(self, index: Int, draft: Draft) -> List<Candidate> {
       for up in Side.all {
         level = room.highest_level(wood, up) else continue
         rest = if level > lowest_blade { wood.layers(up, 0, level - 1) } else { area.nowhere }
-        filled = filled_before + order.size.cells()
-        solid = @solid.count_in(rest)
-        promise = filled
-          + max(@stack(draft, demand.order, rest, :top), @stack(draft, demand.order, rest, :left))
-        effort = draft.steps.size + if up == draft.mill.carriage.up { 0 } else { 3 }
+        ordered_cells = cells_before + order.size.cells()
+        later_cells =
+          max(@stack(draft, demand.order, rest, :top), @stack(draft, demand.order, rest, :left))
+        effort = draft.steps.size + if up == draft.mill.carriage.up { 0 } else { steps_to_turn }
+        prospect = Score(ordered_cells + later_cells, @solid.count_in(rest), effort)
         cut = Cut { up, level, thickness: room.thickness(up) }
-        candidates.push(Candidate {
-          draft: index,
-          cut,
-          rest,
-          filled,
-          rank: (-promise, -solid, effort),
-        })
+        candidates.push(Candidate { draft: index, cut, rest, ordered_cells, prospect })
       }
     }
   }

@@ -2,6 +2,7 @@
 import ./area { Area }
 import ./mill { Mill, Outcome, Step }
 import ./orders { Cutting, Order, OrderBook }
+import ./score { Score }
 import ./survey
 
 // The mill as some steps leave it, and where they could have stopped with the same boards.
@@ -10,11 +11,12 @@ data Rehearsal { mill: Mill, steps: Int = 0, stop: Stop }
 // How things stood after the last cut that gave an order a board, or at the start if none did.
 data Stop { steps: Int = 0, cells: Int = 0, wood: Area }
 
-// The ordered cells that a pattern's useful part fills, then the solid wood that it leaves, and
-// then how few its steps are.
-pub fn merit(mill: Mill, steps: [Step]) -> (Int, Int, Int) {
+// What a pattern's useful part really does for the whole book. This is the score that a plan is
+// picked by, and that the claims about plans compare.
+pub fn merit(mill: Mill, steps: [Step]) -> Score {
   stop = rehearse(mill, steps)
-  (stop.cells, survey.solid_places(mill.carriage.log).count_in(stop.wood), -stop.steps)
+  solid_left = survey.solid_places(mill.carriage.log).count_in(stop.wood)
+  Score(stop.cells, solid_left, effort: stop.steps)
 }
 
 // A pattern as far as its last cut that gives an order a board. A search can go further than that,

@@ -9,6 +9,7 @@ import ./grain { Grain, Slice }
 import ./mill { Mill, Step }
 import ./orders { Order }
 import ./rehearsal
+import ./score { Score }
 import ./survey { Places }
 import ./trimmer
 
@@ -60,7 +61,7 @@ pub fn pattern_for(carriage: Carriage, orders: [Order]) -> List<Step> {
 fn best_stack(carriage: Carriage, orders: [Order]) -> Stack {
   search = StackSearch(carriage, orders)
   stacks = Side.all.map(up => search.saw_through(up))
-  stacks.max_by(stack => search.merit(stack, if stack.up == carriage.up { 0 } else { 1 }))
+  stacks.max_by(stack => search.estimate(stack, if stack.up == carriage.up { 0 } else { 1 }))
     else panic("the wood has four sides")
 }
 
@@ -109,10 +110,11 @@ fn StackSearch.new(carriage: Carriage, orders: [Order]) -> StackSearch {
   StackSearch { orders, wood: carriage.wood, grain: Grain(carriage.log), solid, recipes, favorites }
 }
 
-// Turning the wood is about as much work as a pass.
-fn StackSearch.merit(self, stack: Stack, turns: Int = 0) -> (Int, Int, Int) {
+// A stack's score by the grain's quick counts. Its effort is in passes, and turning the wood is
+// about as much work as one.
+fn StackSearch.estimate(self, stack: Stack, turns: Int = 0) -> Score {
   rest = @wood.layers(stack.up, 0, stack.height)
-  (stack.cells, @solid.count_in(rest), -stack.passes - turns)
+  Score(stack.cells, @solid.count_in(rest), effort: stack.passes + turns)
 }
 
 fn StackSearch.saw_through(self, up: Side) -> Stack {
@@ -151,7 +153,7 @@ fn StackSearch.saw_through(self, up: Side) -> Stack {
       for stack in stacks {
         next = @with_slice(stack, slice, layer, recipe.sequence) else continue
         @keep(edit kept[next.height], next, next.height)
-        if @merit(next) > @merit(best) { best = next }
+        if @estimate(next) > @estimate(best) { best = next }
       }
     }
   }
