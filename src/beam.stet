@@ -7,7 +7,6 @@ import ./carriage { Carriage, lowest_blade }
 import ./cut { Cut }
 import ./mill { Mill, Step }
 import ./orders { Order }
-import ./rehearsal
 import ./score { Score }
 import ./survey { Places, Room }
 
@@ -30,7 +29,7 @@ data Candidate { draft: Int, cut: Cut, rest: Area, ordered_cells: Int, prospect:
 // The search sees nothing of the book but these orders, so it gives the same steps for them
 // whatever else is on order.
 pub fn pattern_for(carriage: Carriage, orders: [Order]) -> List<Step> {
-  claim every step in result { rehearsal.trims_for_just(step, []) }
+  claim every step in result { step.trims_for_just([]) }
 
   var mill = Mill { carriage }
   for order in orders {

@@ -35,6 +35,14 @@ pub fn Step.trimming(self, ids: [Int]) -> Step {
   }
 }
 
+// If the step gives a piece, it's trimmed for all of these orders and no others.
+pub spec fn Step.trims_for_just(self, named: [Order]) -> Bool {
+  match self {
+    :saw(cutting) | :unload(cutting) => cutting.names_just(named)
+    :clamp(_) | :unclamp | :turn(_) | :blade(_) => true
+  }
+}
+
 // `filled` is the order that took the piece's untrimmed board.
 pub type Outcome =
   | adjusted

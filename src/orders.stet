@@ -22,6 +22,16 @@ pub fn Cutting.names(self, id: Int) -> Bool {
   self is :trim(ids) and (ids.is_empty() or ids.has(id))
 }
 
+// It names all of these orders by their numbers, and no others.
+pub spec fn Cutting.names_just(self, named: [Order]) -> Bool {
+  :trim(ids) = self else return named.is_empty()
+  not ids.is_empty()
+    and (every id in ids {
+      any order in named { order.id == id }
+    })
+    and every order in named { ids.has(order.id) }
+}
+
 pub type OrderBook { pub readonly orders: List<Order> = [], pub readonly last_id: Int = 0 }
   // No order gets more boards than it asked for.
   claim every order in @orders { order.filled <= order.wanted }
@@ -270,18 +280,4 @@ pub spec fn OrderBook.has_fills_of(self, earlier: OrderBook) -> Bool {
 // This book is what the other would be if some of its orders, or none, were canceled.
 pub spec fn OrderBook.is_part_of(self, whole: OrderBook) -> Bool {
   every order in @orders { whole.orders.has(order) }
-}
-
-// Each of these orders that's open, and no longer than `length`, is in the other book too, and is
-// missing at least as many boards there.
-pub spec fn OrderBook.wants_no_more_than(self, other: OrderBook, length: Int) -> Bool {
-  every order in @orders {
-    if order.filled < order.wanted and order.size.length <= length {
-      any same in other.orders {
-        same.id == order.id
-          and same.size == order.size
-          and same.wanted - same.filled >= order.wanted - order.filled
-      }
-    }
-  }
 }

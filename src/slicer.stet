@@ -8,7 +8,6 @@ import ./cut { Cut }
 import ./grain { Grain, Slice }
 import ./mill { Mill, Step }
 import ./orders { Order }
-import ./rehearsal
 import ./score { Score }
 import ./survey { Places }
 import ./trimmer
@@ -42,7 +41,7 @@ type StackSearch {
 // Every piece is trimmed for all of these orders. So none of them can lose a board to an order that
 // isn't on the list, and they get the same boards whatever else is on order.
 pub fn pattern_for(carriage: Carriage, orders: [Order]) -> List<Step> {
-  claim every step in result { rehearsal.trims_for_just(step, orders) }
+  claim every step in result { step.trims_for_just(orders) }
 
   stack = best_stack(carriage, orders)
 
