@@ -1,19 +1,15 @@
-// Carries out one console's commands, and words the replies. A reply is any number of lines of
-// detail, and then one line that begins with OK or ERR.
+// Carries out one console's commands, on a mill of its own.
 import cores
 import tasks
-import ./area { Side }
-import ./carriage { Carriage, Tally }
-import ./edger { Board, Trimmed }
-import ./feed
+import ./edger { Board }
 import ./mill { Mill, Outcome }
-import ./orders { OrderBook }
 import ./planner
-import ./protocol { Command, Verb }
+import ./protocol { Command }
 import ./refusal { Refusal }
 import ./scan { Scan }
 import ./section { Section }
 import ./view
+import ./wording { outcome_lines, status_line }
 
 pub type Session {
   mill: Mill = Mill {},
@@ -55,18 +51,18 @@ pub fn Session.run(edit self, command: Command) -> Text {
   claim if succeeds { @has_changed_for(command, old self) }
 
   match command {
-    :order(wanted, size) => "OK order={@mill.book.add(wanted, size)}\n"
+    :order(wanted, size) => wording.order_number_line(@mill.book.add(wanted, size))
     :cancel(id) => {
       @mill.book.cancel(id)
-      "OK\n"
+      wording.ok_line
     }
-    :orders => order_lines(@mill.book) + "OK\n"
+    :orders => wording.order_lines(@mill.book)
     :oval(width, height, offset) => @scan([section.oval(width, height, offset)])
     :draw(drawing, offset) => @scan([section.drawn(drawing, offset)])
     :taper(first, last, count) => @scan(section.taper(first, last, count))
     :rescan => {
       @scanner = Scan()
-      "OK\n"
+      wording.ok_line
     }
     :load => {
       @mill.carriage.load(@scanner)
@@ -87,14 +83,13 @@ pub fn Session.run(edit self, command: Command) -> Text {
       @mill.take_back(@before_cut.take() else fail Refusal.nothing_to_undo)
       status_line(@mill.carriage)
     }
-    :tally => tally_line(@mill.carriage.tally())
+    :tally => wording.tally_line(@mill.carriage.tally())
     :status => status_line(@mill.carriage)
     :show(none) => view.whole_log(@mill.carriage) + status_line(@mill.carriage)
     :show(some(number)) => view.one_section(@mill.carriage, number) + status_line(@mill.carriage)
     :plan(may_trim) => plan_apart(@mill, may_trim) else fail Refusal.interrupted
-    :help =>
-      Verb.all.map(verb => verb.forms.map(form => "HELP {form}\n").join("")).join("") + "OK\n"
-    :quit => "OK\n"
+    :help => wording.help_lines()
+    :quit => wording.ok_line
   }
 }
 
@@ -132,61 +127,8 @@ spec fn Session.remembers_latest_cut(self, command: Command, before: Session) ->
 
 fn Session.scan(edit self, sections: [Section]) -> Text {
   @scanner.extend(sections)
-  "OK sections={@scanner.length()} cells={@scanner.cells()}\n"
+  wording.scanner_line(@scanner)
 }
-
-pub fn refusal_line(refusal: Refusal) -> Text { "ERR {refusal.name} {refusal.advice}\n" }
-
-fn status_line(carriage: Carriage) -> Text {
-  clamp = if carriage.clamp is some(height) { "{height}" } else { "open" }
-  wood = "height={carriage.height()} width={carriage.width()} turned={90 * Int(carriage.up)}"
-  "OK {wood} clamp={clamp} blade={carriage.blade}\n"
-}
-
-fn outcome_lines(carriage: Carriage, outcome: Outcome) -> Text {
-  // The feed that a console is told is the one for this pass's kerf.
-  claim if outcome is :sawn(pass, _) {
-    result.starts_with(feed_line(feed.speeds(carriage.log, pass.kerf)))
-  }
-
-  match outcome {
-    :adjusted => status_line(carriage)
-    :sawn(pass, _) => {
-      speeds = feed.speeds(carriage.log, pass.kerf)
-      waste = "sawdust={pass.sawdust + pass.piece.sawdust} offcuts={pass.piece.offcuts}"
-      boards = board_lines(outcome, carriage.up)
-      "{feed_line(speeds)}{boards}OK {waste} ms={feed.milliseconds(speeds)}\n"
-    }
-    :unloaded(piece, _) =>
-      "{board_lines(outcome, carriage.up)}OK sawdust={piece.sawdust} offcuts={piece.offcuts}\n"
-  }
-}
-
-fn feed_line(speeds: [Int]) -> Text { "FEED {speeds.map(speed => "{speed}").join(" ")}\n" }
-
-fn board_lines(outcome: Outcome, up: Side) -> Text {
-  // Columns are counted across all the wood that was on the carriage, as a pass's kerf runs.
-  across = match outcome {
-    :adjusted => return ""
-    :sawn(pass, _) => pass.kerf
-    :unloaded(piece, _) => piece.area
-  }
-
-  var lines = ""
-  for Trimmed { board, order, .. } in outcome.trimmed() {
-    place = "section={board.from + 1} column={across.columns_left_of(up, board.area)}"
-    lines.add("{board_words(board)} order={order} {place}\n")
-  }
-
-  if outcome.board() is some(board) {
-    order = if outcome.filled() is some(filled) { "{filled.id}" } else { "none" }
-    lines.add("{board_words(board)} order={order}\n")
-  }
-
-  lines
-}
-
-fn board_words(board: Board) -> Text { "BOARD size={board.size} cells={board.size.cells()}" }
 
 // A plan can take a few seconds, and other consoles mustn't have to wait for it. If the planner is
 // stopped, as it is when the server is short of memory, the console keeps its log and its orders.
@@ -206,7 +148,9 @@ fn plan_lines(mill: Mill, may_trim: Bool) -> Text {
       panic("a planned step was refused: {refusal.name}")
     }
 
-    steps.add("STEP {protocol.line_for(step)}\n{board_lines(outcome, rehearsal.carriage.up)}")
+    steps.add(
+      "STEP {protocol.line_for(step)}\n{wording.board_lines(outcome, rehearsal.carriage.up)}"
+    )
     for it in outcome.trimmed() { boards.push((it.board, it.order)) }
     if outcome.board() is some(board) and outcome.filled() is some(order) {
       boards.push((board, order.id))
@@ -215,15 +159,4 @@ fn plan_lines(mill: Mill, may_trim: Bool) -> Text {
 
   missing = rehearsal.book.orders.sum(order => order.missing())
   "{view.pattern(mill.carriage, boards)}{steps}OK fills={boards.size} missing={missing}\n"
-}
-
-fn tally_line(tally: Tally) -> Text {
-  gone = "boards={tally.boards} sawdust={tally.sawdust} offcuts={tally.offcuts}"
-  "OK log={tally.log} {gone} remaining={tally.remaining}\n"
-}
-
-fn order_lines(book: OrderBook) -> Text {
-  book.orders
-    .map(order => "ORDER {order.id} size={order.size} filled={order.filled}/{order.wanted}\n")
-    .join("")
 }

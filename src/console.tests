@@ -1,6 +1,9 @@
 import sim
 import tasks
 import ./area { Area }
+import ./carriage { Tally }
+import ./orders { OrderBook }
+import ./protocol { Verb }
 
 // Sends commands that are separated by "; ", and returns the reply to the last, which alone may be
 // refused. A refusal is shortened to its name.

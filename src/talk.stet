@@ -2,9 +2,10 @@
 import net
 import tasks
 import server/listener
-import ./console { refusal_line, Session }
+import ./console { Session }
 import ./protocol
 import ./refusal { Refusal }
+import ./wording { refusal_line }
 
 const max_line_size = 32 << 10  // This has room for a drawing of the whole frame.
 
