@@ -121,7 +121,7 @@ proof fn keeps_up(fewer: Mill, mill: Mill, steps: [Step], named: [Order], n: Int
 // the same place, unless it has gained more cells.
 spec fn is_no_better(fewer: Rehearsal, whole: Rehearsal, named: [Order]) -> Bool {
   identical(fewer.mill.carriage, whole.mill.carriage)
-    and fewer.steps == whole.steps
+    and fewer.taken.size == whole.taken.size
     and (fewer.stop == whole.stop or fewer.stop.cells < whole.stop.cells)
     and wants_less(fewer.mill.book, whole.mill.book, named, whole.mill.carriage.log.sections.size)
 }

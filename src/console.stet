@@ -1,11 +1,11 @@
 // Carries out one console's commands, on a mill of its own.
 import cores
 import tasks
-import ./edger { Board }
 import ./mill { Mill, Outcome }
 import ./planner
 import ./protocol { Command }
 import ./refusal { Refusal }
+import ./rehearsal
 import ./scan { Scan }
 import ./section { Section }
 import ./view
@@ -133,30 +133,15 @@ fn Session.scan(edit self, sections: [Section]) -> Text {
 // A plan can take a few seconds, and other consoles mustn't have to wait for it. If the planner is
 // stopped, as it is when the server is short of memory, the console keeps its log and its orders.
 fn plan_apart(mill: Mill, may_trim: Bool) -> Text? {
-  tasks.isolated(() => cores.compute(() => plan_lines(mill, may_trim))) catch tasks.StopReport(_) {
+  tasks.isolated(
+    () => cores.compute(() => rehearsed_plan(mill, may_trim))
+  ) catch tasks.StopReport(_) {
     none
   }
 }
 
-// The plan is rehearsed on a copy of the mill, so it promises just what the mill will do.
-fn plan_lines(mill: Mill, may_trim: Bool) -> Text {
+// Every plan is followed on a copy of the mill before it's sent.
+fn rehearsed_plan(mill: Mill, may_trim: Bool) -> Text {
   if mill.carriage.is_empty() { fail Refusal.empty }
-
-  var rehearsal = copy mill, steps = "", boards = List<(Board, Int)>()
-  for step in planner.plan(mill, may_trim) {
-    outcome = rehearsal.obey(step) catch refusal {
-      panic("a planned step was refused: {refusal.name}")
-    }
-
-    steps.add(
-      "STEP {protocol.line_for(step)}\n{wording.board_lines(outcome, rehearsal.carriage.up)}"
-    )
-    for it in outcome.trimmed() { boards.push((it.board, it.order)) }
-    if outcome.board() is some(board) and outcome.filled() is some(order) {
-      boards.push((board, order.id))
-    }
-  }
-
-  missing = rehearsal.book.orders.sum(order => order.missing())
-  "{view.pattern(mill.carriage, boards)}{steps}OK fills={boards.size} missing={missing}\n"
+  wording.plan_lines(mill.carriage, rehearsal.rehearse(mill, planner.plan(mill, may_trim)))
 }

@@ -761,7 +761,7 @@ test "a plan needs just a few megabytes, however many boards the log has given" 
   for pass in 1..=passes { _ = session.ask("BLADE {60 - 2 * pass}; SAW TRIM") }
   _ = session.ask("CANCEL 1; ORDER {wanted.0} {wanted.1} {wanted.2} 1")
   plan = tasks.isolated(limits: tasks.Limits { memory: 4 << 20 }, () => {
-    plan_lines(session.mill, may_trim)
+    rehearsed_plan(session.mill, may_trim)
   })
 
   expect plan.contains("OK fills=")

@@ -8,7 +8,9 @@ import ./mill { Outcome }
 import ./orders { OrderBook }
 import ./protocol { Verb }
 import ./refusal { Refusal }
+import ./rehearsal { Rehearsal, Taken }
 import ./scan { Scan }
+import ./view
 
 pub const ok_line = "OK\n"
 
@@ -61,9 +63,24 @@ pub fn outcome_lines(carriage: Carriage, outcome: Outcome) -> Text {
   }
 }
 
+// A plan for the wood on this carriage. Its steps, boards and totals all come from its rehearsal.
+pub fn plan_lines(carriage: Carriage, rehearsal: Rehearsal) -> Text {
+  var steps = "", boards = List<(Board, Int)>()
+  for Taken { step, outcome, up } in rehearsal.taken {
+    steps.add("STEP {protocol.line_for(step)}\n{board_lines(outcome, up)}")
+    for it in outcome.trimmed() { boards.push((it.board, it.order)) }
+    if outcome.board() is some(board) and outcome.filled() is some(order) {
+      boards.push((board, order.id))
+    }
+  }
+
+  missing = rehearsal.mill.book.orders.sum(order => order.missing())
+  "{view.pattern(carriage, boards)}{steps}OK fills={boards.size} missing={missing}\n"
+}
+
 fn feed_line(speeds: [Int]) -> Text { "FEED {speeds.map(speed => "{speed}").join(" ")}\n" }
 
-pub fn board_lines(outcome: Outcome, up: Side) -> Text {
+fn board_lines(outcome: Outcome, up: Side) -> Text {
   // Columns are counted across all the wood that was on the carriage, as a pass's kerf runs.
   across = match outcome {
     :adjusted => return ""
