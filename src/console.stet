@@ -71,6 +71,8 @@ pub fn Session.run(edit self, command: Command) -> Text {
       status_line(@mill.carriage)
     }
     :step(step) => {
+      // A cut is a step after which less wood remains, which a pass through the air isn't.
+      // `may_cut` only spares the other steps from copying the mill and counting its wood.
       before: Mill? = if step.may_cut() { @mill } else { none }
       outcome = @mill.obey(step)
       if before is some(mill) and @mill.carriage.remaining() < mill.carriage.remaining() {

@@ -17,6 +17,7 @@ pub type Step =
   | saw(Cutting)
   | unload(Cutting)
 
+// No other step can remove wood, though a pass needn't either.
 pub fn Step.may_cut(self) -> Bool { self is :saw(_) | :unload(_) }
 
 pub spec fn Step.cutting(self) -> Cutting {
