@@ -2,25 +2,11 @@ import sim
 import tasks
 import ./area { Area }
 import ./carriage { Tally }
+import ./commands/client {
+  ask, Client, diamond, plank, plank_and_two_orders, ready_to_trim, slabbed,
+}
 import ./orders { OrderBook }
 import ./protocol { Verb }
-
-// Sends commands that are separated by "; ", and returns the reply to the last, which alone may be
-// refused. A refusal is shortened to its name.
-fn Session.ask(edit self, commands: Str) -> Text {
-  var reply = ""
-  for line in commands.split_text("; ") {
-    expect not reply.starts_with("ERR")
-    reply = @run(protocol.parse(line)) catch refusal { "ERR {refusal.name}" }
-  }
-
-  reply.trim_end()
-}
-
-fn ask(commands: Str) -> Text {
-  var session = Session()
-  session.ask(commands)
-}
 
 // A carriage has no `==`, since it has a field that only proofs can read. This compares the others.
 fn Session.is_same_as(self, other: Session) -> Bool {
@@ -33,8 +19,6 @@ fn state_of(mill: Mill) -> (Frozen<Scan>, Area, Text, Tally, OrderBook) {
   carriage = mill.carriage
   (carriage.log, carriage.wood, status_line(carriage), carriage.tally(), mill.book)
 }
-
-const plank = "DRAW ######/######"
 
 test "an order keeps its number when others are canceled" {
   expect ask("ORDER 1 5 20 3; ORDER 2 8 8 4; CANCEL 1; ORDER 3 180 180 64; ORDERS") == """
@@ -52,10 +36,10 @@ test "an order's numbers are checked" {
 }
 
 test "a full order book has room again after a cancellation" {
-  var session = Session()
-  for id in 1..=50 { expect session.ask("ORDER 1 5 20 3") == "OK order={id}" }
-  expect session.ask("ORDER 1 5 20 3") == "ERR too_many_orders"
-  expect session.ask("CANCEL 7; ORDER 1 5 20 3") == "OK order=51"
+  var client = Client {}
+  for id in 1..=50 { expect client.ask("ORDER 1 5 20 3") == "OK order={id}" }
+  expect client.ask("ORDER 1 5 20 3") == "ERR too_many_orders"
+  expect client.ask("CANCEL 7; ORDER 1 5 20 3") == "OK order=51"
 }
 
 test "HELP shows how to write each command" {
@@ -69,11 +53,11 @@ test "HELP gives the forms that trim" {
 }
 
 test "the scanner counts the cells of each section" {
-  var session = Session()
-  expect session.ask("OVAL 4 4") == "OK sections=1 cells=12"
-  expect session.ask("DRAW .#./#.#/### 5 -7") == "OK sections=2 cells=18"
-  expect session.ask("TAPER 4 2 3") == "OK sections=5 cells=44"  // 13, 9 and 4 more
-  expect session.ask("RESCAN; OVAL 1 1") == "OK sections=1 cells=1"
+  var client = Client {}
+  expect client.ask("OVAL 4 4") == "OK sections=1 cells=12"
+  expect client.ask("DRAW .#./#.#/### 5 -7") == "OK sections=2 cells=18"
+  expect client.ask("TAPER 4 2 3") == "OK sections=5 cells=44"  // 13, 9 and 4 more
+  expect client.ask("RESCAN; OVAL 1 1") == "OK sections=1 cells=1"
 }
 
 test "a section has to fit in the frame" {
@@ -88,43 +72,43 @@ test "a drawing has to be a rectangle with some wood in it" {
 }
 
 test "sections that would make the log too long are all left out" {
-  var session = Session()
-  expect session.ask("TAPER 1 1 62; TAPER 1 1 3") == "ERR too_many_sections"
-  expect session.ask("TAPER 1 1 2") == "OK sections=64 cells=64"
+  var client = Client {}
+  expect client.ask("TAPER 1 1 62; TAPER 1 1 3") == "ERR too_many_sections"
+  expect client.ask("TAPER 1 1 2") == "OK sections=64 cells=64"
 }
 
 test "a loaded log takes the room of all its sections, and empties the scanner" {
-  var session = Session()
-  expect session.ask("STATUS") == "OK height=0 width=0 turned=0 clamp=open blade=180"
-  expect session.ask("LOAD") == "ERR not_scanned"
-  expect session.ask("OVAL 10 6; OVAL 10 6 3 0; LOAD")
+  var client = Client {}
+  expect client.ask("STATUS") == "OK height=0 width=0 turned=0 clamp=open blade=180"
+  expect client.ask("LOAD") == "ERR not_scanned"
+  expect client.ask("OVAL 10 6; OVAL 10 6 3 0; LOAD")
     == "OK height=6 width=13 turned=0 clamp=open blade=180"
-  expect session.ask("OVAL 1 1") == "OK sections=1 cells=1"
-  expect session.ask("LOAD") == "ERR loaded"
+  expect client.ask("OVAL 1 1") == "OK sections=1 cells=1"
+  expect client.ask("LOAD") == "ERR loaded"
 }
 
 test "the blade moves with no log, and RESCAN leaves the carriage alone" {
-  var session = Session()
-  expect session.ask("BLADE 7") == "OK height=0 width=0 turned=0 clamp=open blade=7"
-  expect session.ask("{plank}; LOAD") == "OK height=2 width=6 turned=0 clamp=open blade=180"
-  expect session.ask("OVAL 1 1; RESCAN; TALLY")
+  var client = Client {}
+  expect client.ask("BLADE 7") == "OK height=0 width=0 turned=0 clamp=open blade=7"
+  expect client.ask("{plank}; LOAD") == "OK height=2 width=6 turned=0 clamp=open blade=180"
+  expect client.ask("OVAL 1 1; RESCAN; TALLY")
     == "OK log=12 boards=0 sawdust=0 offcuts=0 remaining=12"
-  expect session.ask("UNLOAD; LOAD") == "ERR not_scanned"
+  expect client.ask("UNLOAD; LOAD") == "ERR not_scanned"
 }
 
 test "odd and even ovals lie out of line" {
-  var session = Session()
-  expect session.ask("OVAL 20 20; OVAL 20 20; LOAD; UNLOAD")
+  var client = Client {}
+  expect client.ask("OVAL 20 20; OVAL 20 20; LOAD; UNLOAD")
     == "BOARD size=20x6x2 cells=240 order=none\nOK sawdust=0 offcuts=392"
-  expect session.ask("OVAL 20 20; OVAL 21 21; LOAD; UNLOAD") == "OK sawdust=0 offcuts=665"
+  expect client.ask("OVAL 20 20; OVAL 21 21; LOAD; UNLOAD") == "OK sawdust=0 offcuts=665"
 }
 
 test "a log turns only while the clamps are open" {
-  var session = Session()
-  expect session.ask("OVAL 10 6; LOAD; TURN 90; BLADE 7; CLAMP 3")
+  var client = Client {}
+  expect client.ask("OVAL 10 6; LOAD; TURN 90; BLADE 7; CLAMP 3")
     == "OK height=10 width=6 turned=90 clamp=3 blade=7"
-  expect session.ask("TURN 90") == "ERR clamped"
-  expect session.ask("UNCLAMP; TURN 270") == "OK height=6 width=10 turned=0 clamp=open blade=7"
+  expect client.ask("TURN 90") == "ERR clamped"
+  expect client.ask("UNCLAMP; TURN 270") == "OK height=6 width=10 turned=0 clamp=open blade=7"
 }
 
 test "an empty carriage has nothing to clamp or turn" {
@@ -136,28 +120,25 @@ test "heights and angles are checked" {
   expect ask("OVAL 10 6; LOAD; {command}") == "ERR number"
 }
 
-// Its rows have 2, 4, 6, 6, 4 and 2 cells.
-const diamond = "DRAW ..##../.####./######/######/.####./..##.."
-
 test "a pass makes one layer of sawdust, and takes off what's above it" {
-  var session = Session()
-  expect session.ask("{diamond}; LOAD; CLAMP 2; BLADE 4; SAW")
+  var client = Client {}
+  expect client.ask("{diamond}; LOAD; CLAMP 2; BLADE 4; SAW")
     == "FEED 400\nBOARD size=1x2x1 cells=2 order=none\nOK sawdust=4 offcuts=0 ms=250"
-  expect session.ask("TALLY") == "OK log=24 boards=2 sawdust=4 offcuts=0 remaining=18"
-  expect session.ask("UNLOAD") == "ERR clamped"
-  expect session.ask("UNCLAMP; UNLOAD; TALLY")
+  expect client.ask("TALLY") == "OK log=24 boards=2 sawdust=4 offcuts=0 remaining=18"
+  expect client.ask("UNLOAD") == "ERR clamped"
+  expect client.ask("UNCLAMP; UNLOAD; TALLY")
     == "OK log=24 boards=10 sawdust=4 offcuts=10 remaining=0"
-  expect session.ask("OVAL 2 2; LOAD; TALLY") == "OK log=4 boards=0 sawdust=0 offcuts=0 remaining=4"
+  expect client.ask("OVAL 2 2; LOAD; TALLY") == "OK log=4 boards=0 sawdust=0 offcuts=0 remaining=4"
 }
 
 test "a pass has to clear the bed and the clamps" {
-  var session = Session()
-  expect session.ask("SAW") == "ERR empty"
-  expect session.ask("{diamond}; LOAD; BLADE 4; SAW") == "ERR unclamped"
-  expect session.ask("CLAMP 3; BLADE 0; SAW") == "ERR hits_bed"
-  expect session.ask("BLADE {each(1..=3)}; SAW") == "ERR hits_clamp"
-  expect session.ask("TALLY") == "OK log=24 boards=0 sawdust=0 offcuts=0 remaining=24"
-  expect session.ask("BLADE 4; SAW")
+  var client = Client {}
+  expect client.ask("SAW") == "ERR empty"
+  expect client.ask("{diamond}; LOAD; BLADE 4; SAW") == "ERR unclamped"
+  expect client.ask("CLAMP 3; BLADE 0; SAW") == "ERR hits_bed"
+  expect client.ask("BLADE {each(1..=3)}; SAW") == "ERR hits_clamp"
+  expect client.ask("TALLY") == "OK log=24 boards=0 sawdust=0 offcuts=0 remaining=24"
+  expect client.ask("BLADE 4; SAW")
     == "FEED 400\nBOARD size=1x2x1 cells=2 order=none\nOK sawdust=4 offcuts=0 ms=250"
 }
 
@@ -168,10 +149,10 @@ test "a pass above the wood cuts nothing, but can still hit a clamp" {
 }
 
 test "a turn is clockwise, and the wood settles on the bed" {
-  var session = Session()
-  _ = session.ask("DRAW #..../#..../#..../#..../##### 40 -30; LOAD; TURN 90")
-  expect session.ask("CLAMP 2; BLADE 4; SAW") == "FEED 400\nOK sawdust=5 offcuts=0 ms=250"
-  expect session.ask("UNCLAMP; TURN 90") == "OK height=1 width=4 turned=180 clamp=open blade=4"
+  var client = Client {}
+  _ = client.ask("DRAW #..../#..../#..../#..../##### 40 -30; LOAD; TURN 90")
+  expect client.ask("CLAMP 2; BLADE 4; SAW") == "FEED 400\nOK sawdust=5 offcuts=0 ms=250"
+  expect client.ask("UNCLAMP; TURN 90") == "OK height=1 width=4 turned=180 clamp=open blade=4"
 }
 
 test "the feed slows where the cut is wider than 30 cells" {
@@ -181,14 +162,14 @@ test "the feed slows where the cut is wider than 30 cells" {
 }
 
 test "the feed follows the wood as it lies now, after turns and earlier passes" {
-  var session = Session()
-  _ = session.ask("OVAL 7 100; OVAL 7 50 0 25; LOAD; TURN 90; CLAMP 2; BLADE 6")
-  expect session.ask("SAW").lines()[0] == "FEED 230 400"  // The edges have 52 and 26 cells.
+  var client = Client {}
+  _ = client.ask("OVAL 7 100; OVAL 7 50 0 25; LOAD; TURN 90; CLAMP 2; BLADE 6")
+  expect client.ask("SAW").lines()[0] == "FEED 230 400"  // The edges have 52 and 26 cells.
 
   // This takes 15 cells from the end where both sections have wood.
-  _ = session.ask("UNCLAMP; TURN 270; CLAMP 2; BLADE 85; SAW; UNCLAMP; TURN 90; CLAMP 2; BLADE 3")
-  expect session.ask("SAW").lines()[0] == "FEED 141 342"  // There are 85 and 35 left in the middle.
-  expect session.ask("SAW").lines()[0] == "FEED 400 400"
+  _ = client.ask("UNCLAMP; TURN 270; CLAMP 2; BLADE 85; SAW; UNCLAMP; TURN 90; CLAMP 2; BLADE 3")
+  expect client.ask("SAW").lines()[0] == "FEED 141 342"  // There are 85 and 35 left in the middle.
+  expect client.ask("SAW").lines()[0] == "FEED 400 400"
 }
 
 test "a pass takes as long as its sections do, and a hollow doesn't slow it" {
@@ -218,11 +199,6 @@ test "a slab that tapers away is all offcuts" {
   expect not ask("TAPER 20 16 5; LOAD; CLAMP 2; BLADE 15; SAW").contains("BOARD")
 }
 
-// Loads and unloads a plank that's 2 by 6 in each of 3 sections, and says which order it filled.
-fn Session.deliver_plank(edit self) -> Text {
-  @ask("{plank}; {plank}; {plank}; LOAD; UNLOAD").lines()[0].cut_text("order=").1 else ""
-}
-
 test "a board fills an order only if it's thick, wide and long enough" {
   (size, order) = each(
     ("2 6 3", "1"),
@@ -233,9 +209,9 @@ test "a board fills an order only if it's thick, wide and long enough" {
     ("2 6 4", "none"),
     ("3 3 3", "none"),
   )
-  var session = Session()
-  _ = session.ask("ORDER 1 {size}")
-  expect session.deliver_plank() == order
+  var client = Client {}
+  _ = client.ask("ORDER 1 {size}")
+  expect client.deliver_plank() == order
 }
 
 test "one missing cell at either end or in the middle keeps a board from filling an order" {
@@ -246,16 +222,14 @@ test "one missing cell at either end or in the middle keeps a board from filling
 }
 
 test "boards go to the largest open order, then the oldest, and then are spare" {
-  var session = Session()
-  _ = session.ask("ORDER 1 1 4 3; ORDER 2 2 5 3; ORDER 1 5 2 3; ORDER 1 9 9 3")
-  for order in ["2", "2", "3", "1", "none"] { expect session.deliver_plank() == order }
+  var client = Client {}
+  _ = client.ask("ORDER 1 1 4 3; ORDER 2 2 5 3; ORDER 1 5 2 3; ORDER 1 9 9 3")
+  for order in ["2", "2", "3", "1", "none"] { expect client.deliver_plank() == order }
 }
 
-const ready_to_trim = "TAPER 12 10 4; LOAD; ORDER 10 2 3 2; CLAMP 2; BLADE 10; SAW; BLADE 7"
-
 test "SAW TRIM cuts up the piece, and its kerfs are sawdust" {
-  var session = Session()
-  expect session.ask("{ready_to_trim}; {each("SAW TRIM", "saw trim 1")}") == """
+  var client = Client {}
+  expect client.ask("{ready_to_trim}; {each("SAW TRIM", "saw trim 1")}") == """
     FEED 400 400 400 400
     BOARD size=2x3x2 cells=12 order=1 section=1 column=2
     BOARD size=2x3x2 cells=12 order=1 section=3 column=2
@@ -263,8 +237,8 @@ test "SAW TRIM cuts up the piece, and its kerfs are sawdust" {
     BOARD size=2x3x2 cells=12 order=1 section=3 column=6
     OK sawdust=64 offcuts=2 ms=1000
     """
-  expect session.ask("TALLY") == "OK log=390 boards=48 sawdust=86 offcuts=6 remaining=250"
-  expect session.ask("ORDERS") == "ORDER 1 size=2x3x2 filled=4/10\nOK"
+  expect client.ask("TALLY") == "OK log=390 boards=48 sawdust=86 offcuts=6 remaining=250"
+  expect client.ask("ORDERS") == "ORDER 1 size=2x3x2 filled=4/10\nOK"
 }
 
 test "a trim that's refused changes nothing" {
@@ -277,20 +251,16 @@ test "a trim that's refused changes nothing" {
     ("UNLOAD TRIM", "clamped"),
     ("UNLOAD TRIM 2", "no_such_order"),
   )
-  var session = Session()
-  _ = session.ask(ready_to_trim)
-  before = copy session
-  expect session.ask(command) == "ERR {reason}" and session.is_same_as(before)
+  var client = Client {}
+  _ = client.ask(ready_to_trim)
+  before = copy client.session
+  expect client.ask(command) == "ERR {reason}" and client.session.is_same_as(before)
 }
 
 test "an unknown order is refused ahead of an empty carriage" {
   verb = each("SAW", "UNLOAD")
   expect ask("{verb} TRIM 1") == "ERR no_such_order"
   expect ask("{verb} TRIM") == "ERR empty"
-}
-
-fn plank_and_two_orders() -> Text {
-  "DRAW ############/############; ".repeat(4) + "LOAD; ORDER 3 2 3 2; ORDER 1 2 4 3"
 }
 
 test "with no numbers, the order with the most cells per board is served first" {
@@ -344,114 +314,113 @@ test "the 200 boards are shared among the orders" {
 }
 
 test "half of a tapered log gives no board, even with TRIM" {
-  var session = Session()
-  reply = session.ask("TAPER 70 46 48; LOAD; ORDER 100 4 20 18; CLAMP 2; BLADE 35; SAW TRIM")
+  var client = Client {}
+  reply = client.ask("TAPER 70 46 48; LOAD; ORDER 100 4 20 18; CLAMP 2; BLADE 35; SAW TRIM")
   expect not reply.contains("BOARD") and reply.ends_with("\nOK sawdust=2784 offcuts=61110 ms=23278")
-  expect session.ask("ORDERS") == "ORDER 1 size=4x20x18 filled=0/100\nOK"
+  expect client.ask("ORDERS") == "ORDER 1 size=4x20x18 filled=0/100\nOK"
 }
 
 test "naming only a filled order trims nothing" {
-  var session = Session()
-  expect session.ask("ORDER 1 2 2 1; {plank}; LOAD; UNLOAD; ORDERS").contains("filled=1/1")
-  expect session.ask("{plank}; LOAD; ORDER 1 2 3 1; UNLOAD TRIM 1")
+  var client = Client {}
+  expect client.ask("ORDER 1 2 2 1; {plank}; LOAD; UNLOAD; ORDERS").contains("filled=1/1")
+  expect client.ask("{plank}; LOAD; ORDER 1 2 3 1; UNLOAD TRIM 1")
     == "BOARD size=2x6x1 cells=12 order=2\nOK sawdust=0 offcuts=0"
 }
 
-const slabbed = "TAPER 12 10 4; LOAD; CLAMP 2; BLADE 10; SAW; BLADE 7"
 const slabbed_tally = "OK log=390 boards=0 sawdust=22 offcuts=4 remaining=364"
 
 test "UNDO takes back a cut, and the next can be taken back in its turn" {
-  var session = Session()
-  expect session.ask("{slabbed}; SAW").lines()[1] == "BOARD size=2x8x4 cells=64 order=none"
-  expect session.ask("UNDO") == "OK height=10 width=12 turned=0 clamp=2 blade=7"
-  expect session.ask("TALLY") == slabbed_tally
-  expect session.ask("BLADE 6; SAW").lines()[1] == "BOARD size=3x8x4 cells=96 order=none"
-  expect session.ask("TALLY") == "OK log=390 boards=96 sawdust=66 offcuts=22 remaining=206"
-  expect session.ask("UNDO") == "OK height=10 width=12 turned=0 clamp=2 blade=6"
+  var client = Client {}
+  expect client.ask("{slabbed}; SAW").lines()[1] == "BOARD size=2x8x4 cells=64 order=none"
+  expect client.ask("UNDO") == "OK height=10 width=12 turned=0 clamp=2 blade=7"
+  expect client.ask("TALLY") == slabbed_tally
+  expect client.ask("BLADE 6; SAW").lines()[1] == "BOARD size=3x8x4 cells=96 order=none"
+  expect client.ask("TALLY") == "OK log=390 boards=96 sawdust=66 offcuts=22 remaining=206"
+  expect client.ask("UNDO") == "OK height=10 width=12 turned=0 clamp=2 blade=6"
 }
 
 test "UNDO goes back past adjustments, refusals and questions, but only once" {
-  var session = Session()
-  expect session.ask("{slabbed}; SAW; UNCLAMP; TURN 90; CLAMP 4; BLADE 3; SAW") == "ERR hits_clamp"
-  expect session.ask("PLAN; UNDO") == "OK height=10 width=12 turned=0 clamp=2 blade=7"
-  expect session.ask("UNDO") == "ERR nothing_to_undo"
-  expect session.ask("TALLY") == slabbed_tally
+  var client = Client {}
+  expect client.ask("{slabbed}; SAW; UNCLAMP; TURN 90; CLAMP 4; BLADE 3; SAW") == "ERR hits_clamp"
+  expect client.ask("PLAN; UNDO") == "OK height=10 width=12 turned=0 clamp=2 blade=7"
+  expect client.ask("UNDO") == "ERR nothing_to_undo"
+  expect client.ask("TALLY") == slabbed_tally
 }
 
 test "UNDO puts unloaded wood back and leaves the scanner alone, until the next log is loaded" {
-  var session = Session()
-  _ = session.ask("DRAW ######/######; DRAW ######/######; LOAD; TURN 90; UNLOAD; TAPER 12 10 4")
-  expect session.ask("UNDO") == "OK height=6 width=2 turned=90 clamp=open blade=180"
-  expect session.ask("TALLY") == "OK log=24 boards=0 sawdust=0 offcuts=0 remaining=24"
-  expect session.ask("LOAD") == "ERR loaded"
-  expect session.ask("UNLOAD; LOAD") == "OK height=12 width=12 turned=0 clamp=open blade=180"
-  expect session.ask("UNDO") == "ERR nothing_to_undo"
+  var client = Client {}
+  _ = client.ask("DRAW ######/######; DRAW ######/######; LOAD; TURN 90; UNLOAD; TAPER 12 10 4")
+  expect client.ask("UNDO") == "OK height=6 width=2 turned=90 clamp=open blade=180"
+  expect client.ask("TALLY") == "OK log=24 boards=0 sawdust=0 offcuts=0 remaining=24"
+  expect client.ask("LOAD") == "ERR loaded"
+  expect client.ask("UNLOAD; LOAD") == "OK height=12 width=12 turned=0 clamp=open blade=180"
+  expect client.ask("UNDO") == "ERR nothing_to_undo"
 }
 
 test "a LOAD that's refused leaves the cut to be taken back" {
   (cut, reason) = each(("SAW; OVAL 1 1", "loaded"), ("UNCLAMP; UNLOAD", "not_scanned"))
-  var session = Session()
-  expect session.ask("{slabbed}; {cut}; LOAD") == "ERR {reason}"
-  expect session.ask("UNDO; TALLY") == slabbed_tally
+  var client = Client {}
+  expect client.ask("{slabbed}; {cut}; LOAD") == "ERR {reason}"
+  expect client.ask("UNDO; TALLY") == slabbed_tally
 }
 
 test "UNDO needs a cut and takes no more words" {
-  var session = Session()
-  expect session.ask("UNDO") == "ERR nothing_to_undo"
-  expect session.ask("TAPER 12 10 4; LOAD; CLAMP 2; UNDO") == "ERR nothing_to_undo"
-  expect session.ask("BLADE 10; SAW; UNDO 1") == "ERR arguments"
+  var client = Client {}
+  expect client.ask("UNDO") == "ERR nothing_to_undo"
+  expect client.ask("TAPER 12 10 4; LOAD; CLAMP 2; UNDO") == "ERR nothing_to_undo"
+  expect client.ask("BLADE 10; SAW; UNDO 1") == "ERR arguments"
 }
 
 test "UNDO goes past passes through the air to the latest cut" {
-  var session = Session()
-  expect session.ask("ORDER 2 2 6 4; {slabbed}; SAW").contains("order=1")
+  var client = Client {}
+  expect client.ask("ORDER 2 2 6 4; {slabbed}; SAW").contains("order=1")
   for pass in ["SAW", "BLADE 20; SAW TRIM"] {
-    expect session.ask(pass) == "FEED 400 400 400 400\nOK sawdust=0 offcuts=0 ms=1000"
+    expect client.ask(pass) == "FEED 400 400 400 400\nOK sawdust=0 offcuts=0 ms=1000"
   }
 
-  expect session.ask("UNDO") == "OK height=10 width=12 turned=0 clamp=2 blade=7"
-  expect session.ask("TALLY") == slabbed_tally
-  expect session.ask("ORDERS") == "ORDER 1 size=2x6x4 filled=0/2\nOK"
-  expect session.ask("UNDO") == "ERR nothing_to_undo"
+  expect client.ask("UNDO") == "OK height=10 width=12 turned=0 clamp=2 blade=7"
+  expect client.ask("TALLY") == slabbed_tally
+  expect client.ask("ORDERS") == "ORDER 1 size=2x6x4 filled=0/2\nOK"
+  expect client.ask("UNDO") == "ERR nothing_to_undo"
 }
 
 test "a pass through the air isn't a cut, but one that makes only sawdust is" {
-  var session = Session()
-  expect session.ask("TAPER 12 10 4; LOAD; CLAMP 2; SAW; UNDO") == "ERR nothing_to_undo"
-  expect session.ask("BLADE 10; SAW; BLADE 9; SAW").ends_with("\nOK sawdust=34 offcuts=0 ms=1000")
-  expect session.ask("UNDO") == "OK height=10 width=12 turned=0 clamp=2 blade=9"
+  var client = Client {}
+  expect client.ask("TAPER 12 10 4; LOAD; CLAMP 2; SAW; UNDO") == "ERR nothing_to_undo"
+  expect client.ask("BLADE 10; SAW; BLADE 9; SAW").ends_with("\nOK sawdust=34 offcuts=0 ms=1000")
+  expect client.ask("UNDO") == "OK height=10 width=12 turned=0 clamp=2 blade=9"
 }
 
 test "a pass between two parts of the wood makes no sawdust, but is a cut" {
-  var session = Session()
-  expect session.ask("DRAW ##/../##/##/##; LOAD; CLAMP 2; BLADE 3; SAW").contains("sawdust=0")
-  expect session.ask("UNDO") == "OK height=5 width=2 turned=0 clamp=2 blade=3"
+  var client = Client {}
+  expect client.ask("DRAW ##/../##/##/##; LOAD; CLAMP 2; BLADE 3; SAW").contains("sawdust=0")
+  expect client.ask("UNDO") == "OK height=5 width=2 turned=0 clamp=2 blade=3"
 }
 
 test "orders that were placed or canceled since the cut stay so" {
-  var session = Session()
-  expect session.ask("ORDER 1 20 20 4; {slabbed}; SAW TRIM").lines()[1]
+  var client = Client {}
+  expect client.ask("ORDER 1 20 20 4; {slabbed}; SAW TRIM").lines()[1]
     == "BOARD size=2x8x4 cells=64 order=none"
-  expect session.ask("CANCEL 1; ORDER 3 30 30 2; UNDO; ORDERS")
+  expect client.ask("CANCEL 1; ORDER 3 30 30 2; UNDO; ORDERS")
     == "ORDER 2 size=30x30x2 filled=0/3\nOK"
-  expect session.ask("ORDER 1 9 9 9") == "OK order=3"
+  expect client.ask("ORDER 1 9 9 9") == "OK order=3"
 }
 
 test "an order loses the board from a cut that's taken back, and keeps its earlier ones" {
-  var session = Session()
-  expect session.ask("ORDER 2 2 6 4; {slabbed}; SAW; BLADE 4; SAW; ORDERS")
+  var client = Client {}
+  expect client.ask("ORDER 2 2 6 4; {slabbed}; SAW; BLADE 4; SAW; ORDERS")
     == "ORDER 1 size=2x6x4 filled=2/2\nOK"
-  expect session.ask("UNDO; ORDERS") == "ORDER 1 size=2x6x4 filled=1/2\nOK"
-  expect session.ask("SAW").lines()[1] == "BOARD size=2x10x4 cells=80 order=1"
+  expect client.ask("UNDO; ORDERS") == "ORDER 1 size=2x6x4 filled=1/2\nOK"
+  expect client.ask("SAW").lines()[1] == "BOARD size=2x10x4 cells=80 order=1"
 }
 
 test "a spare board counts toward a later order only if it's cut again" {
-  var session = Session()
-  expect session.ask("{plank}; LOAD; UNLOAD; ORDER 1 2 6 1; ORDERS")
+  var client = Client {}
+  expect client.ask("{plank}; LOAD; UNLOAD; ORDER 1 2 6 1; ORDERS")
     == "ORDER 1 size=2x6x1 filled=0/1\nOK"
-  expect session.ask("UNDO") == "OK height=2 width=6 turned=0 clamp=open blade=180"
-  expect session.ask("UNLOAD").lines()[0] == "BOARD size=2x6x1 cells=12 order=1"
-  expect session.ask("ORDERS") == "ORDER 1 size=2x6x1 filled=1/1\nOK"
+  expect client.ask("UNDO") == "OK height=2 width=6 turned=0 clamp=open blade=180"
+  expect client.ask("UNLOAD").lines()[0] == "BOARD size=2x6x1 cells=12 order=1"
+  expect client.ask("ORDERS") == "ORDER 1 size=2x6x1 filled=1/1\nOK"
 }
 
 test "a trim's boards are taken back from each order that's still in the book" {
@@ -460,37 +429,37 @@ test "a trim's boards are taken back from each order that's still in the book" {
     ("CANCEL 1; ORDER 3 2 3 2", "ORDER 2 size=2x4x3 filled=0/1\nORDER 3 size=2x3x2 filled=0/3"),
     ("CANCEL 2", "ORDER 1 size=2x3x2 filled=0/3"),
   )
-  var session = Session()
-  expect session.ask("{plank_and_two_orders()}; UNLOAD {each("TRIM", "TRIM 1")}; ORDERS")
+  var client = Client {}
+  expect client.ask("{plank_and_two_orders()}; UNLOAD {each("TRIM", "TRIM 1")}; ORDERS")
     == "ORDER 1 size=2x3x2 filled=3/3\nORDER 2 size=2x4x3 filled=1/1\nOK"
-  expect session.ask("{change}; UNDO; ORDERS") == "{orders}\nOK"
+  expect client.ask("{change}; UNDO; ORDERS") == "{orders}\nOK"
 }
 
 test "SHOW draws the wood as it lies, with the clamps and the blade" {
-  var session = Session()
-  expect session.ask("SHOW") == "ERR empty"
-  _ = session.ask("DRAW #.../#.../####; DRAW #.../##../###.; LOAD; TURN 90; CLAMP 2; BLADE 3")
-  expect session.ask("SHOW") == """
+  var client = Client {}
+  expect client.ask("SHOW") == "ERR empty"
+  _ = client.ask("DRAW #.../#.../####; DRAW #.../##../###.; LOAD; TURN 90; CLAMP 2; BLADE 3")
+  expect client.ask("SHOW") == """
     ROW   3  ### <- blade
     ROW   2  #+.
     ROW   1 |#..|
     ROW   0 |+..|
     OK height=4 width=3 turned=90 clamp=2 blade=3
     """
-  expect session.ask("SAW; UNCLAMP; SHOW 2") == """
+  expect client.ask("SAW; UNCLAMP; SHOW 2") == """
     ROW   2  ##
     ROW   1  #.
     ROW   0  ..
     OK height=3 width=2 turned=90 clamp=open blade=3
     """
-  expect session.ask("SHOW 3") == "ERR no_such_section"
+  expect client.ask("SHOW 3") == "ERR no_such_section"
 }
 
 test "sections keep their order, and an offset goes right and up" {
-  var session = Session()
-  expect session.ask("DRAW #; {each("DRAW #", "OVAL 1 1")} 2 1; LOAD; SHOW 1")
+  var client = Client {}
+  expect client.ask("DRAW #; {each("DRAW #", "OVAL 1 1")} 2 1; LOAD; SHOW 1")
     .starts_with("ROW   1  ...\nROW   0  #..\n")
-  expect session.ask("SHOW 2").starts_with("ROW   1  ..#\nROW   0  ...\n")
+  expect client.ask("SHOW 2").starts_with("ROW   1  ..#\nROW   0  ...\n")
   expect ask("TAPER 3 1 2; LOAD; SHOW 2").starts_with("ROW   2  ...\nROW   1  .#.\nROW   0  ...\n")
 }
 
@@ -501,12 +470,12 @@ test "turns add up" {
 }
 
 test "PLAN draws a pattern and lists its steps, and changes nothing" {
-  var session = Session()
-  expect session.ask("PLAN") == "ERR empty"
-  expect session.ask("{diamond}; LOAD; PLAN").ends_with("..##..\nOK fills=0 missing=0")
-  _ = session.ask("ORDER 2 4 4 1")
-  before = copy session
-  expect session.ask("PLAN") == """
+  var client = Client {}
+  expect client.ask("PLAN") == "ERR empty"
+  expect client.ask("{diamond}; LOAD; PLAN").ends_with("..##..\nOK fills=0 missing=0")
+  _ = client.ask("ORDER 2 4 4 1")
+  before = copy client.session
+  expect client.ask("PLAN") == """
     ROW   5  ..##..
     ROW   4  .1111.
     ROW   3  #1111#
@@ -526,7 +495,7 @@ test "PLAN draws a pattern and lists its steps, and changes nothing" {
     BOARD size=4x4x1 cells=16 order=1
     OK fills=1 missing=1
     """
-  expect session.is_same_as(before)
+  expect client.session.is_same_as(before)
 }
 
 test "a log that's thicker at one end gives the boards that its thin end would" {
@@ -540,8 +509,8 @@ test "a butt that's 3 cm thicker doesn't cost two of five posts" {
 }
 
 // Asks for a plan and follows it, checking what it promised. Returns its ordered cells.
-fn Session.follow_plan(edit self, command: Str = "PLAN") -> Int {
-  before = @mill.book.orders.map(order => order.filled)
+fn Client.follow_plan(edit self, command: Str = "PLAN") -> Int {
+  before = @session.mill.book.orders.map(order => order.filled)
   plan = @ask(command)
 
   var replies = ""
@@ -554,7 +523,7 @@ fn Session.follow_plan(edit self, command: Str = "PLAN") -> Int {
     == plan.lines().filter(line => line.starts_with("BOARD"))
 
   var fills = 0, missing = 0, cells = 0
-  for index, order in @mill.book.orders {
+  for index, order in @session.mill.book.orders {
     boards = order.filled - before[index]
     fills += boards
     missing += order.missing()
@@ -573,10 +542,10 @@ test "following a plan gives the boards that it promised" (
   tip: Diameter,
   wanted: [(Small, Small, Small); 2],
 ) {
-  var session = Session()
-  for (count, thickness, width) in wanted { _ = session.ask("ORDER {count} {thickness} {width} 3") }
-  _ = session.ask("TAPER {butt} {tip} 3; LOAD")
-  _ = session.follow_plan()
+  var client = Client {}
+  for (count, thickness, width) in wanted { _ = client.ask("ORDER {count} {thickness} {width} 3") }
+  _ = client.ask("TAPER {butt} {tip} 3; LOAD")
+  _ = client.follow_plan()
 }
 
 // The commands that place some orders, which are separated by ", ".
@@ -589,44 +558,44 @@ test "a plan has the ordered cells that it would with some orders left out" {
     ("121 113 25", "2 4 20 24, 10 8 40 12, 50 5 30 24, 10 10 20 24", 111_840),
     ("117 110 25", "4 4 20 24, 50 15 15 18, 4 10 10 12, 6 8 40 24, 10 5 30 12", 84_330),
   )
-  var session = Session()
-  _ = session.ask("TAPER {log}; LOAD; {ordering(orders)}")
-  expect session.follow_plan() >= least
+  var client = Client {}
+  _ = client.ask("TAPER {log}; LOAD; {ordering(orders)}")
+  expect client.follow_plan() >= least
 }
 
 test "a second order doesn't spoil the plan for a log that's partly sawn" {
-  var session = Session()
-  _ = session.ask("TAPER 96 90 47; LOAD; CLAMP 2; BLADE 80; SAW; UNCLAMP; TURN 90")
-  _ = session.ask(ordering("50 10 20 21, 10 5 30 11"))
-  expect session.follow_plan() >= 54_600
+  var client = Client {}
+  _ = client.ask("TAPER 96 90 47; LOAD; CLAMP 2; BLADE 80; SAW; UNCLAMP; TURN 90")
+  _ = client.ask(ordering("50 10 20 21, 10 5 30 11"))
+  expect client.follow_plan() >= 54_600
 }
 
 test "a plan for six orders has the ordered cells that the last would give alone" {
   orders = "2 15 15 24, 4 20 20 18, 4 4 20 18, 20 10 30 12, 10 10 20 12, 50 5 30 24"
-  var session = Session()
-  _ = session.ask("TAPER 79 71 25; LOAD; {ordering(orders)}")
-  expect session.follow_plan() >= 57_600
+  var client = Client {}
+  _ = client.ask("TAPER 79 71 25; LOAD; {ordering(orders)}")
+  expect client.follow_plan() >= 57_600
 }
 
 test "orders that are filled don't count toward the five" {
-  var session = Session()
+  var client = Client {}
   for _ in 0..3 {
-    _ = session.ask("ORDER 1 2 6 3")
-    expect session.deliver_plank() != "none"
+    _ = client.ask("ORDER 1 2 6 3")
+    expect client.deliver_plank() != "none"
   }
 
   orders = "4 4 20 24, 50 15 15 18, 4 10 10 12, 6 8 40 24, 10 5 30 12"
-  _ = session.ask("TAPER 117 110 25; LOAD; {ordering(orders)}")
-  expect session.follow_plan() >= 84_330
+  _ = client.ask("TAPER 117 110 25; LOAD; {ordering(orders)}")
+  expect client.follow_plan() >= 84_330
 }
 
 // Loads a log, and follows a plan for some orders. Returns its ordered cells, and the boards that
 // are still missing.
 fn planned(command: Str, taper: Str, orders: Str) -> (Int, Int) {
-  var session = Session()
-  _ = session.ask("TAPER {taper}; LOAD; {ordering(orders)}")
-  cells = session.follow_plan(command)
-  (cells, session.mill.book.orders.sum(order => order.missing()))
+  var client = Client {}
+  _ = client.ask("TAPER {taper}; LOAD; {ordering(orders)}")
+  cells = client.follow_plan(command)
+  (cells, client.session.mill.book.orders.sum(order => order.missing()))
 }
 
 test "an order that's longer than the log is only missing from a plan" {
@@ -644,23 +613,23 @@ fn without_picture(plan: Str) -> Text {
 }
 
 test "an order that's too long waits for a longer log" {
-  var session = Session()
-  _ = session.ask("ORDER 1 2 6 2; {plank}; LOAD")
+  var client = Client {}
+  _ = client.ask("ORDER 1 2 6 2; {plank}; LOAD")
   for command in ["PLAN", "PLAN TRIM"] {
-    expect without_picture(session.ask(command)) == "OK fills=0 missing=1"
+    expect without_picture(client.ask(command)) == "OK fills=0 missing=1"
   }
 
-  expect session.ask("UNLOAD").lines()[0] == "BOARD size=2x6x1 cells=12 order=none"
-  expect without_picture(session.ask("{plank}; {plank}; LOAD; PLAN"))
+  expect client.ask("UNLOAD").lines()[0] == "BOARD size=2x6x1 cells=12 order=none"
+  expect without_picture(client.ask("{plank}; {plank}; LOAD; PLAN"))
     == "STEP UNLOAD\nBOARD size=2x6x2 cells=24 order=1\nOK fills=1 missing=0"
 }
 
 test "asking again after following a plan can find another board" {
-  var session = Session()
+  var client = Client {}
   orders = ordering("10 5 10 12, 10 4 20 18, 6 20 20 24")
-  expect session.ask("TAPER 104 95 26; LOAD; {orders}; PLAN").ends_with("OK fills=12 missing=14")
-  _ = session.follow_plan()
-  expect without_picture(session.ask("PLAN")) == """
+  expect client.ask("TAPER 104 95 26; LOAD; {orders}; PLAN").ends_with("OK fills=12 missing=14")
+  _ = client.follow_plan()
+  expect without_picture(client.ask("PLAN")) == """
     STEP UNCLAMP
     STEP UNLOAD
     BOARD size=4x23x26 cells=2392 order=2
@@ -687,27 +656,27 @@ test "PLAN TRIM takes no more words, needs wood, and saws nothing if there are n
 test "PLAN TRIM stops once the order is filled, and leaves the rest of the wood" {
   rows = "#.###.#####/#.#########/..###.#####/#..########/#.##.####.#/#..###.####/#.###.#####"
     + "/#.######.##/#.########./#.#####.###/#.#####.###"
-  var session = Session()
-  plan = session.ask("DRAW {rows}; LOAD; ORDER 5 3 2 1; PLAN TRIM")
+  var client = Client {}
+  plan = client.ask("DRAW {rows}; LOAD; ORDER 5 3 2 1; PLAN TRIM")
   expect plan.ends_with("OK fills=5 missing=0")
   expect (plan.split_text("STEP ").last() else "").contains("order=1")
-  _ = session.follow_plan("PLAN TRIM")
-  expect session.mill.carriage.tally().remaining >= 26
+  _ = client.follow_plan("PLAN TRIM")
+  expect client.session.mill.carriage.tally().remaining >= 26
 }
 
 test "where boards lie end to end, a plan's picture shows the one nearest the first end" {
   // Only the short board fits in the first section.
-  var session = Session()
-  _ = session.ask("DRAW ##..; DRAW ####; DRAW ####; LOAD; ORDER 1 1 2 1; ORDER 1 1 4 2")
-  before = copy session
-  lines = session.ask("PLAN TRIM").lines().map(line => copy line)
+  var client = Client {}
+  _ = client.ask("DRAW ##..; DRAW ####; DRAW ####; LOAD; ORDER 1 1 2 1; ORDER 1 1 4 2")
+  before = copy client.session
+  lines = client.ask("PLAN TRIM").lines().map(line => copy line)
   expect lines[0] == "ROW   0  1122" and lines[1].starts_with("STEP UNLOAD TRIM")
   expect lines[2..].sorted().join("\n") == """
     BOARD size=1x2x1 cells=2 order=1 section=1 column=0
     BOARD size=1x4x2 cells=8 order=2 section=2 column=0
     OK fills=2 missing=0
     """
-  expect session.is_same_as(before)
+  expect client.session.is_same_as(before)
 }
 
 // It's 10 cells higher in the middle than at its ends.
@@ -728,22 +697,22 @@ test "PLAN TRIM finds boards across and along a piece, and in a butt or a bend" 
     ("TAPER 40 20 30", "10 20 20 5", 0, 3),
     (bowed_log()[..], "40 5 30 20", 10, 22),
   )
-  var session = Session()
-  expect session.ask("{scan}; LOAD; ORDER {order}; PLAN").contains("OK fills={plain} ")
-  _ = session.follow_plan("PLAN TRIM")
-  expect session.mill.book.orders[0].filled >= least
+  var client = Client {}
+  expect client.ask("{scan}; LOAD; ORDER {order}; PLAN").contains("OK fills={plain} ")
+  _ = client.follow_plan("PLAN TRIM")
+  expect client.session.mill.book.orders[0].filled >= least
 }
 
 test "PLAN TRIM mixes sizes, and does no better with some of them canceled" {
-  var session = Session()
-  _ = session.ask("TAPER 88 78 40; LOAD; {ordering("30 10 20 24, 20 5 30 36, 40 5 10 12")}")
-  var plain = copy session, whole = copy session
+  var client = Client {}
+  _ = client.ask("TAPER 88 78 40; LOAD; {ordering("30 10 20 24, 20 5 30 36, 40 5 10 12")}")
+  var plain = copy client, whole = copy client
   expect plain.follow_plan() == 102_600
   cells = whole.follow_plan("PLAN TRIM")
   expect cells >= 115_200
 
   for ids in ["1", "2", "3", "1 2", "1 3", "2 3"] {
-    var fewer = copy session
+    var fewer = copy client
     for id in ids.words() { _ = fewer.ask("CANCEL {id}") }
     expect fewer.follow_plan("PLAN TRIM") <= cells
   }
@@ -756,12 +725,12 @@ test "a plan needs just a few megabytes, however many boards the log has given" 
   wanted: (Small, Small, Small),
   may_trim: Bool,
 ) {
-  var session = Session()
-  _ = session.ask("TAPER 60 60 64; LOAD; ORDER 10000 1 1 1; CLAMP 2")
-  for pass in 1..=passes { _ = session.ask("BLADE {60 - 2 * pass}; SAW TRIM") }
-  _ = session.ask("CANCEL 1; ORDER {wanted.0} {wanted.1} {wanted.2} 1")
+  var client = Client {}
+  _ = client.ask("TAPER 60 60 64; LOAD; ORDER 10000 1 1 1; CLAMP 2")
+  for pass in 1..=passes { _ = client.ask("BLADE {60 - 2 * pass}; SAW TRIM") }
+  _ = client.ask("CANCEL 1; ORDER {wanted.0} {wanted.1} {wanted.2} 1")
   plan = tasks.isolated(limits: tasks.Limits { memory: 4 << 20 }, () => {
-    rehearsed_plan(session.mill, may_trim)
+    rehearsed_plan(client.session.mill, may_trim)
   })
 
   expect plan.contains("OK fills=")
@@ -769,14 +738,14 @@ test "a plan needs just a few megabytes, however many boards the log has given" 
 
 test "a planner that's stopped costs only the plan" {
   command = each("PLAN", "PLAN TRIM")
-  var session = Session()
-  _ = session.ask("ORDER 2 2 6 4; {slabbed}")
+  var client = Client {}
+  _ = client.ask("ORDER 2 2 6 4; {slabbed}")
 
   // This has room for a session, but not for the planner's tables.
   sim.allow_panics(1)
   (reply, is_unchanged) = tasks.isolated(limits: tasks.Limits { memory: 300 << 10 }, () => {
-    var cramped = copy session
-    (cramped.ask(command), cramped.is_same_as(session))
+    var cramped = copy client
+    (cramped.ask(command), cramped.session.is_same_as(client.session))
   })
 
   expect reply == "ERR interrupted" and is_unchanged
@@ -785,8 +754,8 @@ test "a planner that's stopped costs only the plan" {
 type Word = number(Int) | small(Small) | other(Text)
 
 test "any words get one reply, or a refusal that changes nothing" (lines: [(Verb, List<Word>); 6]) {
-  var session = Session()
-  _ = session.ask("ORDER 2 2 3 1; {diamond}; LOAD; CLAMP 2; BLADE 4")
+  var client = Client {}
+  _ = client.ask("ORDER 2 2 3 1; {diamond}; LOAD; CLAMP 2; BLADE 4")
   for (verb, words) in lines {
     line = verb.name
       + words
@@ -796,9 +765,9 @@ test "any words get one reply, or a refusal that changes nothing" (lines: [(Verb
           :other(text) => " {text}"
         })
         .join("")
-    before = copy session
-    reply = session.run(protocol.parse(line)) catch _ {
-      expect session.is_same_as(before)
+    before = copy client.session
+    reply = client.session.run(protocol.parse(line)) catch _ {
+      expect client.session.is_same_as(before)
       continue
     }
 

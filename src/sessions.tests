@@ -1,12 +1,11 @@
 // Draws whole sessions, with several logs, and checks every reply from the console's side.
-import ./console { Session }
+import ./commands/client { Client }
 import ./ledger { field, Ledger, number }
 import ./model { Cell, Model, Want, Yield }
-import ./protocol
 import ./units { Dimensions }
 
 type Sawyer {
-  session: Session = Session(),
+  client: Client = Client {},
   ledger: Ledger = Ledger(),
   model: Model = Model { cells: [], length: 0 },
   blade: Int = 180,
@@ -16,18 +15,12 @@ type Sawyer {
 // How things stood just before a cut, and what the console saw then.
 data Memory { model: Model, blade: Int, answers: List<Text> }
 
-// A refusal is shortened to its name.
-fn Sawyer.ask(edit self, command: Str) -> Text {
-  reply = @session.run(protocol.parse(command)) catch refusal { "ERR {refusal.name}" }
-  reply.trim_end()
-}
-
 // Sends a command, and then checks the mill's books against the console's.
 fn Sawyer.send(edit self, command: Str) -> Text {
-  reply = @ask(command)
+  reply = @client.ask(command)
   if not reply.starts_with("ERR") { @ledger.enter(command, reply) }
-  expect @ask("TALLY") == @ledger.tally()
-  expect @ask("ORDERS") == @ledger.order_list()
+  expect @client.ask("TALLY") == @ledger.tally()
+  expect @client.ask("ORDERS") == @ledger.order_list()
   reply
 }
 
@@ -47,12 +40,12 @@ fn Sawyer.step(edit self, command: Str) -> Text {
   if before is some(memory) and @model.cells.size < memory.model.cells.size { @before_cut = memory }
 
   expect @ledger.remaining() == @model.cells.size
-  expect @ask("STATUS").starts_with("OK height={@model.height()} width={@model.width()} ")
+  expect @client.ask("STATUS").starts_with("OK height={@model.height()} width={@model.width()} ")
   reply
 }
 
 fn Sawyer.look(edit self) -> List<Text> {
-  ["SHOW", "SHOW 1", "STATUS", "TALLY"].map(question => @ask(question))
+  ["SHOW", "SHOW 1", "STATUS", "TALLY"].map(question => @client.ask(question))
 }
 
 fn Sawyer.remember(edit self) -> Memory {
@@ -67,7 +60,7 @@ fn Sawyer.undo(edit self) {
     return
   }
 
-  expect reply == @ask("STATUS")
+  expect reply == @client.ask("STATUS")
   expect @look() == before.answers
   @model = before.model
   @blade = before.blade
