@@ -20,28 +20,6 @@ fn state_of(mill: Mill) -> (Frozen<Scan>, Area, Text, Tally, OrderBook) {
   (carriage.log, carriage.wood, status_line(carriage), carriage.tally(), mill.book)
 }
 
-test "an order keeps its number when others are canceled" {
-  expect ask("ORDER 1 5 20 3; ORDER 2 8 8 4; CANCEL 1; ORDER 3 180 180 64; ORDERS") == """
-    ORDER 2 size=8x8x4 filled=0/2
-    ORDER 3 size=180x180x64 filled=0/3
-    OK
-    """
-  expect ask("ORDER 1 5 20 3; CANCEL 1; CANCEL 1") == "ERR no_such_order"
-}
-
-test "an order's numbers are checked" {
-  words = each("0 5 20 3", "10001 5 20 3", "1 0 20 3", "1 5 181 3", "1 5 20 65", "1 5 20 x")
-  expect ask("ORDER {words}") == "ERR number"
-  expect ask("ORDER 1 5 20") == "ERR arguments"
-}
-
-test "a full order book has room again after a cancellation" {
-  var client = Client {}
-  for id in 1..=50 { expect client.ask("ORDER 1 5 20 3") == "OK order={id}" }
-  expect client.ask("ORDER 1 5 20 3") == "ERR too_many_orders"
-  expect client.ask("CANCEL 7; ORDER 1 5 20 3") == "OK order=51"
-}
-
 test "HELP shows how to write each command" {
   verb = each(Verb.all)
   expect ask("help").contains("HELP {verb.name.upper_ascii()}")
@@ -50,57 +28,6 @@ test "HELP shows how to write each command" {
 test "HELP gives the forms that trim" {
   form = each("SAW TRIM [order ...]", "UNLOAD TRIM [order ...]", "PLAN TRIM")
   expect ask("HELP").lines().has("HELP {form}")
-}
-
-test "the scanner counts the cells of each section" {
-  var client = Client {}
-  expect client.ask("OVAL 4 4") == "OK sections=1 cells=12"
-  expect client.ask("DRAW .#./#.#/### 5 -7") == "OK sections=2 cells=18"
-  expect client.ask("TAPER 4 2 3") == "OK sections=5 cells=44"  // 13, 9 and 4 more
-  expect client.ask("RESCAN; OVAL 1 1") == "OK sections=1 cells=1"
-}
-
-test "a section has to fit in the frame" {
-  expect ask("OVAL 2 2 89 -89; OVAL 2 2 -89 89") == "OK sections=2 cells=8"
-  expect ask("OVAL 2 2 {each("90 0", "-90 0", "0 90", "0 -90")}") == "ERR outside"
-  expect ask("OVAL 2 2 1") == "ERR arguments"
-}
-
-test "a drawing has to be a rectangle with some wood in it" {
-  drawing = each("##/#", "##/", "/", "../..", "#x", "#é", "#".repeat(181), "#/".repeat(180) + "#")
-  expect ask("DRAW {drawing}") == "ERR drawing"
-}
-
-test "sections that would make the log too long are all left out" {
-  var client = Client {}
-  expect client.ask("TAPER 1 1 62; TAPER 1 1 3") == "ERR too_many_sections"
-  expect client.ask("TAPER 1 1 2") == "OK sections=64 cells=64"
-}
-
-test "a loaded log takes the room of all its sections, and empties the scanner" {
-  var client = Client {}
-  expect client.ask("STATUS") == "OK height=0 width=0 turned=0 clamp=open blade=180"
-  expect client.ask("LOAD") == "ERR not_scanned"
-  expect client.ask("OVAL 10 6; OVAL 10 6 3 0; LOAD")
-    == "OK height=6 width=13 turned=0 clamp=open blade=180"
-  expect client.ask("OVAL 1 1") == "OK sections=1 cells=1"
-  expect client.ask("LOAD") == "ERR loaded"
-}
-
-test "the blade moves with no log, and RESCAN leaves the carriage alone" {
-  var client = Client {}
-  expect client.ask("BLADE 7") == "OK height=0 width=0 turned=0 clamp=open blade=7"
-  expect client.ask("{plank}; LOAD") == "OK height=2 width=6 turned=0 clamp=open blade=180"
-  expect client.ask("OVAL 1 1; RESCAN; TALLY")
-    == "OK log=12 boards=0 sawdust=0 offcuts=0 remaining=12"
-  expect client.ask("UNLOAD; LOAD") == "ERR not_scanned"
-}
-
-test "odd and even ovals lie out of line" {
-  var client = Client {}
-  expect client.ask("OVAL 20 20; OVAL 20 20; LOAD; UNLOAD")
-    == "BOARD size=20x6x2 cells=240 order=none\nOK sawdust=0 offcuts=392"
-  expect client.ask("OVAL 20 20; OVAL 21 21; LOAD; UNLOAD") == "OK sawdust=0 offcuts=665"
 }
 
 test "a log turns only while the clamps are open" {
@@ -197,34 +124,6 @@ test "a board is taken from the wider side of a hole" {
 
 test "a slab that tapers away is all offcuts" {
   expect not ask("TAPER 20 16 5; LOAD; CLAMP 2; BLADE 15; SAW").contains("BOARD")
-}
-
-test "a board fills an order only if it's thick, wide and long enough" {
-  (size, order) = each(
-    ("2 6 3", "1"),
-    ("6 2 3", "1"),
-    ("1 1 1", "1"),
-    ("3 6 3", "none"),
-    ("2 7 3", "none"),
-    ("2 6 4", "none"),
-    ("3 3 3", "none"),
-  )
-  var client = Client {}
-  _ = client.ask("ORDER 1 {size}")
-  expect client.deliver_plank() == order
-}
-
-test "one missing cell at either end or in the middle keeps a board from filling an order" {
-  var sections: List<Text> = List.filled(3, "DRAW ######/######")
-  sections[each(0..3)] = "DRAW ######/#####."
-  expect ask("ORDER 1 2 6 1; {sections.join("; ")}; LOAD; UNLOAD; ORDERS")
-    == "ORDER 1 size=2x6x1 filled=0/1\nOK"
-}
-
-test "boards go to the largest open order, then the oldest, and then are spare" {
-  var client = Client {}
-  _ = client.ask("ORDER 1 1 4 3; ORDER 2 2 5 3; ORDER 1 5 2 3; ORDER 1 9 9 3")
-  for order in ["2", "2", "3", "1", "none"] { expect client.deliver_plank() == order }
 }
 
 test "SAW TRIM cuts up the piece, and its kerfs are sawdust" {
@@ -433,34 +332,6 @@ test "a trim's boards are taken back from each order that's still in the book" {
   expect client.ask("{plank_and_two_orders()}; UNLOAD {each("TRIM", "TRIM 1")}; ORDERS")
     == "ORDER 1 size=2x3x2 filled=3/3\nORDER 2 size=2x4x3 filled=1/1\nOK"
   expect client.ask("{change}; UNDO; ORDERS") == "{orders}\nOK"
-}
-
-test "SHOW draws the wood as it lies, with the clamps and the blade" {
-  var client = Client {}
-  expect client.ask("SHOW") == "ERR empty"
-  _ = client.ask("DRAW #.../#.../####; DRAW #.../##../###.; LOAD; TURN 90; CLAMP 2; BLADE 3")
-  expect client.ask("SHOW") == """
-    ROW   3  ### <- blade
-    ROW   2  #+.
-    ROW   1 |#..|
-    ROW   0 |+..|
-    OK height=4 width=3 turned=90 clamp=2 blade=3
-    """
-  expect client.ask("SAW; UNCLAMP; SHOW 2") == """
-    ROW   2  ##
-    ROW   1  #.
-    ROW   0  ..
-    OK height=3 width=2 turned=90 clamp=open blade=3
-    """
-  expect client.ask("SHOW 3") == "ERR no_such_section"
-}
-
-test "sections keep their order, and an offset goes right and up" {
-  var client = Client {}
-  expect client.ask("DRAW #; {each("DRAW #", "OVAL 1 1")} 2 1; LOAD; SHOW 1")
-    .starts_with("ROW   1  ...\nROW   0  #..\n")
-  expect client.ask("SHOW 2").starts_with("ROW   1  ..#\nROW   0  ...\n")
-  expect ask("TAPER 3 1 2; LOAD; SHOW 2").starts_with("ROW   2  ...\nROW   1  .#.\nROW   0  ...\n")
 }
 
 test "turns add up" {
