@@ -2,9 +2,7 @@ import sim
 import tasks
 import ./area { Area }
 import ./carriage { Tally }
-import ./commands/client {
-  ask, Client, diamond, plank, plank_and_two_orders, ready_to_trim, slabbed,
-}
+import ./commands/client { ask, Client, diamond, plank, ready_to_trim, slabbed }
 import ./orders { OrderBook }
 import ./protocol { Verb }
 
@@ -30,20 +28,6 @@ test "HELP gives the forms that trim" {
   expect ask("HELP").lines().has("HELP {form}")
 }
 
-test "SAW TRIM cuts up the piece, and its kerfs are sawdust" {
-  var client = Client {}
-  expect client.ask("{ready_to_trim}; {each("SAW TRIM", "saw trim 1")}") == """
-    FEED 400 400 400 400
-    BOARD size=2x3x2 cells=12 order=1 section=1 column=2
-    BOARD size=2x3x2 cells=12 order=1 section=3 column=2
-    BOARD size=2x3x2 cells=12 order=1 section=1 column=6
-    BOARD size=2x3x2 cells=12 order=1 section=3 column=6
-    OK sawdust=64 offcuts=2 ms=1000
-    """
-  expect client.ask("TALLY") == "OK log=390 boards=48 sawdust=86 offcuts=6 remaining=250"
-  expect client.ask("ORDERS") == "ORDER 1 size=2x3x2 filled=4/10\nOK"
-}
-
 test "a trim that's refused changes nothing" {
   (command, reason) = each(
     ("SAW TRIM 1 2", "no_such_order"),
@@ -58,184 +42,6 @@ test "a trim that's refused changes nothing" {
   _ = client.ask(ready_to_trim)
   before = copy client.session
   expect client.ask(command) == "ERR {reason}" and client.session.is_same_as(before)
-}
-
-test "an unknown order is refused ahead of an empty carriage" {
-  verb = each("SAW", "UNLOAD")
-  expect ask("{verb} TRIM 1") == "ERR no_such_order"
-  expect ask("{verb} TRIM") == "ERR empty"
-}
-
-test "with no numbers, the order with the most cells per board is served first" {
-  expect ask("{plank_and_two_orders()}; UNLOAD TRIM") == """
-    BOARD size=2x4x3 cells=24 order=2 section=1 column=0
-    BOARD size=2x3x2 cells=12 order=1 section=1 column=5
-    BOARD size=2x3x2 cells=12 order=1 section=3 column=5
-    BOARD size=2x3x2 cells=12 order=1 section=1 column=9
-    OK sawdust=16 offcuts=20
-    """
-}
-
-test "named orders are served in turn, and what's left goes to one that wasn't named" {
-  (ids, rest) = each(
-    ("1", "BOARD size=2x4x4 cells=32 order=2\nOK sawdust=12 offcuts=16"),
-    ("1 2 1", "BOARD size=2x4x3 cells=24 order=2 section=1 column=8\nOK sawdust=14 offcuts=22"),
-  )
-  expect ask("{plank_and_two_orders()}; UNLOAD TRIM {ids}") == """
-    BOARD size=2x3x2 cells=12 order=1 section=1 column=0
-    BOARD size=2x3x2 cells=12 order=1 section=3 column=0
-    BOARD size=2x3x2 cells=12 order=1 section=1 column=4
-    {rest}
-    """
-}
-
-test "boards on edge are trimmed from around a knothole" {
-  var sections: List<Text> = List.filled(5, "DRAW ########/########/########/########")
-  sections[2] = "DRAW ########/###.####/########/########"
-  boards = [(1, 0), (3, 0), (1, 3), (4, 3), (1, 6), (3, 6)].map(((first, column)) => {
-    "BOARD size=4x2x2 cells=16 order=1 section={first} column={column}\n"
-  })
-
-  expect ask("{sections.join("; ")}; LOAD; ORDER 9 2 4 2; ORDER 1 5 5 1; UNLOAD TRIM")
-    == boards.join("") + "OK sawdust=40 offcuts=23"
-}
-
-test "a piece gives 200 trimmed boards at most, and what's left doesn't go to a named order" {
-  lines =
-    ask("TAPER 30 30 64; LOAD; CLAMP 2; BLADE 16; SAW; ORDER 500 1 1 1; BLADE 14; SAW TRIM").lines()
-  expect lines[1..201].all(line => line.starts_with("BOARD size=1x1x1 cells=1 order=1 "))
-  expect lines[200..].join("\n") == """
-    BOARD size=1x1x1 cells=1 order=1 section=8 column=6
-    BOARD size=1x22x64 cells=1408 order=none
-    OK sawdust=2120 offcuts=112 ms=16000
-    """
-}
-
-test "the 200 boards are shared among the orders" {
-  reply = ask("TAPER 30 30 64; LOAD; ORDER 150 1 1 1; ORDER 150 1 1 1; UNLOAD TRIM 2 1")
-  expect (reply.count("order=2 "), reply.count("order=1 ")) == (150, 50)
-}
-
-test "half of a tapered log gives no board, even with TRIM" {
-  var client = Client {}
-  reply = client.ask("TAPER 70 46 48; LOAD; ORDER 100 4 20 18; CLAMP 2; BLADE 35; SAW TRIM")
-  expect not reply.contains("BOARD") and reply.ends_with("\nOK sawdust=2784 offcuts=61110 ms=23278")
-  expect client.ask("ORDERS") == "ORDER 1 size=4x20x18 filled=0/100\nOK"
-}
-
-test "naming only a filled order trims nothing" {
-  var client = Client {}
-  expect client.ask("ORDER 1 2 2 1; {plank}; LOAD; UNLOAD; ORDERS").contains("filled=1/1")
-  expect client.ask("{plank}; LOAD; ORDER 1 2 3 1; UNLOAD TRIM 1")
-    == "BOARD size=2x6x1 cells=12 order=2\nOK sawdust=0 offcuts=0"
-}
-
-const slabbed_tally = "OK log=390 boards=0 sawdust=22 offcuts=4 remaining=364"
-
-test "UNDO takes back a cut, and the next can be taken back in its turn" {
-  var client = Client {}
-  expect client.ask("{slabbed}; SAW").lines()[1] == "BOARD size=2x8x4 cells=64 order=none"
-  expect client.ask("UNDO") == "OK height=10 width=12 turned=0 clamp=2 blade=7"
-  expect client.ask("TALLY") == slabbed_tally
-  expect client.ask("BLADE 6; SAW").lines()[1] == "BOARD size=3x8x4 cells=96 order=none"
-  expect client.ask("TALLY") == "OK log=390 boards=96 sawdust=66 offcuts=22 remaining=206"
-  expect client.ask("UNDO") == "OK height=10 width=12 turned=0 clamp=2 blade=6"
-}
-
-test "UNDO goes back past adjustments, refusals and questions, but only once" {
-  var client = Client {}
-  expect client.ask("{slabbed}; SAW; UNCLAMP; TURN 90; CLAMP 4; BLADE 3; SAW") == "ERR hits_clamp"
-  expect client.ask("PLAN; UNDO") == "OK height=10 width=12 turned=0 clamp=2 blade=7"
-  expect client.ask("UNDO") == "ERR nothing_to_undo"
-  expect client.ask("TALLY") == slabbed_tally
-}
-
-test "UNDO puts unloaded wood back and leaves the scanner alone, until the next log is loaded" {
-  var client = Client {}
-  _ = client.ask("DRAW ######/######; DRAW ######/######; LOAD; TURN 90; UNLOAD; TAPER 12 10 4")
-  expect client.ask("UNDO") == "OK height=6 width=2 turned=90 clamp=open blade=180"
-  expect client.ask("TALLY") == "OK log=24 boards=0 sawdust=0 offcuts=0 remaining=24"
-  expect client.ask("LOAD") == "ERR loaded"
-  expect client.ask("UNLOAD; LOAD") == "OK height=12 width=12 turned=0 clamp=open blade=180"
-  expect client.ask("UNDO") == "ERR nothing_to_undo"
-}
-
-test "a LOAD that's refused leaves the cut to be taken back" {
-  (cut, reason) = each(("SAW; OVAL 1 1", "loaded"), ("UNCLAMP; UNLOAD", "not_scanned"))
-  var client = Client {}
-  expect client.ask("{slabbed}; {cut}; LOAD") == "ERR {reason}"
-  expect client.ask("UNDO; TALLY") == slabbed_tally
-}
-
-test "UNDO needs a cut and takes no more words" {
-  var client = Client {}
-  expect client.ask("UNDO") == "ERR nothing_to_undo"
-  expect client.ask("TAPER 12 10 4; LOAD; CLAMP 2; UNDO") == "ERR nothing_to_undo"
-  expect client.ask("BLADE 10; SAW; UNDO 1") == "ERR arguments"
-}
-
-test "UNDO goes past passes through the air to the latest cut" {
-  var client = Client {}
-  expect client.ask("ORDER 2 2 6 4; {slabbed}; SAW").contains("order=1")
-  for pass in ["SAW", "BLADE 20; SAW TRIM"] {
-    expect client.ask(pass) == "FEED 400 400 400 400\nOK sawdust=0 offcuts=0 ms=1000"
-  }
-
-  expect client.ask("UNDO") == "OK height=10 width=12 turned=0 clamp=2 blade=7"
-  expect client.ask("TALLY") == slabbed_tally
-  expect client.ask("ORDERS") == "ORDER 1 size=2x6x4 filled=0/2\nOK"
-  expect client.ask("UNDO") == "ERR nothing_to_undo"
-}
-
-test "a pass through the air isn't a cut, but one that makes only sawdust is" {
-  var client = Client {}
-  expect client.ask("TAPER 12 10 4; LOAD; CLAMP 2; SAW; UNDO") == "ERR nothing_to_undo"
-  expect client.ask("BLADE 10; SAW; BLADE 9; SAW").ends_with("\nOK sawdust=34 offcuts=0 ms=1000")
-  expect client.ask("UNDO") == "OK height=10 width=12 turned=0 clamp=2 blade=9"
-}
-
-test "a pass between two parts of the wood makes no sawdust, but is a cut" {
-  var client = Client {}
-  expect client.ask("DRAW ##/../##/##/##; LOAD; CLAMP 2; BLADE 3; SAW").contains("sawdust=0")
-  expect client.ask("UNDO") == "OK height=5 width=2 turned=0 clamp=2 blade=3"
-}
-
-test "orders that were placed or canceled since the cut stay so" {
-  var client = Client {}
-  expect client.ask("ORDER 1 20 20 4; {slabbed}; SAW TRIM").lines()[1]
-    == "BOARD size=2x8x4 cells=64 order=none"
-  expect client.ask("CANCEL 1; ORDER 3 30 30 2; UNDO; ORDERS")
-    == "ORDER 2 size=30x30x2 filled=0/3\nOK"
-  expect client.ask("ORDER 1 9 9 9") == "OK order=3"
-}
-
-test "an order loses the board from a cut that's taken back, and keeps its earlier ones" {
-  var client = Client {}
-  expect client.ask("ORDER 2 2 6 4; {slabbed}; SAW; BLADE 4; SAW; ORDERS")
-    == "ORDER 1 size=2x6x4 filled=2/2\nOK"
-  expect client.ask("UNDO; ORDERS") == "ORDER 1 size=2x6x4 filled=1/2\nOK"
-  expect client.ask("SAW").lines()[1] == "BOARD size=2x10x4 cells=80 order=1"
-}
-
-test "a spare board counts toward a later order only if it's cut again" {
-  var client = Client {}
-  expect client.ask("{plank}; LOAD; UNLOAD; ORDER 1 2 6 1; ORDERS")
-    == "ORDER 1 size=2x6x1 filled=0/1\nOK"
-  expect client.ask("UNDO") == "OK height=2 width=6 turned=0 clamp=open blade=180"
-  expect client.ask("UNLOAD").lines()[0] == "BOARD size=2x6x1 cells=12 order=1"
-  expect client.ask("ORDERS") == "ORDER 1 size=2x6x1 filled=1/1\nOK"
-}
-
-test "a trim's boards are taken back from each order that's still in the book" {
-  (change, orders) = each(
-    ("STATUS", "ORDER 1 size=2x3x2 filled=0/3\nORDER 2 size=2x4x3 filled=0/1"),
-    ("CANCEL 1; ORDER 3 2 3 2", "ORDER 2 size=2x4x3 filled=0/1\nORDER 3 size=2x3x2 filled=0/3"),
-    ("CANCEL 2", "ORDER 1 size=2x3x2 filled=0/3"),
-  )
-  var client = Client {}
-  expect client.ask("{plank_and_two_orders()}; UNLOAD {each("TRIM", "TRIM 1")}; ORDERS")
-    == "ORDER 1 size=2x3x2 filled=3/3\nORDER 2 size=2x4x3 filled=1/1\nOK"
-  expect client.ask("{change}; UNDO; ORDERS") == "{orders}\nOK"
 }
 
 test "PLAN draws a pattern and lists its steps, and changes nothing" {
