@@ -1,8 +1,10 @@
+// HELP, and the tests that look inside a session, mostly to see that nothing in it has changed. The
+// tests that read only replies are in commands/.
 import sim
 import tasks
 import ./area { Area }
 import ./carriage { Tally }
-import ./commands/client { ask, Client, diamond, plank, ready_to_trim, slabbed }
+import ./commands/client { ask, Client, diamond, ready_to_trim, slabbed }
 import ./orders { OrderBook }
 import ./protocol { Verb }
 
@@ -73,172 +75,6 @@ test "PLAN draws a pattern and lists its steps, and changes nothing" {
   expect client.session.is_same_as(before)
 }
 
-test "a log that's thicker at one end gives the boards that its thin end would" {
-  ends = each("11 11", "12 11", "11 12")
-  expect ask("ORDER 1 5 11 2; TAPER {ends} 2; LOAD; PLAN").ends_with("OK fills=1 missing=0")
-}
-
-test "a butt that's 3 cm thicker doesn't cost two of five posts" {
-  butt = each(64, 70)
-  expect ask("ORDER 5 20 20 30; TAPER {butt} 64 30; LOAD; PLAN").ends_with("OK fills=5 missing=0")
-}
-
-// Asks for a plan and follows it, checking what it promised. Returns its ordered cells.
-fn Client.follow_plan(edit self, command: Str = "PLAN") -> Int {
-  before = @session.mill.book.orders.map(order => order.filled)
-  plan = @ask(command)
-
-  var replies = ""
-  for step in plan.lines().filter_map(line => line.strip_prefix("STEP ")) {
-    replies.add("{@ask(step)}\n")
-  }
-
-  expect not replies.contains("ERR")
-  expect replies.lines().filter(line => line.starts_with("BOARD"))
-    == plan.lines().filter(line => line.starts_with("BOARD"))
-
-  var fills = 0, missing = 0, cells = 0
-  for index, order in @session.mill.book.orders {
-    boards = order.filled - before[index]
-    fills += boards
-    missing += order.missing()
-    cells += boards * order.size.thickness * order.size.width * order.size.length
-  }
-
-  expect plan.ends_with("OK fills={fills} missing={missing}")
-  cells
-}
-
-type Diameter = Int where 8 <= it <= 30
-type Small = Int where 1 <= it <= 9
-
-test "following a plan gives the boards that it promised" (
-  butt: Diameter,
-  tip: Diameter,
-  wanted: [(Small, Small, Small); 2],
-) {
-  var client = Client {}
-  for (count, thickness, width) in wanted { _ = client.ask("ORDER {count} {thickness} {width} 3") }
-  _ = client.ask("TAPER {butt} {tip} 3; LOAD")
-  _ = client.follow_plan()
-}
-
-// The commands that place some orders, which are separated by ", ".
-fn ordering(orders: Str) -> Text { orders.split_text(", ").map(it => "ORDER {it}").join("; ") }
-
-test "a plan has the ordered cells that it would with some orders left out" {
-  (log, orders, least) = each(
-    ("96 90 47", "50 10 20 21, 10 5 30 11", 58_800),
-    ("69 60 37", "2 8 40 18, 6 5 10 12, 4 10 40 36", 60_600),
-    ("121 113 25", "2 4 20 24, 10 8 40 12, 50 5 30 24, 10 10 20 24", 111_840),
-    ("117 110 25", "4 4 20 24, 50 15 15 18, 4 10 10 12, 6 8 40 24, 10 5 30 12", 84_330),
-  )
-  var client = Client {}
-  _ = client.ask("TAPER {log}; LOAD; {ordering(orders)}")
-  expect client.follow_plan() >= least
-}
-
-test "a second order doesn't spoil the plan for a log that's partly sawn" {
-  var client = Client {}
-  _ = client.ask("TAPER 96 90 47; LOAD; CLAMP 2; BLADE 80; SAW; UNCLAMP; TURN 90")
-  _ = client.ask(ordering("50 10 20 21, 10 5 30 11"))
-  expect client.follow_plan() >= 54_600
-}
-
-test "a plan for six orders has the ordered cells that the last would give alone" {
-  orders = "2 15 15 24, 4 20 20 18, 4 4 20 18, 20 10 30 12, 10 10 20 12, 50 5 30 24"
-  var client = Client {}
-  _ = client.ask("TAPER 79 71 25; LOAD; {ordering(orders)}")
-  expect client.follow_plan() >= 57_600
-}
-
-test "orders that are filled don't count toward the five" {
-  var client = Client {}
-  for _ in 0..3 {
-    _ = client.ask("ORDER 1 2 6 3")
-    expect client.deliver_plank() != "none"
-  }
-
-  orders = "4 4 20 24, 50 15 15 18, 4 10 10 12, 6 8 40 24, 10 5 30 12"
-  _ = client.ask("TAPER 117 110 25; LOAD; {ordering(orders)}")
-  expect client.follow_plan() >= 84_330
-}
-
-// Loads a log, and follows a plan for some orders. Returns its ordered cells, and the boards that
-// are still missing.
-fn planned(command: Str, taper: Str, orders: Str) -> (Int, Int) {
-  var client = Client {}
-  _ = client.ask("TAPER {taper}; LOAD; {ordering(orders)}")
-  cells = client.follow_plan(command)
-  (cells, client.session.mill.book.orders.sum(order => order.missing()))
-}
-
-test "an order that's longer than the log is only missing from a plan" {
-  command = each("PLAN", "PLAN TRIM")
-  five = "6 20 20 12, 4 4 20 12, 20 5 10 24, 10 5 20 24, 10 15 15 18"
-  (cells, missing) = planned(command, "95 81 35", five)
-  expect cells >= 43_800
-  for orders in ["1 5 20 60, {five}", "{five}, 1 5 20 60"] {
-    expect planned(command, "95 81 35", orders) == (cells, missing + 1)
-  }
-}
-
-fn without_picture(plan: Str) -> Text {
-  plan.lines().filter(line => not line.starts_with("ROW")).join("\n")
-}
-
-test "an order that's too long waits for a longer log" {
-  var client = Client {}
-  _ = client.ask("ORDER 1 2 6 2; {plank}; LOAD")
-  for command in ["PLAN", "PLAN TRIM"] {
-    expect without_picture(client.ask(command)) == "OK fills=0 missing=1"
-  }
-
-  expect client.ask("UNLOAD").lines()[0] == "BOARD size=2x6x1 cells=12 order=none"
-  expect without_picture(client.ask("{plank}; {plank}; LOAD; PLAN"))
-    == "STEP UNLOAD\nBOARD size=2x6x2 cells=24 order=1\nOK fills=1 missing=0"
-}
-
-test "asking again after following a plan can find another board" {
-  var client = Client {}
-  orders = ordering("10 5 10 12, 10 4 20 18, 6 20 20 24")
-  expect client.ask("TAPER 104 95 26; LOAD; {orders}; PLAN").ends_with("OK fills=12 missing=14")
-  _ = client.follow_plan()
-  expect without_picture(client.ask("PLAN")) == """
-    STEP UNCLAMP
-    STEP UNLOAD
-    BOARD size=4x23x26 cells=2392 order=2
-    OK fills=1 missing=13
-    """
-}
-
-test "a sixth order doesn't spoil the plan for the five oldest" {
-  six = "4 5 30 24, 50 8 40 12, 10 8 40 24, 2 5 30 24, 4 15 40 18, 4 8 20 24"
-  expect planned("PLAN", "104 92 36", each(six, "1 5 20 60, {six}")).0 >= 102_240
-}
-
-test "a sixth order doesn't spoil a plan that trims" {
-  six = "50 4 20 30, 10 20 20 24, 6 8 40 30, 6 10 20 36, 4 5 10 24, 6 10 40 24"
-  expect planned("PLAN TRIM", "107 99 37", six).0 >= 182_400
-}
-
-test "PLAN TRIM takes no more words, needs wood, and saws nothing if there are no orders" {
-  expect ask("PLAN TRIM") == "ERR empty"
-  expect ask("{diamond}; LOAD; {each("PLAN TRIM 1", "PLAN 1")}") == "ERR arguments"
-  expect ask("{diamond}; LOAD; PLAN TRIM").ends_with("..##..\nOK fills=0 missing=0")
-}
-
-test "PLAN TRIM stops once the order is filled, and leaves the rest of the wood" {
-  rows = "#.###.#####/#.#########/..###.#####/#..########/#.##.####.#/#..###.####/#.###.#####"
-    + "/#.######.##/#.########./#.#####.###/#.#####.###"
-  var client = Client {}
-  plan = client.ask("DRAW {rows}; LOAD; ORDER 5 3 2 1; PLAN TRIM")
-  expect plan.ends_with("OK fills=5 missing=0")
-  expect (plan.split_text("STEP ").last() else "").contains("order=1")
-  _ = client.follow_plan("PLAN TRIM")
-  expect client.session.mill.carriage.tally().remaining >= 26
-}
-
 test "where boards lie end to end, a plan's picture shows the one nearest the first end" {
   // Only the short board fits in the first section.
   var client = Client {}
@@ -254,45 +90,7 @@ test "where boards lie end to end, a plan's picture shows the one nearest the fi
   expect client.session.is_same_as(before)
 }
 
-// It's 10 cells higher in the middle than at its ends.
-fn bowed_log() -> Text {
-  sections = List.filled_by(40, i => {
-    up = (10 * (39 * 39 - (2 * i - 39).pow(2)) + 39 * 39 / 2) / (39 * 39)
-    "OVAL {70 - i / 4} {70 - i / 4} 0 {up}"
-  })
-
-  sections.join("; ")
-}
-
-test "PLAN TRIM finds boards across and along a piece, and in a butt or a bend" {
-  (scan, order, plain, least) = each(
-    ("TAPER 130 118 48", "100 10 20 24", 18, 84),
-    ("TAPER 88 78 40", "200 5 10 36", 24, 68),
-    ("TAPER 70 46 48", "100 4 20 18", 12, 39),
-    ("TAPER 40 20 30", "10 20 20 5", 0, 3),
-    (bowed_log()[..], "40 5 30 20", 10, 22),
-  )
-  var client = Client {}
-  expect client.ask("{scan}; LOAD; ORDER {order}; PLAN").contains("OK fills={plain} ")
-  _ = client.follow_plan("PLAN TRIM")
-  expect client.session.mill.book.orders[0].filled >= least
-}
-
-test "PLAN TRIM mixes sizes, and does no better with some of them canceled" {
-  var client = Client {}
-  _ = client.ask("TAPER 88 78 40; LOAD; {ordering("30 10 20 24, 20 5 30 36, 40 5 10 12")}")
-  var plain = copy client, whole = copy client
-  expect plain.follow_plan() == 102_600
-  cells = whole.follow_plan("PLAN TRIM")
-  expect cells >= 115_200
-
-  for ids in ["1", "2", "3", "1 2", "1 3", "2 3"] {
-    var fewer = copy client
-    for id in ids.words() { _ = fewer.ask("CANCEL {id}") }
-    expect fewer.follow_plan("PLAN TRIM") <= cells
-  }
-}
-
+type Small = Int where 1 <= it <= 9
 type Passes = Int where 1 <= it <= 20
 
 test "a plan needs just a few megabytes, however many boards the log has given" (
