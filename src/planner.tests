@@ -25,7 +25,9 @@ fn after_plan(take mill: Mill, may_trim: Bool = false) -> Mill {
 fn filled(mill: Mill) -> List<Int> { mill.book.orders.map(order => order.filled) }
 
 fn ordered_cells(mill: Mill) -> Int {
-  mill.book.orders.sum(order => order.filled * order.size.thickness * order.size.width)
+  mill.book.orders.sum(order => {
+    order.filled * order.size.thickness * order.size.width * order.size.length
+  })
 }
 
 // The most that any steps at all can fill.
@@ -154,27 +156,26 @@ fn Job.with_open_orders(self, count: Int) -> Mill {
 // What following a plan gives, as its ordered cells, the solid wood that's left, and the steps.
 fn worth_of_plan(take mill: Mill, may_trim: Bool = false) -> (Int, Int, Int) {
   steps = plan(mill, may_trim)
-  var cells = 0
-  for step in steps {
-    outcome = mill.obey(step)
-    var served = outcome.trimmed().map(it => it.order)
-    if outcome.filled() is some(order) { served.push(order.id) }
-    for order in mill.book.orders {
-      boards = served.count(id => id == order.id)
-      cells += boards * order.size.thickness * order.size.width * order.size.length
-    }
-  }
+  before = ordered_cells(mill)
+  for step in steps { _ = mill.obey(step) }
 
-  (cells, survey.solid_places(mill.carriage.log).count_in(mill.carriage.wood), -steps.size)
+  solid_left = survey.solid_places(mill.carriage.log).count_in(mill.carriage.wood)
+  (ordered_cells(mill) - before, solid_left, -steps.size)
 }
 
-// Cancels every order whose number isn't kept.
-fn keeping(take mill: Mill, is_kept: fn(Int) -> Bool) -> Mill {
-  for id in 1..=mill.book.last_id {
-    if not is_kept(id) { mill.book.cancel(id) }
-  }
+// Each choice has the numbers of the orders to keep, and canceling the rest gives no better plan.
+// Nor does doing without trimming.
+fn check_no_better_with_less(mill: Mill, may_trim: Bool, choices: [List<Int>]) {
+  worth = worth_of_plan(mill, may_trim)
+  if may_trim { expect worth >= worth_of_plan(mill) }
+  for kept in choices {
+    var fewer = copy mill
+    for order in mill.book.orders {
+      if not kept.has(order.id) { fewer.book.cancel(order.id) }
+    }
 
-  mill
+    expect worth >= worth_of_plan(fewer, may_trim)
+  }
 }
 
 type UpToFive = Int where 2 <= it <= 5
@@ -182,51 +183,21 @@ type UpToFive = Int where 2 <= it <= 5
 test "with up to five orders open, canceling some never gives a better plan" (
   job: Job,
   open: UpToFive,
-  choices: [[Bool; 6]; 3],
+  keeps: [[Bool; 6]; 3],
 ) {
-  mill = job.with_open_orders(open)
-  worth = worth_of_plan(mill)
-  for kept in choices {
-    expect worth >= worth_of_plan(keeping(mill, id => kept[id - 1]))
-  }
+  choices = keeps.map(is_kept => [1, 2, 3, 4, 5, 6].filter(id => is_kept[id - 1]))
+  check_no_better_with_less(job.with_open_orders(open), may_trim: each(false, true), choices)
 }
 
 test "with more orders open, no one of them alone gives a better plan" (job: Job, is_seven: Bool) {
   mill = job.with_open_orders(if is_seven { 7 } else { 6 })
-  worth = worth_of_plan(mill)
-  for order in mill.book.orders {
-    expect worth >= worth_of_plan(keeping(mill, id => id == order.id))
-  }
-}
-
-test "with up to five orders open, a plan that trims is as good as a plain one, or one for fewer" (
-  job: Job,
-  open: UpToFive,
-  choices: [[Bool; 6]; 3],
-) {
-  mill = job.with_open_orders(open)
-  worth = worth_of_plan(mill, may_trim: true)
-  expect worth >= worth_of_plan(mill)
-  for kept in choices {
-    expect worth >= worth_of_plan(keeping(mill, id => kept[id - 1]), may_trim: true)
-  }
-}
-
-test "with more orders open, a plan that trims is as good as a plain one, or one for any alone" (
-  job: Job,
-) {
-  mill = job.with_open_orders(7)
-  worth = worth_of_plan(mill, may_trim: true)
-  expect worth >= worth_of_plan(mill)
-  for order in mill.book.orders {
-    expect worth >= worth_of_plan(keeping(mill, id => id == order.id), may_trim: true)
-  }
+  choices: List<List<Int>> = mill.book.orders.map(order => [order.id])
+  check_no_better_with_less(mill, may_trim: each(false, true), choices)
 }
 
 test "with more orders open, the five oldest alone give no better plan" (job: Job, may_trim: Bool) {
-  mill = job.with_open_orders(7)
-  oldest = keeping(mill, id => id <= 6)  // The first order is filled.
-  expect worth_of_plan(mill, may_trim) >= worth_of_plan(oldest, may_trim)
+  // The first order is filled.
+  check_no_better_with_less(job.with_open_orders(7), may_trim, [[1, 2, 3, 4, 5, 6]])
 }
 
 type UpToSeven = Int where 4 <= it <= 7
