@@ -240,6 +240,13 @@ type Action =
   | unload
   | undo
 
+// Each order is a count, a thickness, a width and a length. The tests draw counts of several types.
+fn Sawyer.order<Count: Shown>(edit self, wanted: [(Count, Few, Small, Few)]) {
+  for (count, thickness, width, length) in wanted {
+    expect @send("ORDER {count} {thickness} {width} {length}").starts_with("OK")
+  }
+}
+
 fn Sawyer.slice(edit self, quarters: Int, depth: Int, saw: Str) {
   _ = @step("UNCLAMP")
   if quarters > 0 { _ = @step("TURN {90 * quarters}") }
@@ -252,9 +259,7 @@ fn Sawyer.act(edit self, action: Action) {
     :slice(quarters, depth) => @slice(quarters, depth, "SAW")
     :trim(quarters, depth, naming) => @slice(quarters, depth, "SAW {naming.words()}")
     :follow_plan(may_trim) => @follow_plan(may_trim)
-    :order(count, thickness, width, length) => {
-      expect @send("ORDER {count} {thickness} {width} {length}").starts_with("OK")
-    }
+    :order(count, thickness, width, length) => @order([(count, thickness, width, length)])
     :cancel(age) => {
       id = @ledger.last_id + 1 - age
       expected = if @ledger.has_order(id) { "OK" } else { "ERR no_such_order" }
@@ -276,9 +281,7 @@ test "what a console is told matches the model, and adds up to TALLY and ORDERS 
   jobs: [(Log, [Action; 8]); 3],
 ) {
   var sawyer = Sawyer {}
-  for (count, thickness, width, length) in wanted {
-    sawyer.act(:order(count, thickness, width, length))
-  }
+  sawyer.order(wanted)
 
   for (log, actions) in jobs {
     sawyer.load(log)
@@ -300,8 +303,7 @@ test "a plan's boards and picture come true, wherever the sawyer has got to" (
     for action in [Action.order(1, 1, 1, 1), :cancel(1)] { sawyer.act(action) }
   }
 
-  for (count, thickness, width) in wanted { sawyer.act(:order(count, thickness, width, 1)) }
-
+  sawyer.order(wanted.map(((count, thickness, width)) => (count, thickness, width, Few(1))))
   sawyer.load(log)
   for (quarters, depth) in slices { sawyer.act(:slice(quarters, depth)) }
 
@@ -322,10 +324,7 @@ test "a plan that trims comes true too, with boards of several lengths" (
   for (quarters, depth) in slices { sawyer.act(:slice(quarters, depth)) }
 
   sawyer.act(last)
-  for (count, thickness, width, length) in wanted {
-    _ = sawyer.send("ORDER {count} {thickness} {width} {length}")
-  }
-
+  sawyer.order(wanted)
   sawyer.follow_plan(true)
 }
 
@@ -339,14 +338,8 @@ test "trimmed pieces match the model, however the wood is turned and whichever o
   last: Naming,
 ) {
   var sawyer = Sawyer {}
-  for (count, thickness, width, length) in wanted {
-    _ = sawyer.send("ORDER {count} {thickness} {width} {length}")
-  }
-
-  for (count, thickness, width, length) in scarce {
-    sawyer.act(:order(count, thickness, width, length))
-  }
-
+  sawyer.order(wanted)
+  sawyer.order(scarce)
   sawyer.load(log)
   for (quarters, depth, naming) in slices { sawyer.act(:trim(quarters, depth, naming)) }
   for command in ["UNCLAMP", "UNLOAD {last.words()}"] { _ = sawyer.step(command) }
@@ -359,10 +352,7 @@ test "a cut that's taken back leaves no trace, whatever was done in between" (
   last: Naming,
 ) {
   var sawyer = Sawyer {}
-  for (count, thickness, width, length) in wanted {
-    _ = sawyer.send("ORDER {count} {thickness} {width} {length}")
-  }
-
+  sawyer.order(wanted)
   sawyer.load(log)
   for (quarters, depth, naming, between) in rounds {
     sawyer.act(:trim(quarters, depth, naming))
