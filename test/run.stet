@@ -17,6 +17,22 @@ fn ask(edit console: listener.Connection, command: Str) -> List<Text> {
   }
 }
 
+// Sends commands whose replies don't matter.
+fn send_all(edit console: listener.Connection, commands: [Text]) {
+  for command in commands { _ = ask(edit console, command) }
+}
+
+// All that the mill will say of its wood and its orders.
+fn look(edit console: listener.Connection) -> List<List<Text>> {
+  ["SHOW", "STATUS", "TALLY", "ORDERS"].map(question => ask(edit console, question))
+}
+
+// Scans the largest log that there is.
+fn scan_full_frame(edit console: listener.Connection) {
+  drawing = "DRAW {List.filled(180, "#".repeat(180)).join("/")} 0 0"
+  send_all(edit console, List.filled(64, drawing))
+}
+
 fn with_console(port: net.Port, work: fn(edit listener.Connection) fails listener.EndReason) {
   socket = net.connect("127.0.0.1", port)
   var console = listener.wrap_outgoing(socket.id(), 60s)
@@ -56,19 +72,16 @@ fn follow_plan(edit console: listener.Connection, command: Str) -> List<Text> {
 }
 
 fn saw_everyday_log(edit console: listener.Connection, tip: Int) {
-  for command in ["ORDER 6 10 30 30", "ORDER 8 5 20 30", "TAPER {tip + 8} {tip} 30", "LOAD"] {
-    _ = ask(edit console, command)
-  }
-
+  send_all(edit console, ["ORDER 6 10 30 30", "ORDER 8 5 20 30"])
+  send_all(edit console, ["TAPER {tip + 8} {tip} 30", "LOAD"])
   _ = follow_plan(edit console, if tip % 2 == 0 { "PLAN" } else { "PLAN TRIM" })
 }
 
 // A full frame and a full order book, with the thinnest boards, make the most work for the planner.
 fn saw_largest_log(edit console: listener.Connection) {
-  drawing = "DRAW {List.filled(180, "#".repeat(180)).join("/")} 0 0"
-  for _ in 0..64 { _ = ask(edit console, drawing) }
+  scan_full_frame(edit console)
   _ = ask(edit console, "LOAD")
-  for _ in 0..64 { _ = ask(edit console, drawing) }
+  scan_full_frame(edit console)
   for width in 2..52 { _ = ask(edit console, "ORDER 4 1 {width} 64") }
   for command in ["SHOW", "SHOW 64"] {
     if ask(edit console, command).size != 181 { panic("{command} didn't draw every row") }
@@ -79,7 +92,7 @@ fn saw_largest_log(edit console: listener.Connection) {
 
 // Fifty orders, which one log can't use up, are planned and sawn within ten seconds.
 fn saw_for_full_book(edit console: listener.Connection, plan: Str) {
-  for command in ["TAPER 180 170 64", "LOAD"] { _ = ask(edit console, command) }
+  send_all(edit console, ["TAPER 180 170 64", "LOAD"])
   sizes = List.filled_by(50, n => (1 + n % 5, 2 + n, 1 + n))
   for (thickness, width, length) in sizes {
     _ = ask(edit console, "ORDER 10000 {thickness} {width} {length}")
@@ -98,9 +111,7 @@ fn saw_for_full_book(edit console: listener.Connection, plan: Str) {
 
 // The smallest boards make the longest replies, since every piece gives all that it may.
 fn trim_smallest_boards(edit console: listener.Connection) {
-  for command in ["TAPER 180 170 64", "LOAD", "ORDER 10000 1 1 1"] {
-    _ = ask(edit console, command)
-  }
+  send_all(edit console, ["TAPER 180 170 64", "LOAD", "ORDER 10000 1 1 1"])
 
   start = Clock.monotonic()
   fills = follow_plan(edit console, "PLAN TRIM").count(line => line.contains("order=1"))
@@ -110,22 +121,17 @@ fn trim_smallest_boards(edit console: listener.Connection) {
 
 // Sends a cut, takes it back and sends it again.
 fn cut_twice(edit console: listener.Connection, cut: Str) {
-  questions = ["SHOW", "STATUS", "TALLY", "ORDERS"]
-  before = questions.map(question => ask(edit console, question))
+  before = look(edit console)
   first = ask(edit console, cut)
   _ = ask(edit console, "UNDO")
-  if questions.map(question => ask(edit console, question)) != before {
-    panic("{cut} wasn't taken back")
-  }
-
+  if look(edit console) != before { panic("{cut} wasn't taken back") }
   if ask(edit console, cut) != first { panic("{cut} gave something else the second time") }
 }
 
 // The thinnest slices of a full frame, with 200 boards from each, leave the most to be remembered.
 fn take_back_every_cut(edit console: listener.Connection) {
-  drawing = "DRAW {List.filled(180, "#".repeat(180)).join("/")}"
-  for _ in 0..64 { _ = ask(edit console, drawing) }
-  for command in ["LOAD", "CLAMP 2"] { _ = ask(edit console, command) }
+  scan_full_frame(edit console)
+  send_all(edit console, ["LOAD", "CLAMP 2"])
   for _ in 0..50 { _ = ask(edit console, "ORDER 10000 1 1 1") }
   for slice in 1..=88 {
     _ = ask(edit console, "BLADE {180 - 2 * slice}")
@@ -138,18 +144,14 @@ fn take_back_every_cut(edit console: listener.Connection) {
 
 // Asks for a plan, which mustn't change the mill, and returns its last line.
 fn plan_totals(edit console: listener.Connection, command: Str) -> Text {
-  questions = ["TALLY", "ORDERS"]
-  before = questions.map(question => ask(edit console, question))
+  before = look(edit console)
   plan = ask(edit console, command)
-  if questions.map(question => ask(edit console, question)) != before {
-    panic("{command} changed the mill")
-  }
-
+  if look(edit console) != before { panic("{command} changed the mill") }
   plan[plan.size - 1]
 }
 
 fn plan_after_many_boards(edit console: listener.Connection) {
-  for command in ["TAPER 130 118 48", "LOAD", "ORDER 4000 1 2 2"] { _ = ask(edit console, command) }
+  send_all(edit console, ["TAPER 130 118 48", "LOAD", "ORDER 4000 1 2 2"])
   _ = follow_plan(edit console, "PLAN TRIM")
   _ = ask(edit console, "ORDER 20 4 20 24")
   for command in ["PLAN", "PLAN TRIM"] {
@@ -160,18 +162,14 @@ fn plan_after_many_boards(edit console: listener.Connection) {
 
 // The thinnest slices from two sides of a full frame give 34,400 trimmed boards.
 fn plan_after_most_boards(edit console: listener.Connection) {
-  drawing = "DRAW {List.filled(180, "#".repeat(180)).join("/")}"
-  for _ in 0..64 { _ = ask(edit console, drawing) }
+  scan_full_frame(edit console)
   _ = ask(edit console, "LOAD")
   for _ in 0..4 { _ = ask(edit console, "ORDER 10000 1 1 1") }
   for side in 1..=2 {
-    if side == 2 {
-      for command in ["UNCLAMP", "TURN 90"] { _ = ask(edit console, command) }
-    }
-
+    if side == 2 { send_all(edit console, ["UNCLAMP", "TURN 90"]) }
     _ = ask(edit console, "CLAMP 2")
     for slice in 1..=86 {
-      for command in ["BLADE {180 - 2 * slice}", "SAW TRIM"] { _ = ask(edit console, command) }
+      send_all(edit console, ["BLADE {180 - 2 * slice}", "SAW TRIM"])
     }
   }
 
