@@ -2,13 +2,11 @@
 //
 // Every pattern that's tried for the fewer orders is also tried for the whole book, and is worth at
 // least as much to it. Nothing here is run.
-import ./beam
-import ./mill { Mill, Outcome, Step }
+part of planner
+
+import ./mill { Outcome }
 import ./orders { Cutting, Order, OrderBook }
-import ./planner { plan }
-import ./rehearsal { merit, obeyed, Rehearsal, rehearse }
-import ./shortlist
-import ./slicer
+import ./rehearsal { obeyed, Rehearsal, rehearse }
 
 // **An order that's longer than the log makes no difference to a plan's worth.**
 pub proof fn long_orders_change_nothing(one: Mill, other: Mill, may_trim: Bool) {

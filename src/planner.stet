@@ -3,6 +3,8 @@
 // One more order can lead a search astray, so the beam search is run for each shortlist of the live
 // orders, and the plan is the pattern that does the most for the whole book. If the plan may trim,
 // the slicer adds a second pattern for each shortlist. canceling.stet proves what that guarantees.
+part canceling
+
 import ./beam
 import ./mill { Mill, Step }
 import ./rehearsal { merit, useful_part }
