@@ -124,10 +124,11 @@ pub fn OrderBook.deliver(edit self, piece: Piece, cutting: Cutting) -> Order? {
   claim (old self).would_choose(result, piece.board, cutting)
 
   @fill_trimmed(piece.trimmed)
-  @fill((try piece.board).size, cutting)
+  @fill(try piece.board, cutting)
 }
 
 // An untrimmed board goes to an open order that it meets and that wasn't named, if there is one.
+// Each other such order is smaller than the chosen one, or is as large and newer.
 pub spec fn OrderBook.would_choose(
   self,
   chosen: Order?,
@@ -139,7 +140,15 @@ pub spec fn OrderBook.would_choose(
     return false
   }
 
-  @passes_over_none(board.size, cutting, chosen)
+  every other in @orders {
+    if other.filled < other.wanted
+        and board.size.meets(other.size)
+        and not cutting.names(other.id) {
+      chosen is some(order)
+        and (other.size.cells() < order.size.cells()
+          or (other.size.cells() == order.size.cells() and other.id >= order.id))
+    }
+  }
 }
 
 // The boards are for named orders, and no more than those are missing.
@@ -163,36 +172,24 @@ fn OrderBook.fill_trimmed(edit self, trimmed: [Trimmed]) {
 // Counts a board toward the largest order that it meets, since a smaller one is easier to fill from
 // what's left. A tie goes to the oldest. Returns that order as it now stands. The orders that were
 // named for trimming are left out.
-pub fn OrderBook.fill(edit self, board: Dimensions, cutting: Cutting = :whole) -> Order? {
+fn OrderBook.fill(edit self, board: Board, cutting: Cutting) -> Order? {
   // A board is spare only if no order that it could go to is still open.
   claim (result is none) == every order in old @orders {
-    order.filled == order.wanted or not board.meets(order.size) or cutting.names(order.id)
+    order.filled == order.wanted or not board.size.meets(order.size) or cutting.names(order.id)
   }
 
-  claim @has_counted(result, old @orders)
-  claim if result is some(order) { board.meets(order.size) and not cutting.names(order.id) }
-  claim (old self).passes_over_none(board, cutting, result)
-  claim @last_id == old @last_id
+  claim @last_id == old @last_id and @has_gained([], result, old @orders)
+  claim (old self).would_choose(result, board, cutting)
 
-  index = try @orders.find_max_by(order => if order.accepts(board, cutting) {
+  index = try @orders.find_max_by(order => if order.accepts(board.size, cutting) {
     order.size.cells()
   } else {
     0
   })
 
-  if not @orders[index].accepts(board, cutting) { return none }
+  if not @orders[index].accepts(board.size, cutting) { return none }
   @orders[index].filled += 1
   @orders[index]
-}
-
-// The only change since `before` is that this order, if there is one, has one more board.
-pub spec fn OrderBook.has_counted(self, counted: Order?, before: [Order]) -> Bool {
-  order = counted else return @orders == before
-  any i in 0..before.size {
-    @orders == before.with_item_at(i, order)
-      and order.filled == before[i].filled + 1
-      and (order.id, order.size, order.wanted) == (before[i].id, before[i].size, before[i].wanted)
-  }
 }
 
 // The only change since `before` is that each order has the boards that were trimmed for it, and
@@ -208,23 +205,6 @@ pub spec fn OrderBook.has_gained(
     order.filled
         == before[i].filled + trimmed.count(it => it.order == order.id) + Int(counted == order)
       and (order.id, order.size, order.wanted) == (before[i].id, before[i].size, before[i].wanted)
-  }
-}
-
-// Each open order that the board meets was named, or is the chosen one, or is smaller, or is as
-// large and newer.
-pub spec fn OrderBook.passes_over_none(
-  self,
-  board: Dimensions,
-  cutting: Cutting,
-  chosen: Order?,
-) -> Bool {
-  every other in @orders {
-    if other.filled < other.wanted and board.meets(other.size) and not cutting.names(other.id) {
-      chosen is some(order)
-        and (other.size.cells() < order.size.cells()
-          or (other.size.cells() == order.size.cells() and other.id >= order.id))
-    }
   }
 }
 

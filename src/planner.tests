@@ -138,8 +138,11 @@ type Tip = Int where 10 <= it <= 20
 type Width = Int where 3 <= it <= 12
 
 fn Job.with_open_orders(self, count: Int) -> Mill {
-  var mill = mill_with(section.taper(@tip + @swell, @tip, 3), [(1, 1, 1)])
-  _ = mill.book.fill(Dimensions { thickness: 1, width: 1, length: 1 })
+  var twig = mill_with([section.oval(1, 1)], [(1, 1, 1)])
+  _ = twig.obey(:unload(:whole))
+  expect filled(twig) == [1]
+
+  var mill = Mill { ..mill_with(section.taper(@tip + @swell, @tip, 3), []), book: twig.book }
   if @slab is some((quarters, depth)) {
     for step in [Step.clamp(2), :blade(@tip + 1 - depth), :saw(:whole), :unclamp, :turn(quarters)] {
       _ = mill.obey(step)
