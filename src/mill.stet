@@ -223,7 +223,7 @@ proof fn named_orders_are_served(
   book: OrderBook,
   carriage: Carriage,
 ) {
-  require book.is_named(named, cutting)
+  require book.lists_named(named, cutting)
   require trimmer.is_trimmed_for(piece, carriage.log, carriage.up, named)
   claim is_trimmed_as_named(piece, cutting, book, carriage)
   claim book.can_take(piece.trimmed, cutting)

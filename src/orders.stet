@@ -22,16 +22,6 @@ pub fn Cutting.names(self, id: Int) -> Bool {
   self is :trim(ids) and (ids.is_empty() or ids.has(id))
 }
 
-// It names all of these orders by their numbers, and no others.
-pub spec fn Cutting.names_just(self, named: [Order]) -> Bool {
-  :trim(ids) = self else return named.is_empty()
-  not ids.is_empty()
-    and (every id in ids {
-      any order in named { order.id == id }
-    })
-    and every order in named { ids.has(order.id) }
-}
-
 pub type OrderBook { pub readonly orders: List<Order> = [], pub readonly last_id: Int = 0 }
   // No order gets more boards than it asked for.
   claim every order in @orders { order.filled <= order.wanted }
@@ -81,7 +71,7 @@ pub fn OrderBook.restore_fills(edit self, earlier: OrderBook) {
 // first, and then the oldest.
 pub fn OrderBook.named(self, cutting: Cutting) -> List<Order> {
   claim succeeds == @knows(cutting)
-  claim if succeeds { @is_named(result, cutting) }
+  claim if succeeds { @lists_named(result, cutting) }
   claim if succeeds and cutting is :trim(ids) and not ids.is_empty() {
     result.size == ids.size and every i, order in result { order.id == ids[i] }
   }
@@ -101,22 +91,6 @@ fn OrderBook.order(self, id: Int) -> Order {
   @orders.first_where(order => order.id == id) else fail Refusal.no_such_order
 }
 
-// These are orders that the cutting names, and include all of those that are open.
-pub spec fn OrderBook.is_named(self, named: [Order], cutting: Cutting) -> Bool {
-  (every order in named { @orders.has(order) and cutting.names(order.id) })
-    and every order in @orders {
-      if cutting.names(order.id) and order.filled < order.wanted { named.has(order) }
-    }
-}
-
-// Every number that's given is in the book.
-pub spec fn OrderBook.knows(self, cutting: Cutting) -> Bool {
-  :trim(ids) = cutting else return true
-  every id in ids {
-    any order in @orders { order.id == id }
-  }
-}
-
 // Counts a piece's boards toward the orders. Returns the one that took its untrimmed board.
 pub fn OrderBook.deliver(edit self, piece: Piece, cutting: Cutting) -> Order? {
   proved require @can_take(piece.trimmed, cutting)
@@ -125,38 +99,6 @@ pub fn OrderBook.deliver(edit self, piece: Piece, cutting: Cutting) -> Order? {
 
   @fill_trimmed(piece.trimmed)
   @fill(try piece.board, cutting)
-}
-
-// An untrimmed board goes to an open order that it meets and that wasn't named, if there is one.
-// Each other such order is smaller than the chosen one, or is as large and newer.
-pub spec fn OrderBook.would_choose(
-  self,
-  chosen: Order?,
-  untrimmed: Board?,
-  cutting: Cutting,
-) -> Bool {
-  board = untrimmed else return chosen is none
-  if chosen is some(order) and (cutting.names(order.id) or not board.size.meets(order.size)) {
-    return false
-  }
-
-  every other in @orders {
-    if other.filled < other.wanted
-        and board.size.meets(other.size)
-        and not cutting.names(other.id) {
-      chosen is some(order)
-        and (other.size.cells() < order.size.cells()
-          or (other.size.cells() == order.size.cells() and other.id >= order.id))
-    }
-  }
-}
-
-// The boards are for named orders, and no more than those are missing.
-pub spec fn OrderBook.can_take(self, trimmed: [Trimmed], cutting: Cutting) -> Bool {
-  every order in @orders {
-    trimmed.count(it => it.order == order.id)
-      <= if cutting.names(order.id) { order.wanted - order.filled } else { 0 }
-  }
 }
 
 fn OrderBook.fill_trimmed(edit self, trimmed: [Trimmed]) {
@@ -192,21 +134,7 @@ fn OrderBook.fill(edit self, board: Board, cutting: Cutting) -> Order? {
   @orders[index]
 }
 
-// The only change since `before` is that each order has the boards that were trimmed for it, and
-// that `counted`, if there is one, has one more.
-pub spec fn OrderBook.has_gained(
-  self,
-  trimmed: [Trimmed],
-  counted: Order?,
-  before: [Order],
-) -> Bool {
-  if counted is some(order) and not @orders.has(order) { return false }
-  @orders.size == before.size and every i, order in @orders {
-    order.filled
-        == before[i].filled + trimmed.count(it => it.order == order.id) + Int(counted == order)
-      and (order.id, order.size, order.wanted) == (before[i].id, before[i].size, before[i].wanted)
-  }
-}
+// ## What placing and canceling guarantee
 
 // The only change is a new order at the end, with no boards yet and a number that's never been
 // used.
@@ -225,6 +153,91 @@ pub spec fn OrderBook.has_canceled(self, id: Int, before: OrderBook) -> Bool {
   @last_id == before.last_id
     and any i, order in before.orders { order.id == id and @orders == before.orders.without(i) }
 }
+
+// This book is what the other would be if some of its orders, or none, were canceled.
+pub spec fn OrderBook.is_part_of(self, whole: OrderBook) -> Bool {
+  every order in @orders { whole.orders.has(order) }
+}
+
+// ## Which orders a cutting names
+
+// Every number that's given is in the book.
+pub spec fn OrderBook.knows(self, cutting: Cutting) -> Bool {
+  :trim(ids) = cutting else return true
+  every id in ids {
+    any order in @orders { order.id == id }
+  }
+}
+
+// These are orders that the cutting names, and include all of those that are open.
+pub spec fn OrderBook.lists_named(self, named: [Order], cutting: Cutting) -> Bool {
+  (every order in named { @orders.has(order) and cutting.names(order.id) })
+    and every order in @orders {
+      if cutting.names(order.id) and order.filled < order.wanted { named.has(order) }
+    }
+}
+
+// It names all of these orders by their numbers, and no others.
+pub spec fn Cutting.names_just(self, named: [Order]) -> Bool {
+  :trim(ids) = self else return named.is_empty()
+  not ids.is_empty()
+    and (every id in ids {
+      any order in named { order.id == id }
+    })
+    and every order in named { ids.has(order.id) }
+}
+
+// ## What a delivery guarantees
+
+// The boards are for named orders, and no more than those are missing.
+pub spec fn OrderBook.can_take(self, trimmed: [Trimmed], cutting: Cutting) -> Bool {
+  every order in @orders {
+    trimmed.count(it => it.order == order.id)
+      <= if cutting.names(order.id) { order.wanted - order.filled } else { 0 }
+  }
+}
+
+// An untrimmed board goes to an open order that it meets and that wasn't named, if there is one.
+// Each other such order is smaller than the chosen one, or is as large and newer.
+pub spec fn OrderBook.would_choose(
+  self,
+  chosen: Order?,
+  untrimmed: Board?,
+  cutting: Cutting,
+) -> Bool {
+  board = untrimmed else return chosen is none
+  if chosen is some(order) and (cutting.names(order.id) or not board.size.meets(order.size)) {
+    return false
+  }
+
+  every other in @orders {
+    if other.filled < other.wanted
+        and board.size.meets(other.size)
+        and not cutting.names(other.id) {
+      chosen is some(order)
+        and (other.size.cells() < order.size.cells()
+          or (other.size.cells() == order.size.cells() and other.id >= order.id))
+    }
+  }
+}
+
+// The only change since `before` is that each order has the boards that were trimmed for it, and
+// that `counted`, if there is one, has one more.
+pub spec fn OrderBook.has_gained(
+  self,
+  trimmed: [Trimmed],
+  counted: Order?,
+  before: [Order],
+) -> Bool {
+  if counted is some(order) and not @orders.has(order) { return false }
+  @orders.size == before.size and every i, order in @orders {
+    order.filled
+        == before[i].filled + trimmed.count(it => it.order == order.id) + Int(counted == order)
+      and (order.id, order.size, order.wanted) == (before[i].id, before[i].size, before[i].wanted)
+  }
+}
+
+// ## What taking back a cut guarantees
 
 // The same orders are in both books, however many boards they have.
 pub spec fn OrderBook.has_same_orders(self, other: OrderBook) -> Bool {
@@ -255,9 +268,4 @@ pub spec fn OrderBook.has_fills_of(self, earlier: OrderBook) -> Bool {
   every order in @orders {
     if order.id > earlier.last_id { order.filled == 0 } else { earlier.orders.has(order) }
   }
-}
-
-// This book is what the other would be if some of its orders, or none, were canceled.
-pub spec fn OrderBook.is_part_of(self, whole: OrderBook) -> Bool {
-  every order in @orders { whole.orders.has(order) }
 }
