@@ -1,7 +1,7 @@
 // The carriage, with its log, clamps and blade. Heights are in cells above the bed.
 import ./area { Area, frame, nowhere, Quarters, Side }
-import ./edger { Board, Piece }
 import ./orders { Order }
+import ./piece { Board, Piece }
 import ./refusal { Refusal }
 import ./scan { Scan }
 import ./trimmer

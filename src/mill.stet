@@ -1,7 +1,7 @@
 // The whole mill, and the steps that a sawyer can take with it.
 import ./carriage { BladeHeight, Carriage, ClampHeight, Pass }
-import ./edger { Board, Piece, Trimmed }
 import ./orders { Cutting, Order, OrderBook }
+import ./piece { Board, Piece, Trimmed }
 import ./trimmer
 
 pub data Mill { carriage: Carriage = Carriage(), book: OrderBook = OrderBook() }

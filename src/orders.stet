@@ -1,5 +1,5 @@
 // The boards that are wanted, and how many of each have been sawn.
-import ./edger { Board, Piece, Trimmed }
+import ./piece { Board, Piece, Trimmed }
 import ./refusal { Refusal }
 import ./units { Dimensions }
 

@@ -1,7 +1,8 @@
 // Rips and crosscuts a piece into the boards that some orders want.
 import ./area { Area, Side }
-import ./edger { Board, Piece, Trimmed }
+import ./edger
 import ./orders { Order }
+import ./piece { Board, Piece, Trimmed }
 import ./scan { Scan }
 import ./section
 import ./sheet { Patch, Sheet }

@@ -1,7 +1,7 @@
 // Draws the wood as it lies on the bed, seen from the end that was scanned first.
 import ./area { Area }
 import ./carriage { Carriage }
-import ./edger { Board }
+import ./piece { Board }
 import ./refusal { Refusal }
 import ./scan { Scan }
 

@@ -2,10 +2,10 @@
 // OK or ERR.
 import ./area { Side }
 import ./carriage { Carriage, Tally }
-import ./edger { Board, Trimmed }
 import ./feed
 import ./mill { Outcome }
 import ./orders { OrderBook }
+import ./piece { Board, Trimmed }
 import ./protocol { Verb }
 import ./refusal { Refusal }
 import ./rehearsal { Rehearsal, Taken }
