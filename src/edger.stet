@@ -4,31 +4,59 @@ import ./piece { Board, is_clear_strip, Piece, Trimmed }
 import ./scan { Scan }
 import ./units { Dimensions }
 
-// A board keeps its piece's whole thickness and length, since only the edges can be trimmed. So a
-// slab whose back tapers is all offcuts.
-pub fn edge(log: Scan, area: Area, up: Side) -> Piece {
-  claim result.area == area and result.trimmed.is_empty() and result.sawdust == 0
+// Makes the board from what's left of a piece, given the boards and the sawdust that any trimming
+// has taken. Only its edges can come off, so a slab whose back tapers is all offcuts.
+pub fn edge(log: Scan, area: Area, up: Side, take trimmed: List<Trimmed>, sawdust: Int) -> Piece {
+  proved require piece.are_placed(trimmed, log, area, up) and sawdust >= 0
+
+  // What trimming took was outside every strip that it left clear.
+  proved require every to in 0..=area.width(up), from in 0..=to {
+    if is_clear_strip(log, area, up, trimmed, from, to) {
+      trimmed.sum(it => it.board.size.cells()) + sawdust <= cells_beside(log, area, up, from, to)
+    }
+  }
+
+  claim result.area == area and result.trimmed == old trimmed and result.sawdust == sawdust
   claim result.has_widest_board(log, up)
   claim result.is_sound(log)
 
-  width = area.width(up)
-  run = widest_strip(log, area, up, [])
+  run = widest_strip(log, area, up, trimmed)
   board = board_in(log, area, up, run)
-    else return Piece { area, board: none, offcuts: log.cells_in(area) }
-
-  proof scan.layers_add_up(log, area, up.turned(3), 0, run.from, width)
-  proof scan.layers_add_up(log, area, up.turned(3), run.from, run.to, width)
-  proof scan.solid_wood_fills_its_box(log, board.area)
-  prove log.cells_in(board.area) == board.size.cells()
   left_edge = area.columns(up, 0, run.from)
-  right_edge = area.columns(up, run.to, width)
-  Piece { area, board, offcuts: log.cells_in(left_edge) + log.cells_in(right_edge) }
+  right_edge = area.columns(up, run.to, area.width(up))
+  taken = trimmed.sum(it => it.board.size.cells()) + sawdust
+  offcuts = log.cells_in(left_edge) + log.cells_in(right_edge) - taken
+
+  proof solid_strip_adds_up(log, area, up, run.from, run.to)
+  prove every it in trimmed {
+    run.from == run.to or not it.reaches(max(run.from, it.left)) or max(run.from, it.left) >= run.to
+  }
+
+  prove trimmed.map(it => it.board).sum(one => one.size.cells())
+    == trimmed.sum(it => it.board.size.cells())
+  Piece { area, trimmed, board, sawdust, offcuts }
 }
 
-pub data Run { from: Int, to: Int }
+// The wood on both sides of some columns.
+pub spec fn cells_beside(log: Scan, area: Area, up: Side, from: Int, to: Int) -> Int {
+  log.cells_in(area.columns(up, 0, from)) + log.cells_in(area.columns(up, to, area.width(up)))
+}
+
+// A piece is just a solid strip and the wood beside it.
+pub proof fn solid_strip_adds_up(log: Scan, area: Area, up: Side, from: Int, to: Int) {
+  require 0 <= from <= to <= area.width(up) and log.is_all_wood(area.columns(up, from, to))
+  claim area.height(up) * (to - from) * log.sections.size + cells_beside(log, area, up, from, to)
+    == log.cells_in(area)
+
+  scan.layers_add_up(log, area, up.turned(3), 0, from, area.width(up))
+  scan.layers_add_up(log, area, up.turned(3), from, to, area.width(up))
+  scan.solid_wood_fills_its_box(log, area.columns(up, from, to))
+}
+
+data Run { from: Int, to: Int }
 
 // The most columns side by side that are wood throughout, and are clear of boards and kerfs.
-pub fn widest_strip(log: Scan, area: Area, up: Side, trimmed: [Trimmed]) -> Run {
+fn widest_strip(log: Scan, area: Area, up: Side, trimmed: [Trimmed]) -> Run {
   claim is_clear_strip(log, area, up, trimmed, result.from, result.to)
   claim every to in 0..=area.width(up), from in 0..to {
     if is_clear_strip(log, area, up, trimmed, from, to) { to - from <= result.to - result.from }
@@ -45,7 +73,7 @@ pub fn widest_strip(log: Scan, area: Area, up: Side, trimmed: [Trimmed]) -> Run 
 }
 
 // The board that has a strip's whole thickness and length, unless there's nothing in the strip.
-pub fn board_in(log: Scan, area: Area, up: Side, strip: Run) -> Board? {
+fn board_in(log: Scan, area: Area, up: Side, strip: Run) -> Board? {
   proved require 0 <= strip.from <= strip.to <= area.width(up)
   proved require log.is_all_wood(area.columns(up, strip.from, strip.to))
   claim (result is none)

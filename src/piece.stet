@@ -53,6 +53,16 @@ pub spec fn Board.is_apart_from(self, other: Board) -> Bool {
     or other.from + other.size.length <= @from
 }
 
+// Each trimmed board is really there, in the columns where it says that it is, and no two share a
+// cell.
+pub spec fn are_placed(trimmed: [Trimmed], log: Scan, area: Area, up: Side) -> Bool {
+  (every it in trimmed {
+    it.board.is_sound(log)
+      and 0 <= it.left <= area.width(up) - it.board.size.width
+      and it.board.area == area.columns(up, it.left, it.left + it.board.size.width)
+  }) and every i in 0..trimmed.size, j in 0..i { trimmed[i].board.is_apart_from(trimmed[j].board) }
+}
+
 // Its boards are really there and share no cell, and each of its cells is counted just once.
 pub spec fn Piece.is_sound(self, log: Scan) -> Bool {
   boards = @all_boards()
@@ -78,6 +88,7 @@ pub spec fn Piece.has_widest_board(self, log: Scan, up: Side) -> Bool {
   }
 }
 
+// These columns are wood throughout, and no trimmed board or kerf reaches them.
 pub spec fn is_clear_strip(
   log: Scan,
   area: Area,

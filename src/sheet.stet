@@ -57,12 +57,6 @@ pub fn Sheet.new(log: Scan, area: Area, up: Side) -> Sheet {
   Sheet { thickness: area.height(up), length: log.length(), columns }
 }
 
-pub fn Sheet.cells(self) -> Int {
-  claim result == @total() and result >= 0
-
-  @columns.sum(column => column.sum())
-}
-
 pub spec fn Sheet.total(self) -> Int { @columns.sum(column => column.sum()) }
 
 // The column has its whole thickness in this section.
@@ -150,8 +144,8 @@ pub fn Sheet.rip(edit self, board: Patch) -> Int {
   sawdust
 }
 
-// Takes out a board that has no kerfs.
-pub fn Sheet.lift(edit self, board: Patch) {
+// Takes out a board, without its kerfs.
+fn Sheet.lift(edit self, board: Patch) {
   proved require @thickness > 0 and @has_room(board.left, board.right, board.from, board.to)
   claim @has_lost(old self, board.left, board.right, board.from, board.to)
   claim @total() + board.cells(@thickness) == (old self).total()
@@ -188,4 +182,18 @@ fn empty(edit column: List<Int>, from: Int, to: Int) {
   claim column.sum() + (old column)[from..to].sum() == (old column).sum()
 
   for along in from..to { column[along] = 0 }
+}
+
+// The sheet has at least the wood of any columns that are whole from end to end.
+pub proof fn whole_columns_are_in_total(sheet: Sheet, left: Int, right: Int) {
+  require 0 <= left <= right <= sheet.columns.size
+  require every at in left..right, along in 0..sheet.length { sheet.is_whole(at, along) }
+  claim sheet.thickness * (right - left) * sheet.length <= sheet.total()
+
+  full = sheet.thickness * sheet.length
+  prove every at in left..right { sheet.columns[at].sum() == full } by {
+    sum_bounds(sheet.columns[at], cells => cells, sheet.thickness, sheet.thickness)
+  }
+
+  sum_bounds(sheet.columns[left..right], column => column.sum(), full, full)
 }

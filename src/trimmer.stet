@@ -2,7 +2,7 @@
 import ./area { Area, Side }
 import ./edger
 import ./orders { Order }
-import ./piece { Board, Piece, Trimmed }
+import ./piece { are_placed, Board, is_clear_strip, Piece, Trimmed }
 import ./scan { Scan }
 import ./section
 import ./sheet { Patch, Sheet }
@@ -20,7 +20,8 @@ pub fn trim(log: Scan, area: Area, up: Side, orders: [Order]) -> Piece {
   claim result.has_widest_board(log, up)
   claim is_trimmed_for(result, log, up, orders)
 
-  if orders.is_empty() { return edger.edge(log, area, up) }
+  // This gives the same piece, but spares the planner's many drafts from laying out a sheet.
+  if orders.is_empty() { return edger.edge(log, area, up, [], 0) }
 
   var work = Work { sheet: Sheet(log, area, up) }
   for at, order in orders {
@@ -34,35 +35,22 @@ pub fn trim(log: Scan, area: Area, up: Side, orders: [Order]) -> Piece {
   }
 
   spec served = work
-  piece = work.finish(log, area, up)
+  prove every to in 0..=area.width(up), from in 0..=to {
+    if is_clear_strip(log, area, up, work.trimmed, from, to) {
+      work.trimmed.sum(it => it.board.size.cells()) + work.sawdust
+        <= edger.cells_beside(log, area, up, from, to)
+    }
+  } by {
+    edger.solid_strip_adds_up(log, area, up, from, to)
+    sheet.whole_columns_are_in_total(work.sheet, from, to)
+  }
+
+  piece = edger.edge(log, area, up, take work.trimmed, work.sawdust)
   prove every order in orders { leaves_no_room(piece, log, up, order) } by {
     no_wider_board_fits(served, piece, log, up, order)
   }
 
   piece
-}
-
-fn Work.finish(take self, log: Scan, area: Area, up: Side) -> Piece {
-  proved require @is_sound(log, area, up)
-  claim result.area == area and result.trimmed == old @trimmed and result.sawdust == old @sawdust
-  claim result.is_sound(log)
-  claim result.has_widest_board(log, up)
-
-  run = edger.widest_strip(log, area, up, @trimmed)
-  board = edger.board_in(log, area, up, run)
-  if board is some(last) {
-    prove every it in @trimmed {
-      not it.reaches(max(run.from, it.left)) or max(run.from, it.left) >= run.to
-    }
-
-    @sheet.lift(Patch { left: run.from, right: run.to, from: 0, to: log.length() })
-    prove @trimmed.sum(it => it.board.size.cells()) + last.size.cells() + @sawdust + @sheet.total()
-      == log.cells_in(area)
-  }
-
-  prove @trimmed.map(it => it.board).sum(one => one.size.cells())
-    == @trimmed.sum(it => it.board.size.cells())
-  Piece { area, trimmed: @trimmed, board, sawdust: @sawdust, offcuts: @sheet.cells() }
 }
 
 fn Work.serve(edit self, log: Scan, area: Area, up: Side, order: Order) {
@@ -186,14 +174,7 @@ spec fn Work.is_sound(self, log: Scan, area: Area, up: Side) -> Bool {
     and (every at: Int, along: Int {
       @sheet.is_whole(at, along) == is_free(log, area, up, @trimmed, at, along)
     })
-    and (every it in @trimmed {
-      it.board.is_sound(log)
-        and 0 <= it.left <= area.width(up) - it.board.size.width
-        and it.board.area == area.columns(up, it.left, it.left + it.board.size.width)
-    })
-    and (every i in 0..@trimmed.size, j in 0..i {
-      @trimmed[i].board.is_apart_from(@trimmed[j].board)
-    })
+    and are_placed(@trimmed, log, area, up)
     and @trimmed.size <= max_boards
     and @sawdust >= 0
     and (@sawdust == 0 or not @trimmed.is_empty())
