@@ -1,7 +1,8 @@
 // The carriage, with its log, clamps and blade. Heights are in cells above the bed.
 import ./area { Area, frame, nowhere, Quarters, Side }
+import ./books { Books }
 import ./orders { Order }
-import ./piece { Board, Piece }
+import ./piece { Piece }
 import ./refusal { Refusal }
 import ./scan { Scan }
 import ./trimmer
@@ -22,25 +23,25 @@ pub type Carriage {
   pub readonly clamp: ClampHeight? = none,
   // The height of the blade's underside, which is the thickness that a pass leaves on the bed.
   pub readonly blade: BladeHeight = frame_size,
-  // Only the proofs list the log's boards, which can be tens of thousands. The code counts cells.
-  pub readonly boards: ProofOnly<List<Board>> = proof_only([]),
-  board_cells: Int = 0,
-  sawdust: Int = 0,
-  offcuts: Int = 0,
+  pub readonly books: Books = Books(),
 }
   // **No wood is made or lost.**
-  claim @board_cells + @sawdust + @offcuts + @log.cells_in(@wood) == @log.cells_in(frame)
-  claim @board_cells == @boards.sum(board => board.size.cells())
-  claim @sawdust >= 0 and @offcuts >= 0
+  claim @books.board_cells + @books.sawdust + @books.offcuts + @log.cells_in(@wood)
+    == @log.cells_in(frame)
+  claim @books.sawdust >= 0 and @books.offcuts >= 0
   // However it's turned, the wood lies on the bed, so heights in the wood are heights above the
   // bed.
   claim every up: Side { @log.rests_on_bed(@wood, up) }
   // **Every board is really there, and no wood is handed out twice.**
-  claim every board in @boards { board.is_sound(@log) and board.area.is_apart_from(@wood) }
-  claim every i in 0..@boards.size, j in 0..i { @boards[i].is_apart_from(@boards[j]) }
+  claim every board in @books.board_history {
+    board.is_sound(@log) and board.area.is_apart_from(@wood)
+  }
+  claim every i in 0..@books.board_history.size, j in 0..i {
+    @books.board_history[i].is_apart_from(@books.board_history[j])
+  }
 
 // Where the cells of the last log that was loaded are now.
-pub data Tally { log: Int, boards: Int, sawdust: Int, offcuts: Int, remaining: Int }
+pub data Tally { log: Int, board_cells: Int, sawdust: Int, offcuts: Int, remaining: Int }
 
 pub data Pass { kerf: Area, sawdust: Int, piece: Piece }
 
@@ -57,19 +58,19 @@ pub fn Carriage.is_empty(self) -> Bool { @height() == 0 }
 pub fn Carriage.remaining(self) -> Int { @log.cells_in(@wood) }
 
 pub fn Carriage.tally(self) -> Tally {
-  claim result.boards + result.sawdust + result.offcuts + result.remaining == result.log
+  claim result.board_cells + result.sawdust + result.offcuts + result.remaining == result.log
   claim result.log == @log.sections.sum(section => section.cells())
-  claim result.boards == @boards.sum(board => board.size.cells())
-  claim result.sawdust == @sawdust and result.offcuts == @offcuts
+  claim result.board_cells == @books.board_history.sum(board => board.size.cells())
+  claim result.sawdust == @books.sawdust and result.offcuts == @books.offcuts
   claim result.sawdust >= 0 and result.offcuts >= 0 and result.remaining >= 0
   claim (result.remaining == 0) == @is_empty()
 
   proof scan.only_air_counts_zero(@log, @wood)
   Tally {
     log: @log.cells(),
-    boards: @board_cells,
-    sawdust: @sawdust,
-    offcuts: @offcuts,
+    board_cells: @books.board_cells,
+    sawdust: @books.sawdust,
+    offcuts: @books.offcuts,
     remaining: @remaining(),
   }
 }
@@ -150,10 +151,7 @@ pub fn Carriage.saw(edit self, named: [Order] = []) -> Pass {
   proof scan.sections_add_up(@log, kerf)
   piece = trimmer.trim(@log, @log.bounds(@wood.layers(@up, kerf_top, height)), @up, named)
   @wood = @log.bounds(@wood.layers(@up, 0, kerf_bottom))
-  @sawdust += sawdust + piece.sawdust
-  @offcuts += piece.offcuts
-  @board_cells += piece.board_cells()
-  @boards = proof_only(@boards + piece.all_boards())
+  @books.enter(piece, sawdust)
   Pass { kerf, sawdust, piece }
 }
 
@@ -167,10 +165,7 @@ pub fn Carriage.unload(edit self, named: [Order] = []) -> Piece {
   @check_movable()
   piece = trimmer.trim(@log, @wood, @up, named)
   @wood = nowhere
-  @sawdust += piece.sawdust
-  @offcuts += piece.offcuts
-  @board_cells += piece.board_cells()
-  @boards = proof_only(@boards + piece.all_boards())
+  @books.enter(piece, pass_sawdust: 0)
   piece
 }
 
@@ -207,19 +202,12 @@ pub spec fn Carriage.has_unloaded(self, before: Carriage, piece: Piece) -> Bool 
 
 // No wood has been cut or taken away.
 pub spec fn Carriage.has_same_wood(self, before: Carriage) -> Bool {
-  @log == before.log
-    and @wood == before.wood
-    and @boards == before.boards
-    and @sawdust == before.sawdust
-    and @offcuts == before.offcuts
+  @log == before.log and @wood == before.wood and @books == before.books
 }
 
 // The log's tally has grown by just this piece and this much sawdust.
 pub spec fn Carriage.gained(self, before: Carriage, piece: Piece, sawdust: Int) -> Bool {
-  @log == before.log
-    and @boards == before.boards + piece.all_boards()
-    and @sawdust == before.sawdust + sawdust + piece.sawdust
-    and @offcuts == before.offcuts + piece.offcuts
+  @log == before.log and @books.has_entered(piece, sawdust, before.books)
 }
 
 fn Carriage.check_movable(self) {

@@ -128,8 +128,8 @@ pub spec fn Mill.has_delivered(self, outcome: Outcome, cutting: Cutting, before:
   }
 
   if not piece.is_sound(@carriage.log) { return false }
-  if @carriage.boards != before.carriage.boards + piece.all_boards() { return false }
-  is_trimmed_as_named(piece, cutting, before.book, @carriage)
+  @carriage.books.board_history == before.carriage.books.board_history + piece.all_boards()
+    and is_trimmed_as_named(piece, cutting, before.book, @carriage)
     and before.book.would_choose(outcome.filled(), piece.board, cutting)
 }
 

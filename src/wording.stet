@@ -27,7 +27,7 @@ pub fn scanner_line(scanner: Scan) -> Text {
 pub fn order_number_line(id: Int) -> Text { "OK order={id}\n" }
 
 pub fn tally_line(tally: Tally) -> Text {
-  gone = "boards={tally.boards} sawdust={tally.sawdust} offcuts={tally.offcuts}"
+  gone = "boards={tally.board_cells} sawdust={tally.sawdust} offcuts={tally.offcuts}"
   "OK log={tally.log} {gone} remaining={tally.remaining}\n"
 }
 
