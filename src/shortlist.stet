@@ -1,7 +1,8 @@
 // Chooses the sets of live orders that the planner searches a pattern for.
 import ./orders { Order }
 
-// Each order doubles the ways to choose among them.
+// Each order doubles the ways to choose among them. The claims write the figure out, here and in
+// canceling.stet, so that a slip in this constant would be caught.
 const max_combined = 5
 
 // Every choice of the five oldest orders. If there are more, it's also all of them, and each one

@@ -8,7 +8,9 @@ import ./section
 import ./sheet { Patch, Sheet }
 import ./units { Dimensions }
 
-pub const max_boards = 200  // From one piece, besides the board from what's left.
+// From one piece, besides the board from what's left. The claims that other modules rely on write
+// the figure out, here and in mill.stet, so that a slip in this constant would be caught.
+pub const max_boards = 200
 
 // A piece that's being trimmed.
 data Work { sheet: Sheet, trimmed: List<Trimmed> = [], sawdust: Int = 0 }
