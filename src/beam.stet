@@ -81,7 +81,7 @@ fn BeamSearch.advance(self, beam: [Draft]) -> List<Draft> {
     candidates.append(@candidates(index, draft))
   }
 
-  candidates.sort_with((one, other) => one.prospect > other.prospect)
+  candidates.sort_by(candidate => candidate.prospect.negated())
 
   // The same boards can be taken in many orders, which would otherwise crowd out everything else.
   var next = List<Draft>(), seen = Set<(Area, Int)>()

@@ -10,3 +10,8 @@ Score is Ordered
 pub fn Score.new(ordered_cells: Int, solid_left: Int, effort: Int) -> Score {
   Score { ordered_cells, solid_left, ease: -effort }
 }
+
+// A key that sorts the best first, which is faster than sorting with a comparison.
+pub fn Score.negated(self) -> Score {
+  Score { ordered_cells: -@ordered_cells, solid_left: -@solid_left, ease: -@ease }
+}
