@@ -30,7 +30,9 @@ pub fn edge(log: Scan, area: Area, up: Side, take trimmed: List<Trimmed>, sawdus
 
   proof solid_strip_adds_up(log, area, up, run.from, run.to)
   prove every it in trimmed {
-    run.from == run.to or not it.reaches(max(run.from, it.left)) or max(run.from, it.left) >= run.to
+    run.from == run.to or run.to <= it.left or it.left + it.board.size.width <= run.from
+  } by {
+    clear_strip_is_to_one_side(it, run)
   }
 
   prove trimmed.map(it => it.board).sum(one => one.size.cells())
@@ -55,6 +57,16 @@ pub proof fn solid_strip_adds_up(log: Scan, area: Area, up: Side, from: Int, to:
 }
 
 data Run { from: Int, to: Int }
+
+proof fn clear_strip_is_to_one_side(trimmed: Trimmed, strip: Run) {
+  require strip.from <= strip.to and every at in strip.from..strip.to { not trimmed.reaches(at) }
+  claim strip.from == strip.to
+    or strip.to <= trimmed.left
+    or trimmed.left + trimmed.board.size.width <= strip.from
+
+  first = max(strip.from, trimmed.left)
+  if first < strip.to { prove not trimmed.reaches(first) }
+}
 
 // The most columns side by side that are wood throughout, and are clear of boards and kerfs.
 fn widest_strip(log: Scan, area: Area, up: Side, trimmed: [Trimmed]) -> Run {
