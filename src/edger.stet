@@ -63,9 +63,6 @@ proof fn clear_strip_is_to_one_side(trimmed: Trimmed, strip: Run) {
   claim strip.from == strip.to
     or strip.to <= trimmed.left
     or trimmed.left + trimmed.board.size.width <= strip.from
-
-  first = max(strip.from, trimmed.left)
-  if first < strip.to { prove not trimmed.reaches(first) }
 }
 
 // The most columns side by side that are wood throughout, and are clear of boards and kerfs.

@@ -191,9 +191,5 @@ pub proof fn whole_columns_are_in_total(sheet: Sheet, left: Int, right: Int) {
   claim sheet.thickness * (right - left) * sheet.length <= sheet.total()
 
   full = sheet.thickness * sheet.length
-  prove every at in left..right { sheet.columns[at].sum() == full } by {
-    sum_bounds(sheet.columns[at], cells => cells, sheet.thickness, sheet.thickness)
-  }
-
   sum_bounds(sheet.columns[left..right], column => column.sum(), full, full)
 }
