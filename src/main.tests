@@ -33,6 +33,22 @@ test "a console lists the boards that it needs, and quits" with scenarios {
   })
 }
 
+const readme: [u8] = embed "../README.md"
+
+test "README.md's example runs as shown" with scenarios {
+  text = readme.utf8_lossy()
+  shown = text.lines().filter_map(line => line.strip_prefix("    "))
+  first = shown.find_where(line => line.starts_with("> ")) else panic("there's no example")
+  with_server(() => {
+    var transcript = ""
+    for command in shown.filter_map(line => line.strip_prefix("> ")) {
+      transcript.add("> {command}\n{send("a", "{command}\n")}")
+    }
+
+    expect transcript.lines() == shown[first..]
+  })
+}
+
 test "a stranger is shut out, but a typing mistake or a break loses nothing" with scenarios {
   with_server(() => {
     reply = write_bytes("stranger", "EHLO mill\nORDERS\n", 1s)
