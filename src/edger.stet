@@ -1,5 +1,4 @@
 // Takes the edges off a piece, to leave the widest board that has its whole thickness and length.
-import hint
 import ./area { Area, Side }
 import ./piece { Board, is_clear_strip, Piece, Trimmed }
 import ./scan { Scan }
@@ -71,8 +70,6 @@ fn widest_strip(log: Scan, area: Area, up: Side, trimmed: [Trimmed]) -> Run {
   claim every to in 0..=area.width(up), from in 0..to {
     if is_clear_strip(log, area, up, trimmed, from, to) { to - from <= result.to - result.from }
   }
-
-  hint.no_inline()  // Plans take a few percent longer if this loop is built into `edge`.
 
   width = area.width(up)
   solid = List.filled_by(width, at => {

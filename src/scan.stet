@@ -79,7 +79,8 @@ pub spec fn Scan.is_all_wood(self, area: Area) -> Bool {
 pub fn Scan.is_solid(self, area: Area) -> Bool {
   claim result == @is_all_wood(area)
 
-  every y in area.bottom..area.top, x in area.left..area.right { @depths[y][x] == @sections.size }
+  length = @length()
+  every x in area.left..area.right, y in area.bottom..area.top { @depths[y][x] == length }
 }
 
 // The part is the whole with nothing but air left out.

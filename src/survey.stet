@@ -64,7 +64,11 @@ pub fn Room.highest_level(self, wood: Area, up: Side) -> Int? {
   claim if result is not none { wood.left < wood.right and wood.bottom < wood.top }
 
   if not @is_in(wood) { return none }
+  @level_near_top(wood, up)
+}
 
+// The same, for wood that's known to have room for it.
+fn Room.level_near_top(self, wood: Area, up: Side) -> Int {
   // It's usually at or near the top, so the search starts there, and takes longer steps as it goes.
   height = wood.height(up)
   var fits = 0, too_high = height - @thickness(up) + 1, step = 1
@@ -80,8 +84,9 @@ pub fn Room.highest_level(self, wood: Area, up: Side) -> Int? {
 // The height from the lowest layer that the rectangle can cover to the highest, or 0 if it can't
 // fit.
 pub fn Room.reach(self, wood: Area, up: Side) -> Int {
-  highest = @highest_level(wood, up) else return 0
-  from_below = @highest_level(wood, up.turned(2)) else panic("it fits whichever side is up")
+  if not @is_in(wood) { return 0 }
+  highest = @level_near_top(wood, up)
+  from_below = @level_near_top(wood, up.turned(2))
   lowest = wood.height(up) - from_below - @thickness(up)
   highest + @thickness(up) - lowest
 }
