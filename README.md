@@ -106,7 +106,7 @@ A plan aims for the most *ordered cells*, which are the order's thickness times 
 - These rules hold for `PLAN TRIM` too, and it never does worse than `PLAN`. It gives `PLAN`'s pattern, or one that saws straight through from one side and trims every piece.
 - Beyond that, a plan may miss the best pattern. Asking again after following a plan can find another board.
 
-On a four-core machine, logs of 30 to 65 cm with up to six stock sizes were planned within 0.3 seconds. The largest logs with 50 orders took up to 3.5 seconds for `PLAN`, and 4.3 for `PLAN TRIM`. If the planner is stopped, as when the server is short of memory, the reply is `ERR interrupted`, and you keep the log and the orders.
+On a four-core machine, logs of 30 to 65 cm with up to six stock sizes were planned within half a second. The largest logs with 50 orders took up to about five seconds for `PLAN`, and six for `PLAN TRIM`. If the planner is stopped, as when the server is short of memory, the reply is `ERR interrupted`, and you keep the log and the orders.
 
 Consoles share the server's time, so one console's flood of slow trims can delay the others by several seconds.
 
